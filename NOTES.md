@@ -1,0 +1,16 @@
+# Notes
+
+## Open questions about the spec
+- **Does an unmeasured flip hold later flips, as well as later cuts?** Here it does, since a second flip would take away the position that has to be measured. A beam that ends with such a flip isn't finished until it's measured.
+- **What if a good measurement is followed by a bad one?** Here the latest counts, so the beam is held again.
+- **Does a measurement still count once the beam moves to another station?** Here it does, since it belongs to the flip. The new station may measure again if no later step is done or outstanding.
+- **Who may say what happened after a drop?** Here, whichever station opens the beam next, since the saw that dropped may be broken.
+- **Is the next operation pushed after an acknowledgment?** Here the station asks for it, so that it can stop between two steps and there's a request to refuse.
+
+## Rules that must always hold
+1. After a flip that changes the datum, nothing more is released until a measurement for that flip is within tolerance. Acknowledging the flip is never enough, and the refusal says what's missing.
+2. A beam's operations are released in the job's order. None is skipped, and one that's done is never released again.
+3. A beam has at most one operation outstanding, and only one station works on it at a time.
+4. A repeated or late acknowledgment never advances a beam.
+5. If a station drops mid-operation, nothing more is released for that beam until the server has asked what happened and been told.
+6. Whatever the server has told a station still holds after a crash or a power cut.
