@@ -1,0 +1,41 @@
+// release-station --listen HOST:PORT [--data DIR]
+//
+// Feeds each beam's operations to saw stations, one at a time. STATIONS lists the stations that may
+// connect, as name:token pairs with commas between them.
+
+import cli
+import net
+import system
+import tasks
+import server/config
+import server/listener
+import server/saved_state
+import ./state { database }
+import ./talk
+
+data Options is cli.Cli {
+  listen: net.Address,  // where stations connect
+  data: cli.File?,      // the folder that records each beam's progress (data by default)
+}
+
+fn listen(address: net.Address, tokens: config.Tokens) {
+  has_listened = listener.serve(
+    address.host,
+    address.port,
+    talk.options,
+    port => Console.line("listening on {address.line_with_port(port)}"),
+    connection => talk.handle_connection(edit connection, tokens),
+    talk.send_goodbye,
+  )
+  if not has_listened { tasks.quit(1) }
+}
+
+fn main() {
+  system.private_file_modes()  // so that this machine's other users can't read what it saves
+  options = cli.read<Options>("release-station")
+  tokens = config.tokens_from_env("STATIONS")
+  data: Path = options.data?.path() else "data"
+  with saved_state.Store = database.open_in(data) {
+    database.upkeep().run(() => listen(options.listen, tokens))
+  }
+}
