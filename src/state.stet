@@ -2,9 +2,7 @@
 import server/saved_state
 import server/store
 import ./name { Name }
-
-// One connection of one station. No two have the same id, even across restarts.
-pub data Session { station: Name, id: Text }
+import ./session { Session }
 
 pub type State {
   // Each connected station's current session. A restart ends them all, so they aren't saved.

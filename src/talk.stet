@@ -8,7 +8,8 @@ import server/config
 import server/listener
 import server/rules
 import ./protocol
-import ./state { database, Session }
+import ./session { Session }
+import ./state { database }
 import ./name { Name }
 
 const max_line_size = 1_024

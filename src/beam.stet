@@ -1,0 +1,80 @@
+// One beam's progress through its job, and the rules for releasing its operations. Other modules
+// can't write its fields, and a method that refuses changes nothing.
+import ./job { Job, Operation }
+import ./name { Name }
+import ./session { Session }
+
+// Each release of an operation gets the beam's next ticket, starting from 1. A station names the
+// ticket, and not the step, so what it says about one release can't be taken for another.
+pub type Ticket = distinct Int
+
+pub type Phase =
+  | idle         // No operation is outstanding.
+  | outstanding  // The holder has been sent the next operation, under the last ticket.
+
+// The record of an operation that has been carried out.
+pub data Done { ticket: Ticket }
+
+pub type Beam {
+  pub readonly job: Job,
+  pub readonly done: List<Done> = [],  // One for each of the job's first operations.
+  pub readonly phase: Phase = :idle,
+  pub readonly last_ticket: Ticket = 0,
+  pub readonly holder: Session? = none,  // The last session to open it, which may have ended.
+}
+
+// An operation as it was released. Steps are numbered from 1.
+pub data Step { ticket: Ticket, number: Int, operation: Operation }
+
+pub type Refusal = not_open | busy(station: Name) | outstanding(Step) | already_done | stale_ticket
+
+pub fn Beam.new(take job: Job) -> Beam { Beam { job } }
+
+// Makes `session` the one that works on this beam.
+pub fn Beam.open(edit self, session: Session, is_holder_connected: Bool) fails Refusal {
+  if @holder is some(holder) and holder != session {
+    if is_holder_connected or @phase is :outstanding { fail Refusal.busy(holder.station) }
+  }
+
+  @holder = session
+}
+
+// Releases the next operation, or returns none if the beam is finished.
+pub fn Beam.release(edit self, session: Session) -> Step? fails Refusal {
+  @check_holder(session)
+  @check_idle()
+  if @done.size == @job.operations.size { return none }
+
+  @last_ticket += 1
+  @phase = :outstanding
+  @current_step()
+}
+
+pub fn Beam.acknowledge(edit self, session: Session, ticket: Ticket) fails Refusal {
+  @check_holder(session)
+  @check_ticket(ticket)
+  @done.push(Done { ticket })
+  @phase = :idle
+}
+
+fn Beam.current_step(self) -> Step {
+  Step { ticket: @last_ticket, number: @done.size + 1, operation: @job.operations[@done.size] }
+}
+
+fn Beam.check_holder(self, session: Session) fails Refusal {
+  if @holder != session { fail Refusal.not_open }
+}
+
+fn Beam.check_idle(self) fails Refusal {
+  match @phase {
+    :idle => {}
+    :outstanding => fail Refusal.outstanding(@current_step())
+  }
+}
+
+// Only the latest release can be settled, and only once.
+fn Beam.check_ticket(self, ticket: Ticket) fails Refusal {
+  if ticket == @last_ticket and @phase is :outstanding { return }
+  if @done.any(done => done.ticket == ticket) { fail Refusal.already_done }
+  fail Refusal.stale_ticket
+}
