@@ -1,5 +1,6 @@
 // One beam's progress through its job, and the rules for releasing its operations. Other modules
 // can't write its fields, and a method that refuses changes nothing.
+import server/store
 import ./job { Job, Operation }
 import ./name { Name }
 import ./session { Session }
@@ -22,6 +23,8 @@ pub type Beam {
   pub readonly last_ticket: Ticket = 0,
   pub readonly holder: Session? = none,  // The last session to open it, which may have ended.
 }
+
+pub Beam is store.Row
 
 // An operation as it was released. Steps are numbered from 1.
 pub data Step { ticket: Ticket, number: Int, operation: Operation }

@@ -1,10 +1,11 @@
 // A job is the list of operations that the shop wants done to one beam. README.md shows its file.
+import io
 import json { Json }
 import ./name { Name }
 
 // These limits are far beyond any real beam.
 const max_operations = 1_000
-pub const max_file_size = 1 << 20
+const max_file_size = 1 << 20
 
 // Lengths are exact, so a measurement at the very edge of a tolerance is never rounded either way.
 pub type Millimeters = Decimal(3)
@@ -29,7 +30,17 @@ pub Job is Json
 
 pub data InvalidJob { problem: Text }
 
-pub fn parse(file: [u8]) -> Job fails InvalidJob {
+// Reads the job for a beam from the shop's folder, or returns none if there's no such file.
+pub fn load(folder: Path, beam: Name) -> Job? fails InvalidJob {
+  file = io.read("{folder}/{beam}.json", max_file_size) catch e {
+    if e.reason is :missing { return none }
+    fail InvalidJob { problem: "the file can't be read ({e.reason})" }
+  }
+
+  parse(file)
+}
+
+fn parse(file: [u8]) -> Job fails InvalidJob {
   // A misspelled field is refused, since skipping it could drop something that the shop relies on.
   job = json.decode_strict<Job>(file) catch e { fail InvalidJob { problem: "{e}" } }
   if not (1 <= job.operations.size <= max_operations) {

@@ -1,4 +1,4 @@
-// release-station --listen HOST:PORT [--data DIR]
+// release-station --listen HOST:PORT --jobs DIR [--data DIR]
 //
 // Feeds each beam's operations to saw stations, one at a time. STATIONS lists the stations that may
 // connect, as name:token pairs with commas between them.
@@ -15,16 +15,17 @@ import ./talk
 
 data Options is cli.Cli {
   listen: net.Address,  // where stations connect
+  jobs: cli.File,       // the folder that has a NAME.json for each beam
   data: cli.File?,      // the folder that records each beam's progress (data by default)
 }
 
-fn listen(address: net.Address, tokens: config.Tokens) {
+fn listen(address: net.Address, tokens: config.Tokens, jobs: Path) {
   has_listened = listener.serve(
     address.host,
     address.port,
     talk.options,
     port => Console.line("listening on {address.line_with_port(port)}"),
-    connection => talk.handle_connection(edit connection, tokens),
+    connection => talk.handle_connection(edit connection, tokens, jobs),
     talk.send_goodbye,
   )
   if not has_listened { tasks.quit(1) }
@@ -36,6 +37,6 @@ fn main() {
   tokens = config.tokens_from_env("STATIONS")
   data: Path = options.data?.path() else "data"
   with saved_state.Store = database.open_in(data) {
-    database.upkeep().run(() => listen(options.listen, tokens))
+    database.upkeep().run(() => listen(options.listen, tokens, options.jobs.path()))
   }
 }

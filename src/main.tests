@@ -1,13 +1,27 @@
 // These tests run the real main on a simulated network, disk and clock.
-import server/scenarios { send_sigterm, wait, write_bytes }
+import tasks
+import server/scenarios { power_loss, send_sigterm, start, wait, write_bytes, write_file }
 
 with scenarios
+
+const brace = """
+  \{"datum": "end-a", "operations": [
+    \{"op": "cut", "datum": "end-a", "at_mm": 100, "instruction": "shoulder"},
+    \{"op": "flip", "instruction": "roll it over"},
+    \{"op": "cut", "datum": "end-a", "at_mm": 62.5, "instruction": "peg hole"}
+  ]}
+  """
 
 fn token(station: Str) -> Text { "the-secret-token-of-{station}" }
 
 fn with_server(scenario: fn()) {
   stations = ["saw-1", "saw-2", "saw-3"].map(station => "{station}:{token(station)}").join(",")
-  scenarios.run(main, settings: ["--listen", "127.0.0.1:8090", "STATIONS={stations}"], scenario)
+  scenarios.run(
+    main,
+    settings: ["--listen", "127.0.0.1:8090", "--jobs", "jobs", "STATIONS={stations}"],
+    files: [("jobs/brace.json", brace)],
+    scenario,
+  )
 }
 
 // Sends a line on the named connection, which stays open. Returns the reply, which is empty if
@@ -22,6 +36,13 @@ fn receive(connection: Str) -> Text {
 
 fn sign_in(connection: Str, station: Str) {
   expect send(connection, "HELLO {station} {token(station)}") == "WELCOME {station}"
+}
+
+// Plays a conversation, in which each line that's sent is followed by its reply.
+fn converse(connection: Str, transcript: Str) {
+  for exchange in transcript.lines().chunks(2) {
+    expect send(connection, exchange[0]) == exchange[1].trim_start()
+  }
 }
 
 // ## Connections
@@ -77,5 +98,102 @@ test "a shutdown tells the stations why" {
     sign_in("a", "saw-1")
     send_sigterm()
     expect receive("a") == "BYE stopping : the server is shutting down"
+  })
+}
+
+// ## Working through a job
+
+test "a station is led through a job, and a repeated acknowledgment skips nothing" {
+  with_server(() => {
+    sign_in("a", "saw-1")
+    converse(
+      "a",
+      """
+        NEXT brace
+          REFUSED brace not-open : send OPEN first
+        OPEN brace
+          OPENED brace done=0 total=3
+        NEXT brace
+          STEP brace ticket=1 step=1 op=cut datum=end-a at=100 : shoulder
+        NEXT brace
+          REFUSED brace outstanding ticket=1 step=1 : that operation isn't acknowledged yet
+        ACK brace 1
+          OK brace done=1 total=3
+        NEXT brace
+          STEP brace ticket=2 step=2 op=flip : roll it over
+        ACK brace 1
+          REFUSED brace already-done : that ticket's operation was already recorded as done
+        ACK brace 3
+          REFUSED brace stale-ticket : that ticket isn't outstanding
+        ACK brace 2
+          OK brace done=2 total=3
+        NEXT brace
+          STEP brace ticket=3 step=3 op=cut datum=end-a at=62.5 : peg hole
+        ACK brace 3
+          OK brace done=3 total=3
+        NEXT brace
+          FINISHED brace
+        """,
+    )
+  })
+}
+
+test "a bad argument is an error that leaves the connection open" {
+  with_server(() => {
+    sign_in("a", "saw-1")
+    for line in [
+      "OPEN ../brace",
+      "NEXT",
+      "ACK brace",
+      "ACK brace -1",
+      "ACK brace {"9".repeat(20)}",
+    ] {
+      expect send("a", line) == "ERROR bad-arguments : an argument is missing, extra or malformed"
+    }
+  })
+}
+
+test "a job that's missing or broken is refused, and the shop can supply it without a restart" {
+  with_server(() => {
+    sign_in("a", "saw-1")
+    expect send("a", "OPEN sill") == "REFUSED sill no-job : the shop has no sill.json"
+    write_file("jobs/sill.json", `{"datum": "end-a"}`)
+    expect send("a", "OPEN sill") == `REFUSED sill bad-job : "operations": is needed`
+    write_file("jobs/sill.json", " ".repeat(1 << 20) + brace)
+    expect send("a", "OPEN sill")
+      == "REFUSED sill bad-job : the file can't be read (it's too large)"
+    write_file("jobs/sill.json", brace)
+    expect send("a", "OPEN sill") == "OPENED sill done=0 total=3"
+  })
+}
+
+test "when stations reach for a beam at once, only one is given its first cut" {
+  with_server(() => {
+    stations = ["saw-1", "saw-2", "saw-3"]
+    for station in stations { sign_in(station, station) }
+    replies = simulate(only: [], () => tasks.map(stations, station => {
+      _ = send(station, "OPEN brace")
+      send(station, "NEXT brace")
+    }))
+
+    expect replies.sorted() == [
+      "REFUSED brace not-open : send OPEN first",
+      "REFUSED brace not-open : send OPEN first",
+      "STEP brace ticket=1 step=1 op=cut datum=end-a at=100 : shoulder",
+    ]
+  })
+}
+
+test "a beam's progress survives a power cut" {
+  with_server(() => {
+    sign_in("a", "saw-1")
+    for line in ["OPEN brace", "NEXT brace"] { _ = send("a", line) }
+    expect send("a", "ACK brace 1") == "OK brace done=1 total=3"
+
+    power_loss()
+    start([])
+    sign_in("b", "saw-1")
+    expect send("b", "OPEN brace") == "OPENED brace done=1 total=3"
+    expect send("b", "NEXT brace") == "STEP brace ticket=2 step=2 op=flip : roll it over"
   })
 }

@@ -1,17 +1,37 @@
 // Parses the lines that a station sends. README.md describes them.
+import ./beam { Ticket }
 import ./name { Name }
 
 pub data Hello { station: Name, token: Text }
-pub type Request = ping
+
+pub type Request = ping | open(beam: Name) | work(beam: Name, Action)
+
+// What a station can do with a beam that it has open.
+pub type Action = next | acknowledge(Ticket)
+
+pub type BadLine = unknown_request | bad_arguments
 
 pub fn parse_hello(line: [u8]) -> Hello? {
   ["HELLO", station, token] = (try line.utf8()).words().list() else return none
   Hello { station: try Name.of(station), token }
 }
 
-pub fn parse(line: [u8]) -> Request? {
-  match (try line.utf8()).words().list() {
+pub fn parse(line: [u8]) -> Request fails BadLine {
+  text = line.utf8() else fail BadLine.unknown_request
+  match text.words().list() {
     ["PING"] => :ping
-    else => none
+    ["OPEN", beam] => :open(parse_name(beam))
+    ["NEXT", beam] => :work(parse_name(beam), :next)
+    ["ACK", beam, ticket] => :work(parse_name(beam), :acknowledge(parse_ticket(ticket)))
+    [word, ..] if is_request(word) => fail BadLine.bad_arguments
+    else => fail BadLine.unknown_request
   }
+}
+
+fn is_request(word: Str) -> Bool { word is "PING" | "OPEN" | "NEXT" | "ACK" }
+
+fn parse_name(word: Str) -> Name { Name.of(word) else fail BadLine.bad_arguments }
+
+fn parse_ticket(word: Str) -> Ticket {
+  Ticket(word.parse_digits(10) else fail BadLine.bad_arguments)
 }

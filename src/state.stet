@@ -1,10 +1,12 @@
 // What all connections share. Nothing here waits, and each write runs as one change to the store.
 import server/saved_state
 import server/store
+import ./beam { Beam }
 import ./name { Name }
 import ./session { Session }
 
 pub type State {
+  pub beams: store.Table<Name, Beam> = store.Table(),
   // Each connected station's current session. A restart ends them all, so they aren't saved.
   sessions: store.Table<Name, Session, store.Unsaved> = store.Table(),
 }

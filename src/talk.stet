@@ -8,8 +8,12 @@ import server/config
 import server/listener
 import server/rules
 import ./protocol
+import ./replies
 import ./session { Session }
-import ./state { database }
+import ./state { database, State }
+import ./beam { Refusal }
+import ./commands
+import ./job
 import ./name { Name }
 
 const max_line_size = 1_024
@@ -29,7 +33,7 @@ fn disconnect(session: Session) {
   }
 }
 
-pub fn handle_connection(edit connection: listener.Connection, tokens: config.Tokens) {
+pub fn handle_connection(edit connection: listener.Connection, tokens: config.Tokens, jobs: Path) {
   connection.mark_idle()
   hello = protocol.parse_hello(connection.read_line(max_line_size))
     else return connection.send(goodbye("bad-request", "begin with HELLO station token"))
@@ -42,13 +46,13 @@ pub fn handle_connection(edit connection: listener.Connection, tokens: config.To
 
   session = Session { station: hello.station, id: "{uuid.v4(Random.bytes(16))}" }
   _presence = Presence { station: session.station, id: session.id }
-  serve_session(edit connection, session) catch error.Error(e) {
+  serve_session(edit connection, session, jobs) catch error.Error(e) {
     Log.line("can't save a change for {session.station}: {e}")
     connection.send(goodbye("save-failed", "the request may or may not have been saved"))
   }
 }
 
-fn serve_session(edit connection: listener.Connection, session: Session) {
+fn serve_session(edit connection: listener.Connection, session: Session, jobs: Path) {
   database.change(rules.no_caller(), (state, _) => state.connect(session))
   connection.send("WELCOME {session.station}\n")
 
@@ -62,16 +66,40 @@ fn serve_session(edit connection: listener.Connection, session: Session) {
     line = connection.read_line_or(max_line_size, replacement.key, () => replacement.is_due())
       else continue
 
-    // A bad line closes the connection, since the client may be speaking some other protocol.
-    request = protocol.parse(line)
-      else return connection.send(goodbye("bad-request", "that isn't a request"))
-    connection.send("{respond(request)}\n")
+    reply = respond(protocol.parse(line), session, jobs) catch protocol.BadLine(problem) {
+      match problem {
+        :bad_arguments => "ERROR bad-arguments : an argument is missing, extra or malformed"
+
+        // The client may be speaking another protocol, so its later lines mustn't run as requests.
+        :unknown_request => return connection.send(goodbye("bad-request", "that isn't a request"))
+      }
+    }
+
+    connection.send("{reply}\n")
+    connection.flush()  // The next request may wait for the disk.
   }
 }
 
-fn respond(request: protocol.Request) -> Text {
+fn respond(request: protocol.Request, session: Session, jobs: Path) -> Text {
   match request {
     :ping => "PONG"
+    :open(name) => {
+      found = job.load(jobs, name) catch e { return replies.bad_job(name, e.problem) }
+      beam_job = found else return replies.no_job(name)
+      change_beam(name, state => commands.open(edit state, session, name, beam_job))
+    }
+    :work(name, action) =>
+      change_beam(name, state => commands.work(edit state, session, name, action))
+  }
+}
+
+// Returns the command's reply once its edits are on disk. If it's refused, they're discarded.
+fn change_beam(
+  name: Name,
+  command: pure fn(edit State) -> Text fails Refusal uses nothing,
+) -> Text {
+  database.change(rules.no_caller(), (state, _) => command(edit state)) catch Refusal(refusal) {
+    replies.refused(name, refusal)
   }
 }
 
