@@ -1,7 +1,7 @@
 // One beam's progress through its job, and the rules for releasing its operations. Other modules
 // can't write its fields, and a method that refuses changes nothing.
 import server/store
-import ./job { Job, Operation }
+import ./job { DatumFlip, Job, Length, Operation }
 import ./name { Name }
 import ./session { Session }
 
@@ -13,8 +13,8 @@ pub type Phase =
   | idle         // No operation is outstanding.
   | outstanding  // The holder has been sent the next operation, under the last ticket.
 
-// The record of an operation that has been carried out.
-pub data Done { ticket: Ticket }
+// The record of an operation that has been carried out. Only a datum flip gets a reading.
+pub data Done { ticket: Ticket, reading: Length? = none }
 
 pub type Beam {
   pub readonly job: Job,
@@ -29,7 +29,19 @@ pub Beam is store.Row
 // An operation as it was released. Steps are numbered from 1.
 pub data Step { ticket: Ticket, number: Int, operation: Operation }
 
-pub type Refusal = not_open | busy(station: Name) | outstanding(Step) | already_done | stale_ticket
+// A datum flip that has been made, with its latest reading.
+pub data MadeFlip { ticket: Ticket, number: Int, flip: DatumFlip, reading: Length? }
+
+pub fn MadeFlip.is_confirmed(self) -> Bool { @reading is some(reading) and @flip.accepts(reading) }
+
+pub type Refusal =
+  | not_open
+  | busy(station: Name)
+  | outstanding(Step)
+  | unconfirmed(MadeFlip)
+  | wrong_flip
+  | already_done
+  | stale_ticket
 
 pub fn Beam.new(take job: Job) -> Beam { Beam { job } }
 
@@ -46,6 +58,7 @@ pub fn Beam.open(edit self, session: Session, is_holder_connected: Bool) fails R
 pub fn Beam.release(edit self, session: Session) -> Step? fails Refusal {
   @check_holder(session)
   @check_idle()
+  if @unconfirmed_flip() is some(flip) { fail Refusal.unconfirmed(flip) }
   if @done.size == @job.operations.size { return none }
 
   @last_ticket += 1
@@ -58,6 +71,28 @@ pub fn Beam.acknowledge(edit self, session: Session, ticket: Ticket) fails Refus
   @check_ticket(ticket)
   @done.push(Done { ticket })
   @phase = :idle
+}
+
+// Records a reading for the flip that was made under `ticket`. It replaces any earlier one, so a
+// beam that has slipped since it was confirmed is held again.
+pub fn Beam.measure(edit self, session: Session, ticket: Ticket, reading: Length) fails Refusal {
+  @check_holder(session)
+  @check_idle()
+  if @flip_just_made()?.ticket != ticket { fail Refusal.wrong_flip }
+  @done[@done.size - 1].reading = reading
+}
+
+// Returns the flip that's holding the beam, if any. Nothing is released past such a flip, so it can
+// only be the last operation that was done.
+pub fn Beam.unconfirmed_flip(self) -> MadeFlip? {
+  made = try @flip_just_made()
+  if made.is_confirmed() { none } else { made }
+}
+
+fn Beam.flip_just_made(self) -> MadeFlip? {
+  done = try @done.last()
+  :datum_flip(flip) = @job.operations[@done.size - 1] else return none
+  MadeFlip { ticket: done.ticket, number: @done.size, flip, reading: done.reading }
 }
 
 fn Beam.current_step(self) -> Step {

@@ -6,6 +6,9 @@ const second = Session { station: "saw-2", id: "second" }
 const cut: Operation = :cut(Cut { datum: "end-a", at_mm: 150, instruction: "shoulder" })
 const roll: Operation = :flip(Flip { instruction: "roll it over" })
 
+const turn: Operation =
+  :datum_flip(DatumFlip { datum: "end-a", expect_mm: 3600, tolerance_mm: 1.5, instruction: "turn" })
+
 // Returns a beam that `first` has open.
 fn opened(operations: List<Operation>) -> Beam {
   var beam = Beam(Job { datum: "end-a", operations })
@@ -62,4 +65,45 @@ test "another station carries on where one left off between steps" {
   beam.open(second, false)
   expect beam.release(first) fails :not_open
   expect beam.release(second)?.number == 2
+}
+
+// ## Flips that change the datum
+
+test "an acknowledged flip holds whatever follows it, even the end of the job" {
+  var beam = opened(each([turn, cut], [turn, roll, cut], [turn, turn, cut], [turn]))
+  beam.carry_out_next()
+  expect beam.release(first) fails :unconfirmed(MadeFlip { ticket: 1, reading: none, .. })
+}
+
+test "a reading at either edge of the tolerance releases the cut" {
+  var beam = opened([turn, cut])
+  beam.carry_out_next()
+  beam.measure(first, 1, each<Length>(3598.5, 3600, 3601.5))
+  expect beam.release(first)?.number == 2
+}
+
+test "a reading past the tolerance holds the beam, whatever came before, until a good one" {
+  var beam = opened([turn, cut])
+  beam.carry_out_next()
+  if each(false, true) { beam.measure(first, 1, 3600) }
+  reading = each<Length>(3598.499, 3601.501, -3600, -1_000_000)
+  beam.measure(first, 1, reading)
+  expect beam.release(first) fails :unconfirmed(made) and made.reading == reading
+
+  beam.measure(first, 1, 3600)
+  expect beam.release(first)?.number == 2
+}
+
+test "a reading counts only for its own flip, once that's made, and from the beam's station" {
+  var beam = opened([turn, turn, cut])
+  expect beam.measure(first, 1, 3600) fails :wrong_flip
+  beam.carry_out_next()
+  beam.measure(first, 1, 3600)
+
+  _ = beam.release(first)
+  expect beam.measure(first, 2, 3600) fails :outstanding(_)
+  beam.acknowledge(first, 2)
+  expect beam.measure(first, 1, 3600) fails :wrong_flip
+  expect beam.measure(second, 2, 3600) fails :not_open
+  expect beam.release(first) fails :unconfirmed(MadeFlip { ticket: 2, reading: none, .. })
 }

@@ -32,5 +32,9 @@ pub fn work(edit state: State, session: Session, name: Name, action: Action) -> 
       beam.acknowledge(session, ticket)
       replies.recorded(name, beam)
     }
+    :measure(ticket, reading) => {
+      beam.measure(session, ticket, reading)
+      replies.measured(name, beam)
+    }
   }
 }

@@ -10,6 +10,7 @@ const max_file_size = 1 << 20
 // Lengths are exact, so a measurement at the very edge of a tolerance is never rounded either way.
 pub type Millimeters = Decimal(3)
 pub type Length = Millimeters where -1_000_000 <= it <= 1_000_000
+pub type Tolerance = Millimeters where 0 <= it <= 1_000_000
 
 // Words for the operator. They're sent as the end of a line, so they mustn't be able to start one.
 pub type Instruction = Text where is_instruction(it), "must be one line of 1 to 200 bytes"
@@ -21,12 +22,24 @@ fn is_instruction(text: Str) -> Bool {
 pub data Cut { datum: Name, at_mm: Length, instruction: Instruction }
 pub data Flip { instruction: Instruction }
 
-pub type Operation = cut(Cut) | flip(Flip)
+// A flip that makes `datum` the beam's datum, and has to be confirmed by a measurement.
+pub data DatumFlip {
+  datum: Name,
+  expect_mm: Length,
+  tolerance_mm: Tolerance,
+  instruction: Instruction,
+}
+
+pub type Operation = cut(Cut) | flip(Flip) | datum_flip(DatumFlip)
 pub Operation is Json { tag = :member("op") }
 
 // `datum` is the one that the beam starts on.
 pub data Job { datum: Name, operations: List<Operation> }
 pub Job is Json
+
+pub fn DatumFlip.accepts(self, reading: Length) -> Bool {
+  (reading - @expect_mm).abs() <= @tolerance_mm
+}
 
 pub data InvalidJob { problem: Text }
 
@@ -53,10 +66,12 @@ fn parse(file: [u8]) -> Job fails InvalidJob {
 
 // A cut from some other datum means that the job leaves out the flip that leads to it.
 fn check_datums(job: Job) {
+  var datum = job.datum
   for index, operation in job.operations {
-    if operation is :cut(cut) and cut.datum != job.datum {
+    if operation is :datum_flip(flip) { datum = flip.datum }
+    if operation is :cut(cut) and cut.datum != datum {
       fail InvalidJob {
-        problem: "step {index + 1} cuts from {cut.datum}, but the datum then is {job.datum}",
+        problem: "step {index + 1} cuts from {cut.datum}, but the datum then is {datum}",
       }
     }
   }

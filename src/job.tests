@@ -1,6 +1,9 @@
 const cut_from_a = `{"op":"cut","datum":"end-a","at_mm":150.5,"instruction":"tenon, 38 × 100"}`
 const roll = `{"op":"flip","instruction":"roll it over"}`
 
+const turn_to_b =
+  `{"op":"datum_flip","datum":"end-b","expect_mm":3600,"tolerance_mm":1.5,"instruction":"turn"}`
+
 fn file_of(operations: [Str]) -> Text {
   `{"datum":"end-a","operations":[` + operations.join(",") + "]}"
 }
@@ -25,6 +28,16 @@ test "a job has 1 to 1,000 operations" {
 test "a cut has to be measured from the datum that the beam is on" {
   expect problem_with([roll, cut_from_a.replace("end-a", "end-b")])
     == "step 2 cuts from end-b, but the datum then is end-a"
+  expect problem_with([turn_to_b, cut_from_a])
+    == "step 2 cuts from end-a, but the datum then is end-b"
+  expect problem_with([cut_from_a, turn_to_b, roll, cut_from_a.replace("end-a", "end-b")]) == "none"
+}
+
+test "a flip that changes the datum can't lose its measurement to a slip in the file" {
+  expect problem_with([turn_to_b.replace("datum_flip", "flip")]).ends_with("isn't allowed here")
+  expect problem_with([turn_to_b.replace(`"expect_mm":3600,`, "")]).ends_with("is needed")
+  expect problem_with([turn_to_b.replace(`"tolerance_mm":1.5,`, "")]).ends_with("is needed")
+  expect problem_with([turn_to_b.replace("1.5", "-1.5")]).ends_with("must be 0 to 1000000")
 }
 
 test "a field that's unknown, repeated or out of range is refused, with where it is" {

@@ -12,6 +12,14 @@ const brace = """
   ]}
   """
 
+const post = """
+  \{"datum": "end-a", "operations": [
+    \{"op": "datum_flip", "datum": "end-b", "expect_mm": 3600, "tolerance_mm": 1.5,
+      "instruction": "end for end"},
+    \{"op": "cut", "datum": "end-b", "at_mm": 100, "instruction": "shoulder"}
+  ]}
+  """
+
 fn token(station: Str) -> Text { "the-secret-token-of-{station}" }
 
 fn with_server(scenario: fn()) {
@@ -19,7 +27,7 @@ fn with_server(scenario: fn()) {
   scenarios.run(
     main,
     settings: ["--listen", "127.0.0.1:8090", "--jobs", "jobs", "STATIONS={stations}"],
-    files: [("jobs/brace.json", brace)],
+    files: [("jobs/brace.json", brace), ("jobs/post.json", post)],
     scenario,
   )
 }
@@ -195,5 +203,56 @@ test "a beam's progress survives a power cut" {
     sign_in("b", "saw-1")
     expect send("b", "OPEN brace") == "OPENED brace done=1 total=3"
     expect send("b", "NEXT brace") == "STEP brace ticket=2 step=2 op=flip : roll it over"
+  })
+}
+
+// ## Flips that change the datum
+
+const post_flip = "ticket=1 step=1 datum=end-b expect=3600 tolerance=1.5"
+const post_needs = "the flip at step 1 needs a measurement within 1.5 mm of 3600"
+
+test "a cut is refused, with what's missing, until its flip is measured within tolerance" {
+  with_server(() => {
+    sign_in("a", "saw-1")
+    converse(
+      "a",
+      """
+        OPEN post
+          OPENED post done=0 total=2
+        NEXT post
+          STEP post ticket=1 step=1 op=datum_flip datum=end-b expect=3600 tolerance=1.5 : end for end
+        ACK post 1
+          OK post done=1 total=2
+        NEXT post
+          REFUSED post unmeasured {post_flip} : {post_needs}
+        MEASURE post 2 3600
+          REFUSED post wrong-flip : that ticket isn't a datum flip that was just made
+        MEASURE post 1 3601.5004
+          ERROR bad-arguments : an argument is missing, extra or malformed
+        MEASURE post 1 1000000.001
+          ERROR bad-arguments : an argument is missing, extra or malformed
+        MEASURE post 1 3601.501
+          HELD post out-of-tolerance {post_flip} measured=3601.501 : {post_needs}
+        NEXT post
+          REFUSED post out-of-tolerance {post_flip} measured=3601.501 : {post_needs}
+        MEASURE post 1 3601.5
+          CONFIRMED post
+        NEXT post
+          STEP post ticket=2 step=2 op=cut datum=end-b at=100 : shoulder
+        """,
+    )
+  })
+}
+
+test "neither a power cut nor another station gets past an unmeasured flip" {
+  with_server(() => {
+    sign_in("a", "saw-1")
+    for line in ["OPEN post", "NEXT post", "ACK post 1"] { _ = send("a", line) }
+
+    power_loss()
+    start([])
+    sign_in("b", "saw-2")
+    expect send("b", "OPEN post") == "OPENED post done=1 total=2"
+    expect send("b", "NEXT post") == "REFUSED post unmeasured {post_flip} : {post_needs}"
   })
 }

@@ -1,5 +1,6 @@
 // Parses the lines that a station sends. README.md describes them.
 import ./beam { Ticket }
+import ./job { Length, Millimeters }
 import ./name { Name }
 
 pub data Hello { station: Name, token: Text }
@@ -7,7 +8,7 @@ pub data Hello { station: Name, token: Text }
 pub type Request = ping | open(beam: Name) | work(beam: Name, Action)
 
 // What a station can do with a beam that it has open.
-pub type Action = next | acknowledge(Ticket)
+pub type Action = next | acknowledge(Ticket) | measure(Ticket, Length)
 
 pub type BadLine = unknown_request | bad_arguments
 
@@ -23,15 +24,22 @@ pub fn parse(line: [u8]) -> Request fails BadLine {
     ["OPEN", beam] => :open(parse_name(beam))
     ["NEXT", beam] => :work(parse_name(beam), :next)
     ["ACK", beam, ticket] => :work(parse_name(beam), :acknowledge(parse_ticket(ticket)))
+    ["MEASURE", beam, ticket, reading] =>
+      :work(parse_name(beam), :measure(parse_ticket(ticket), parse_length(reading)))
     [word, ..] if is_request(word) => fail BadLine.bad_arguments
     else => fail BadLine.unknown_request
   }
 }
 
-fn is_request(word: Str) -> Bool { word is "PING" | "OPEN" | "NEXT" | "ACK" }
+fn is_request(word: Str) -> Bool { word is "PING" | "OPEN" | "NEXT" | "ACK" | "MEASURE" }
 
 fn parse_name(word: Str) -> Name { Name.of(word) else fail BadLine.bad_arguments }
 
 fn parse_ticket(word: Str) -> Ticket {
   Ticket(word.parse_digits(10) else fail BadLine.bad_arguments)
+}
+
+fn parse_length(word: Str) -> Length {
+  millimeters = Millimeters.read(word) else fail BadLine.bad_arguments
+  Length.of(millimeters) else fail BadLine.bad_arguments
 }

@@ -1,12 +1,17 @@
 // Words the lines that the server sends about a beam. Each has a keyword, the beam's name and some
 // `key=value` fields for the station, and may end with " : " and words for its operator.
-import ./beam { Beam, Refusal, Step }
-import ./job
+import ./beam { Beam, MadeFlip, Refusal, Step }
+import ./job { DatumFlip, Millimeters }
 import ./name { Name }
 
 pub fn opened(name: Name, beam: Beam) -> Text { "OPENED {name} {progress(beam)}" }
 
 pub fn recorded(name: Name, beam: Beam) -> Text { "OK {name} {progress(beam)}" }
+
+pub fn measured(name: Name, beam: Beam) -> Text {
+  made = beam.unconfirmed_flip() else return "CONFIRMED {name}"
+  "HELD {name} {describe_missing(made)}"
+}
 
 pub fn finished(name: Name) -> Text { "FINISHED {name}" }
 
@@ -17,6 +22,8 @@ pub fn refused(name: Name, refusal: Refusal) -> Text {
     :not_open => "not-open : send OPEN first"
     :busy(station) => "busy station={station} : another station has this beam open"
     :outstanding(step) => "outstanding {identify(step)} : that operation isn't acknowledged yet"
+    :unconfirmed(made) => describe_missing(made)
+    :wrong_flip => "wrong-flip : that ticket isn't a datum flip that was just made"
     :already_done => "already-done : that ticket's operation was already recorded as done"
     :stale_ticket => "stale-ticket : that ticket isn't outstanding"
   }
@@ -36,9 +43,25 @@ fn describe_step(step: Step) -> Text {
   operation = match step.operation {
     :cut(cut) => "op=cut datum={cut.datum} at={millimeters(cut.at_mm)} : {cut.instruction}"
     :flip(flip) => "op=flip : {flip.instruction}"
+    :datum_flip(flip) => "op=datum_flip {describe_target(flip)} : {flip.instruction}"
   }
 
   "{identify(step)} {operation}"
 }
 
-fn millimeters(length: job.Millimeters) -> Text { length.text().without_trailing_zeros() }
+fn describe_missing(made: MadeFlip) -> Text {
+  flip = made.flip
+  fields = "ticket={made.ticket} step={made.number} {describe_target(flip)}"
+  needed = "the flip at step {made.number} needs a measurement within "
+    + "{millimeters(flip.tolerance_mm)} mm of {millimeters(flip.expect_mm)}"
+
+  reading = made.reading else return "unmeasured {fields} : {needed}"
+  "out-of-tolerance {fields} measured={millimeters(reading)} : {needed}"
+}
+
+fn describe_target(flip: DatumFlip) -> Text {
+  tolerance = millimeters(flip.tolerance_mm)
+  "datum={flip.datum} expect={millimeters(flip.expect_mm)} tolerance={tolerance}"
+}
+
+fn millimeters(length: Millimeters) -> Text { length.text().without_trailing_zeros() }
