@@ -10,8 +10,13 @@ import ./session { Session }
 pub type Ticket = distinct Int
 
 pub type Phase =
-  | idle         // No operation is outstanding.
-  | outstanding  // The holder has been sent the next operation, under the last ticket.
+  | idle                     // No operation is outstanding.
+  | outstanding              // The holder has been sent the next operation, under the last ticket.
+  | in_doubt(dropped: Name)  // A station dropped with it, and the holder has been asked about it.
+  | spoiled                  // It ruined the beam.
+
+// What a station says became of an operation.
+pub type Outcome = done | untouched | partial | spoiled
 
 // The record of an operation that has been carried out. Only a datum flip gets a reading.
 pub data Done { ticket: Ticket, reading: Length? = none }
@@ -21,13 +26,14 @@ pub type Beam {
   pub readonly done: List<Done> = [],  // One for each of the job's first operations.
   pub readonly phase: Phase = :idle,
   pub readonly last_ticket: Ticket = 0,
-  pub readonly holder: Session? = none,  // The last session to open it, which may have ended.
+  pub readonly is_next_begun: Bool = false,  // The next operation was reported partly done.
+  pub readonly holder: Session? = none,      // The last session to open it, which may have ended.
 }
 
 pub Beam is store.Row
 
 // An operation as it was released. Steps are numbered from 1.
-pub data Step { ticket: Ticket, number: Int, operation: Operation }
+pub data Step { ticket: Ticket, number: Int, operation: Operation, is_begun: Bool }
 
 // A datum flip that has been made, with its latest reading.
 pub data MadeFlip { ticket: Ticket, number: Int, flip: DatumFlip, reading: Length? }
@@ -38,6 +44,8 @@ pub type Refusal =
   | not_open
   | busy(station: Name)
   | outstanding(Step)
+  | in_doubt(Step)
+  | spoiled
   | unconfirmed(MadeFlip)
   | wrong_flip
   | already_done
@@ -45,10 +53,12 @@ pub type Refusal =
 
 pub fn Beam.new(take job: Job) -> Beam { Beam { job } }
 
-// Makes `session` the one that works on this beam.
+// Makes `session` the one that works on this beam. Nothing has to be saved when a station drops,
+// since the drop is found here, before anyone else can do anything with the beam.
 pub fn Beam.open(edit self, session: Session, is_holder_connected: Bool) fails Refusal {
   if @holder is some(holder) and holder != session {
-    if is_holder_connected or @phase is :outstanding { fail Refusal.busy(holder.station) }
+    if is_holder_connected { fail Refusal.busy(holder.station) }
+    if @phase is :outstanding { @phase = :in_doubt(holder.station) }
   }
 
   @holder = session
@@ -69,8 +79,31 @@ pub fn Beam.release(edit self, session: Session) -> Step? fails Refusal {
 pub fn Beam.acknowledge(edit self, session: Session, ticket: Ticket) fails Refusal {
   @check_holder(session)
   @check_ticket(ticket)
-  @done.push(Done { ticket })
-  @phase = :idle
+
+  // This may be an old message that was sent again, so it can't stand in for an answer.
+  if @phase is :in_doubt(_) { fail Refusal.in_doubt(@current_step()) }
+  @settle(:done)
+}
+
+// Answers the question about a dropped operation. A station may also report on its own, as when its
+// saw jams.
+pub fn Beam.report(edit self, session: Session, ticket: Ticket, outcome: Outcome) fails Refusal {
+  @check_holder(session)
+  @check_ticket(ticket)
+  @settle(outcome)
+}
+
+fn Beam.settle(edit self, outcome: Outcome) {
+  match outcome {
+    :done => {
+      @done.push(Done { ticket: @last_ticket })
+      @is_next_begun = false
+    }
+    :partial => @is_next_begun = true
+    :untouched | :spoiled => {}
+  }
+
+  @phase = if outcome is :spoiled { :spoiled } else { :idle }
 }
 
 // Records a reading for the flip that was made under `ticket`. It replaces any earlier one, so a
@@ -95,8 +128,20 @@ fn Beam.flip_just_made(self) -> MadeFlip? {
   MadeFlip { ticket: done.ticket, number: @done.size, flip, reading: done.reading }
 }
 
+// Returns the latest release, if it hasn't been settled.
+pub fn Beam.unsettled_step(self) -> Step? {
+  if @is_unsettled() { @current_step() } else { none }
+}
+
+fn Beam.is_unsettled(self) -> Bool { @phase is :outstanding | :in_doubt(_) }
+
 fn Beam.current_step(self) -> Step {
-  Step { ticket: @last_ticket, number: @done.size + 1, operation: @job.operations[@done.size] }
+  Step {
+    ticket: @last_ticket,
+    number: @done.size + 1,
+    operation: @job.operations[@done.size],
+    is_begun: @is_next_begun,
+  }
 }
 
 fn Beam.check_holder(self, session: Session) fails Refusal {
@@ -107,12 +152,14 @@ fn Beam.check_idle(self) fails Refusal {
   match @phase {
     :idle => {}
     :outstanding => fail Refusal.outstanding(@current_step())
+    :in_doubt(_) => fail Refusal.in_doubt(@current_step())
+    :spoiled => fail Refusal.spoiled
   }
 }
 
 // Only the latest release can be settled, and only once.
 fn Beam.check_ticket(self, ticket: Ticket) fails Refusal {
-  if ticket == @last_ticket and @phase is :outstanding { return }
+  if ticket == @last_ticket and @is_unsettled() { return }
   if @done.any(done => done.ticket == ticket) { fail Refusal.already_done }
   fail Refusal.stale_ticket
 }

@@ -107,3 +107,65 @@ test "a reading counts only for its own flip, once that's made, and from the bea
   expect beam.measure(second, 2, 3600) fails :not_open
   expect beam.release(first) fails :unconfirmed(MadeFlip { ticket: 2, reading: none, .. })
 }
+
+// ## Drops
+
+// Returns a beam that `second` has open, after `first` dropped during its first operation.
+fn after_drop(operations: List<Operation>) -> Beam {
+  var beam = opened(operations)
+  _ = beam.release(first)
+  beam.open(second, false)
+  beam
+}
+
+test "after a drop, only a report on that ticket lets the beam go on" {
+  var beam = after_drop([cut, cut])
+  expect beam.acknowledge(first, 1) fails :not_open
+  expect beam.acknowledge(second, 1) fails :in_doubt(_)
+  expect beam.report(second, 2, :done) fails :stale_ticket
+  expect beam.release(second) fails :in_doubt(Step { ticket: 1, .. })
+
+  beam.report(second, 1, :done)
+  expect beam.report(second, 1, each(Outcome.all)) fails :already_done
+  expect beam.release(second)?.number == 2
+}
+
+test "the question outlasts a second drop, and still names the station that had the cut" {
+  var beam = after_drop([cut])
+  beam.open(Session { station: "saw-3", id: "third" }, false)
+  expect beam.phase == :in_doubt("saw-1")
+}
+
+test "an operation that wasn't finished is released again, under a new ticket" {
+  var beam = after_drop([cut, cut])
+  outcome = each(Outcome.untouched, Outcome.partial)
+  beam.report(second, 1, outcome)
+  expect beam.acknowledge(second, 1) fails :stale_ticket
+  expect beam.release(second)
+    == Step { ticket: 2, number: 1, operation: cut, is_begun: outcome is :partial }
+  expect beam.acknowledge(second, 1) fails :stale_ticket
+}
+
+test "a partial cut stays marked as begun until it's done" {
+  var beam = after_drop([cut, cut])
+  beam.report(second, 1, :partial)
+  _ = beam.release(second)
+  beam.report(second, 2, :untouched)
+  expect beam.release(second)?.is_begun == true
+  beam.acknowledge(second, 3)
+  expect beam.release(second)?.is_begun == false
+}
+
+test "a flip that's reported done still has to be measured" {
+  var beam = after_drop([turn, cut])
+  beam.report(second, 1, :done)
+  expect beam.release(second) fails :unconfirmed(_)
+}
+
+test "a spoiled beam is never released again" {
+  var beam = after_drop([cut, cut])
+  beam.report(second, 1, :spoiled)
+  expect beam.report(second, 1, :untouched) fails :stale_ticket
+  beam.open(first, false)
+  expect beam.release(first) fails :spoiled
+}

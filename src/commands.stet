@@ -36,5 +36,9 @@ pub fn work(edit state: State, session: Session, name: Name, action: Action) -> 
       beam.measure(session, ticket, reading)
       replies.measured(name, beam)
     }
+    :report(ticket, outcome) => {
+      beam.report(session, ticket, outcome)
+      replies.recorded(name, beam)
+    }
   }
 }

@@ -1,6 +1,8 @@
 // These tests run the real main on a simulated network, disk and clock.
 import tasks
-import server/scenarios { power_loss, send_sigterm, start, wait, write_bytes, write_file }
+import server/scenarios {
+  close, kill, power_loss, send_sigterm, start, wait, write_bytes, write_bytes_until, write_file,
+}
 
 with scenarios
 
@@ -254,5 +256,110 @@ test "neither a power cut nor another station gets past an unmeasured flip" {
     sign_in("b", "saw-2")
     expect send("b", "OPEN post") == "OPENED post done=1 total=2"
     expect send("b", "NEXT post") == "REFUSED post unmeasured {post_flip} : {post_needs}"
+  })
+}
+
+// ## Drops
+
+const brace_cut = "step=1 op=cut datum=end-a at=100 : shoulder"
+
+// Has saw-1 sign in on this connection and start the brace's first cut.
+fn start_cutting(connection: Str) {
+  sign_in(connection, "saw-1")
+  expect send(connection, "OPEN brace") == "OPENED brace done=0 total=3"
+  expect send(connection, "NEXT brace") == "STEP brace ticket=1 {brace_cut}"
+}
+
+type Drop = hang_up | silence | bad_line | crash | power_cut | shutdown
+
+test "however a station drops mid-cut, the server asks what happened before it releases more" {
+  with_server(() => {
+    start_cutting("a")
+    drop = each(Drop.all)
+    match drop {
+      :hang_up => close("a")
+      :silence => wait(11m)
+      :bad_line => _ = send("a", "???")
+      :crash => kill()
+      :power_cut => power_loss()
+      :shutdown => send_sigterm()
+    }
+
+    if drop is :crash | :power_cut | :shutdown { start([]) }
+    sign_in("b", each("saw-1", "saw-2"))
+    converse(
+      "b",
+      """
+        ACK brace 1
+          REFUSED brace not-open : send OPEN first
+        OPEN brace
+          ASK brace dropped=saw-1 ticket=1 {brace_cut}
+        NEXT brace
+          REFUSED brace in-doubt ticket=1 step=1 : REPORT what happened to that operation
+        ACK brace 1
+          REFUSED brace in-doubt ticket=1 step=1 : REPORT what happened to that operation
+        REPORT brace 1 done
+          OK brace done=1 total=3
+        NEXT brace
+          STEP brace ticket=2 step=2 op=flip : roll it over
+        """,
+    )
+  })
+}
+
+test "a station that's still connected keeps its cut, until it signs in again itself" {
+  with_server(() => {
+    start_cutting("old")
+    sign_in("other", "saw-2")
+    expect send("other", "OPEN brace")
+      == "REFUSED brace busy station=saw-1 : another station has this beam open"
+    expect send("other", "REPORT brace 1 untouched") == "REFUSED brace not-open : send OPEN first"
+
+    sign_in("new", "saw-1")
+    converse(
+      "new",
+      """
+        OPEN brace
+          ASK brace dropped=saw-1 ticket=1 {brace_cut}
+        REPORT brace 1 maybe
+          ERROR bad-arguments : an argument is missing, extra or malformed
+        REPORT brace 1 partial
+          OK brace done=0 total=3
+        NEXT brace
+          STEP brace ticket=2 step=1 begun=yes op=cut datum=end-a at=100 : shoulder
+        ACK brace 1
+          REFUSED brace stale-ticket : that ticket isn't outstanding
+        REPORT brace 2 spoiled
+          OK brace done=0 total=3
+        NEXT brace
+          REFUSED brace spoiled : this beam was reported spoiled
+        """,
+    )
+  })
+}
+
+test "an acknowledgment that races a reconnection counts before the question or not at all" {
+  with_server(() => {
+    start_cutting("old")
+    (acknowledged, opened) = simulate(
+      only: [],
+      () => tasks.all(
+        () => send("old", "ACK brace 1"),
+        () => write_bytes_until(
+          "new",
+          "HELLO saw-1 {token("saw-1")}\nOPEN brace\n",
+          10s,
+          reply => reply.bytes().contains("brace"),
+        )
+          .bytes()
+          .utf8_lossy(),
+      ),
+    )
+
+    if acknowledged.starts_with("OK") {
+      expect opened == "WELCOME saw-1\nOPENED brace done=1 total=3\n"
+    } else {
+      expect opened == "WELCOME saw-1\nASK brace dropped=saw-1 ticket=1 {brace_cut}\n"
+    }
   })
 }

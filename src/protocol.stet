@@ -1,5 +1,5 @@
 // Parses the lines that a station sends. README.md describes them.
-import ./beam { Ticket }
+import ./beam { Outcome, Ticket }
 import ./job { Length, Millimeters }
 import ./name { Name }
 
@@ -8,7 +8,7 @@ pub data Hello { station: Name, token: Text }
 pub type Request = ping | open(beam: Name) | work(beam: Name, Action)
 
 // What a station can do with a beam that it has open.
-pub type Action = next | acknowledge(Ticket) | measure(Ticket, Length)
+pub type Action = next | acknowledge(Ticket) | measure(Ticket, Length) | report(Ticket, Outcome)
 
 pub type BadLine = unknown_request | bad_arguments
 
@@ -26,12 +26,16 @@ pub fn parse(line: [u8]) -> Request fails BadLine {
     ["ACK", beam, ticket] => :work(parse_name(beam), :acknowledge(parse_ticket(ticket)))
     ["MEASURE", beam, ticket, reading] =>
       :work(parse_name(beam), :measure(parse_ticket(ticket), parse_length(reading)))
+    ["REPORT", beam, ticket, outcome] =>
+      :work(parse_name(beam), :report(parse_ticket(ticket), parse_outcome(outcome)))
     [word, ..] if is_request(word) => fail BadLine.bad_arguments
     else => fail BadLine.unknown_request
   }
 }
 
-fn is_request(word: Str) -> Bool { word is "PING" | "OPEN" | "NEXT" | "ACK" | "MEASURE" }
+fn is_request(word: Str) -> Bool {
+  word is "PING" | "OPEN" | "NEXT" | "ACK" | "MEASURE" | "REPORT"
+}
 
 fn parse_name(word: Str) -> Name { Name.of(word) else fail BadLine.bad_arguments }
 
@@ -43,3 +47,5 @@ fn parse_length(word: Str) -> Length {
   millimeters = Millimeters.read(word) else fail BadLine.bad_arguments
   Length.of(millimeters) else fail BadLine.bad_arguments
 }
+
+fn parse_outcome(word: Str) -> Outcome { Outcome.from_name(word) else fail BadLine.bad_arguments }

@@ -4,7 +4,13 @@ import ./beam { Beam, MadeFlip, Refusal, Step }
 import ./job { DatumFlip, Millimeters }
 import ./name { Name }
 
-pub fn opened(name: Name, beam: Beam) -> Text { "OPENED {name} {progress(beam)}" }
+pub fn opened(name: Name, beam: Beam) -> Text {
+  if beam.phase is :in_doubt(station) and beam.unsettled_step() is some(step) {
+    return "ASK {name} dropped={station} {describe_step(step)}"
+  }
+
+  "OPENED {name} {progress(beam)}"
+}
 
 pub fn recorded(name: Name, beam: Beam) -> Text { "OK {name} {progress(beam)}" }
 
@@ -22,6 +28,8 @@ pub fn refused(name: Name, refusal: Refusal) -> Text {
     :not_open => "not-open : send OPEN first"
     :busy(station) => "busy station={station} : another station has this beam open"
     :outstanding(step) => "outstanding {identify(step)} : that operation isn't acknowledged yet"
+    :in_doubt(step) => "in-doubt {identify(step)} : REPORT what happened to that operation"
+    :spoiled => "spoiled : this beam was reported spoiled"
     :unconfirmed(made) => describe_missing(made)
     :wrong_flip => "wrong-flip : that ticket isn't a datum flip that was just made"
     :already_done => "already-done : that ticket's operation was already recorded as done"
@@ -46,7 +54,7 @@ fn describe_step(step: Step) -> Text {
     :datum_flip(flip) => "op=datum_flip {describe_target(flip)} : {flip.instruction}"
   }
 
-  "{identify(step)} {operation}"
+  "{identify(step)} {if step.is_begun { "begun=yes " } else { "" }}{operation}"
 }
 
 fn describe_missing(made: MadeFlip) -> Text {
