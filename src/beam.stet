@@ -64,6 +64,13 @@ pub fn Beam.open(edit self, session: Session, is_holder_connected: Bool) fails R
   @holder = session
 }
 
+// Lets another station open the beam. One that can't answer the question may pass it on this way.
+pub fn Beam.close(edit self, session: Session) fails Refusal {
+  @check_holder(session)
+  if @phase is :outstanding { fail Refusal.outstanding(@current_step()) }
+  @holder = none
+}
+
 // Releases the next operation, or returns none if the beam is finished.
 pub fn Beam.release(edit self, session: Session) -> Step? fails Refusal {
   @check_holder(session)

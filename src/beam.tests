@@ -169,3 +169,10 @@ test "a spoiled beam is never released again" {
   beam.open(first, false)
   expect beam.release(first) fails :spoiled
 }
+
+test "closing a beam passes its question on" {
+  var beam = after_drop([cut])
+  beam.close(second)
+  beam.open(first, false)
+  expect beam.release(first) fails :in_doubt(_)
+}

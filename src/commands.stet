@@ -24,6 +24,10 @@ pub fn work(edit state: State, session: Session, name: Name, action: Action) -> 
 
   edit beam = state.beams.get_to_edit(name) else fail Refusal.not_open
   match action {
+    :close => {
+      beam.close(session)
+      replies.closed(name)
+    }
     :next => {
       step = beam.release(session) else return replies.finished(name)
       replies.released(name, step)

@@ -194,6 +194,28 @@ test "when stations reach for a beam at once, only one is given its first cut" {
   })
 }
 
+test "a station can hand a beam over between steps, but not during one" {
+  with_server(() => {
+    start_cutting("a")
+    sign_in("b", "saw-2")
+    expect send("b", "CLOSE brace") == "REFUSED brace not-open : send OPEN first"
+    converse(
+      "a",
+      """
+        CLOSE brace
+          REFUSED brace outstanding ticket=1 step=1 : that operation isn't acknowledged yet
+        ACK brace 1
+          OK brace done=1 total=3
+        CLOSE brace
+          CLOSED brace
+        NEXT brace
+          REFUSED brace not-open : send OPEN first
+        """,
+    )
+    expect send("b", "OPEN brace") == "OPENED brace done=1 total=3"
+  })
+}
+
 test "a beam's progress survives a power cut" {
   with_server(() => {
     sign_in("a", "saw-1")

@@ -8,7 +8,12 @@ pub data Hello { station: Name, token: Text }
 pub type Request = ping | open(beam: Name) | work(beam: Name, Action)
 
 // What a station can do with a beam that it has open.
-pub type Action = next | acknowledge(Ticket) | measure(Ticket, Length) | report(Ticket, Outcome)
+pub type Action =
+  | close
+  | next
+  | acknowledge(Ticket)
+  | measure(Ticket, Length)
+  | report(Ticket, Outcome)
 
 pub type BadLine = unknown_request | bad_arguments
 
@@ -22,6 +27,7 @@ pub fn parse(line: [u8]) -> Request fails BadLine {
   match text.words().list() {
     ["PING"] => :ping
     ["OPEN", beam] => :open(parse_name(beam))
+    ["CLOSE", beam] => :work(parse_name(beam), :close)
     ["NEXT", beam] => :work(parse_name(beam), :next)
     ["ACK", beam, ticket] => :work(parse_name(beam), :acknowledge(parse_ticket(ticket)))
     ["MEASURE", beam, ticket, reading] =>
@@ -34,7 +40,7 @@ pub fn parse(line: [u8]) -> Request fails BadLine {
 }
 
 fn is_request(word: Str) -> Bool {
-  word is "PING" | "OPEN" | "NEXT" | "ACK" | "MEASURE" | "REPORT"
+  word is "PING" | "OPEN" | "CLOSE" | "NEXT" | "ACK" | "MEASURE" | "REPORT"
 }
 
 fn parse_name(word: Str) -> Name { Name.of(word) else fail BadLine.bad_arguments }

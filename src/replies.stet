@@ -12,6 +12,8 @@ pub fn opened(name: Name, beam: Beam) -> Text {
   "OPENED {name} {progress(beam)}"
 }
 
+pub fn closed(name: Name) -> Text { "CLOSED {name}" }
+
 pub fn recorded(name: Name, beam: Beam) -> Text { "OK {name} {progress(beam)}" }
 
 pub fn measured(name: Name, beam: Beam) -> Text {
