@@ -43,6 +43,7 @@ pub fn MadeFlip.is_confirmed(self) -> Bool { @reading is some(reading) and @flip
 pub type Refusal =
   | not_open
   | busy(station: Name)
+  | job_changed
   | outstanding(Step)
   | in_doubt(Step)
   | spoiled
@@ -62,6 +63,14 @@ pub fn Beam.open(edit self, session: Session, is_holder_connected: Bool) fails R
   }
 
   @holder = session
+}
+
+// Takes the shop's latest version of the job. Once work has started, a different one is refused:
+// it may not match what's been cut, and carrying on would ignore the shop's correction.
+pub fn Beam.use_job(edit self, job: Job) fails Refusal {
+  if job == @job { return }
+  if @last_ticket != 0 { fail Refusal.job_changed }
+  @job = job
 }
 
 // Lets another station open the beam. One that can't answer the question may pass it on this way.

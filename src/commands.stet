@@ -14,6 +14,7 @@ pub fn open(edit state: State, session: Session, name: Name, job: Job) -> Text f
 
   var beam = state.beams.get(name) else Beam(job)
   beam.open(session, beam.holder is some(holder) and state.is_connected(holder))
+  beam.use_job(job)
   reply = replies.opened(name, beam)
   state.beams.put(name, beam)
   reply

@@ -177,6 +177,29 @@ test "a job that's missing or broken is refused, and the shop can supply it with
   })
 }
 
+test "the shop can correct a job until its first release, and after that an edit stops the beam" {
+  with_server(() => {
+    sign_in("a", "saw-1")
+    expect send("a", "OPEN brace") == "OPENED brace done=0 total=3"
+    corrected = brace.replace("100", "110")
+    write_file("jobs/brace.json", corrected)
+    expect send("a", "OPEN brace") == "OPENED brace done=0 total=3"
+    expect send("a", "NEXT brace")
+      == "STEP brace ticket=1 step=1 op=cut datum=end-a at=110 : shoulder"
+    expect send("a", "ACK brace 1") == "OK brace done=1 total=3"
+
+    close("a")
+    sign_in("b", "saw-2")
+    write_file("jobs/brace.json", brace)
+    expect send("b", "OPEN brace")
+      == "REFUSED brace job-changed : the job file has changed since work on this beam began"
+    expect send("b", "NEXT brace") == "REFUSED brace not-open : send OPEN first"
+
+    write_file("jobs/brace.json", corrected + "\n\n")
+    expect send("b", "OPEN brace") == "OPENED brace done=1 total=3"
+  })
+}
+
 test "when stations reach for a beam at once, only one is given its first cut" {
   with_server(() => {
     stations = ["saw-1", "saw-2", "saw-3"]

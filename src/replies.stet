@@ -29,6 +29,7 @@ pub fn refused(name: Name, refusal: Refusal) -> Text {
   reason = match refusal {
     :not_open => "not-open : send OPEN first"
     :busy(station) => "busy station={station} : another station has this beam open"
+    :job_changed => "job-changed : the job file has changed since work on this beam began"
     :outstanding(step) => "outstanding {identify(step)} : that operation isn't acknowledged yet"
     :in_doubt(step) => "in-doubt {identify(step)} : REPORT what happened to that operation"
     :spoiled => "spoiled : this beam was reported spoiled"
