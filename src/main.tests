@@ -1,7 +1,8 @@
 // These tests run the real main on a simulated network, disk and clock.
 import tasks
 import server/scenarios {
-  close, kill, power_loss, send_sigterm, start, wait, write_bytes, write_bytes_until, write_file,
+  close, kill, power_loss, send_sigterm, set_disk_fault, start, wait, write_bytes,
+  write_bytes_until, write_file,
 }
 
 with scenarios
@@ -406,5 +407,62 @@ test "an acknowledgment that races a reconnection counts before the question or 
     } else {
       expect opened == "WELCOME saw-1\nASK brace dropped=saw-1 ticket=1 {brace_cut}\n"
     }
+  })
+}
+
+// ## Faults
+
+// This runs many times, each with a different fault inside `simulate`: a crash, a power cut, a full
+// disk or a failed sync, at each write and sync in turn.
+test "whatever fails, a cut that was sent is asked about, and one that was recorded stays done" {
+  with_server(() => {
+    sign_in("a", "saw-1")
+    expect send("a", "OPEN brace") == "OPENED brace done=0 total=3"
+    (was_sent, was_recorded) = simulate(() => {
+      if not send("a", "NEXT brace").starts_with("STEP") { return (false, false) }
+      (true, send("a", "ACK brace 1").starts_with("OK"))
+    })
+
+    power_loss()
+    start([])
+    sign_in("b", "saw-2")
+    reply = send("b", "OPEN brace")
+    is_asked = reply == "ASK brace dropped=saw-1 ticket=1 {brace_cut}"
+    is_done = reply == "OPENED brace done=1 total=3"
+    is_fresh = reply == "OPENED brace done=0 total=3"
+    expect if was_recorded {
+      is_done
+    } else {
+      is_asked or if was_sent { is_done } else { is_fresh }
+    }
+  })
+}
+
+test "whatever fails, a bad reading that was answered still holds the beam" {
+  with_server(() => {
+    sign_in("a", "saw-1")
+    for line in ["OPEN post", "NEXT post", "ACK post 1"] { _ = send("a", line) }
+    expect send("a", "MEASURE post 1 3600") == "CONFIRMED post"
+    was_held = simulate(() => send("a", "MEASURE post 1 3590").starts_with("HELD"))
+
+    sign_in("b", "saw-1")
+    expect send("b", "OPEN post") == "OPENED post done=1 total=2"
+    reply = send("b", "NEXT post")
+    is_held = reply == "REFUSED post out-of-tolerance {post_flip} measured=3590 : {post_needs}"
+    expect is_held or (not was_held and reply.starts_with("STEP post ticket=2 step=2"))
+  })
+}
+
+test "a cut that can't be saved isn't sent, and the beam is free once there's room" {
+  with_server(() => {
+    sign_in("a", "saw-1")
+    expect send("a", "OPEN brace") == "OPENED brace done=0 total=3"
+    set_disk_fault(:full)
+    expect send("a", "NEXT brace") == "BYE save-failed : the request may or may not have been saved"
+
+    set_disk_fault(:ok)
+    sign_in("b", "saw-2")
+    expect send("b", "OPEN brace") == "OPENED brace done=0 total=3"
+    expect send("b", "NEXT brace") == "STEP brace ticket=1 {brace_cut}"
   })
 }
