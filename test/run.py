@@ -1,0 +1,85 @@
+#!/usr/bin/env python3
+"""Runs the built server on real sockets: the largest job, a busy shop, and a kill mid-cut."""
+import json
+import os
+import socket
+import subprocess
+from concurrent.futures import ThreadPoolExecutor
+
+PORT = int(os.environ["PORT"])
+STATIONS = [f"saw-{n}" for n in range(50)]
+
+
+def token(station):
+    return f"the-secret-token-of-{station}"
+
+
+def start_server():
+    server = subprocess.Popen(
+        [os.environ["PROGRAM"], "--listen", f"127.0.0.1:{PORT}", "--jobs", "jobs"],
+        env={**os.environ, "STATIONS": ",".join(f"{name}:{token(name)}" for name in STATIONS)},
+        stdout=subprocess.PIPE,
+    )
+    assert server.stdout.readline().startswith(b"listening"), "the server didn't start"
+    return server
+
+
+class Station:
+    def __init__(self, name):
+        self.stream = socket.create_connection(("127.0.0.1", PORT), timeout=60).makefile("rw")
+        self.expect(f"HELLO {name} {token(name)}", f"WELCOME {name}")
+
+    def expect(self, request, start_of_reply):
+        print(request, file=self.stream, flush=True)
+        reply = self.stream.readline()
+        assert reply.startswith(start_of_reply), f"{request} got {reply!r}"
+
+
+def write_job(beam, steps):
+    """Odd steps are datum flips and even ones are cuts, all with the longest texts allowed."""
+    common = {"datum": "d" * 64, "instruction": "i" * 200}
+    flip = {"op": "datum_flip", "expect_mm": 1000000, "tolerance_mm": 0.5, **common}
+    cut = {"op": "cut", "at_mm": -1000000, **common}
+    text = json.dumps({"datum": "start", "operations": [flip, cut] * (steps // 2)})
+    with open(f"jobs/{beam}.json", "w") as file:
+        file.write(text.ljust(1 << 20))
+
+
+def work_through(name, beam, steps):
+    write_job(beam, steps)
+    station = Station(name)
+    station.expect(f"OPEN {beam}", f"OPENED {beam} done=0 total={steps}\n")
+    for step in range(1, steps + 1):
+        station.expect(f"NEXT {beam}", f"STEP {beam} ticket={step} step={step} ")
+        station.expect(f"ACK {beam} {step}", f"OK {beam} done={step} ")
+        if step % 2 == 1:
+            station.expect(f"NEXT {beam}", f"REFUSED {beam} unmeasured ticket={step} ")
+            station.expect(f"MEASURE {beam} {step} 999999.5", f"CONFIRMED {beam}\n")
+    station.expect(f"NEXT {beam}", f"FINISHED {beam}\n")
+
+
+os.mkdir("jobs")
+server = start_server()
+try:
+    work_through("saw-0", "b" * 64, 1000)
+    with ThreadPoolExecutor(len(STATIONS)) as pool:
+        list(pool.map(lambda name: work_through(name, f"beam-of-{name}", 10), STATIONS))
+
+    write_job("post", 2)
+    station = Station("saw-1")
+    station.expect("OPEN post", "OPENED post")
+    station.expect("NEXT post", "STEP post ticket=1 ")
+    server.kill()
+    server.wait()
+
+    server = start_server()
+    station = Station("saw-2")
+    station.expect("OPEN post", "ASK post dropped=saw-1 ticket=1 ")
+    station.expect("REPORT post 1 done", "OK post done=1 ")
+    station.expect("NEXT post", "REFUSED post unmeasured ")
+    station.expect(f"OPEN {'b' * 64}", f"OPENED {'b' * 64} done=1000 total=1000\n")
+
+    server.terminate()
+    assert server.wait(10) == 0, "the server didn't stop cleanly"
+finally:
+    server.kill()
