@@ -29,6 +29,56 @@ pub type Beam {
   pub readonly is_next_begun: Bool = false,  // The next operation was reported partly done.
   pub readonly holder: Session? = none,      // The last session to open it, which may have ended.
 }
+  claim @done.size <= @job.operations.size and @last_ticket >= 0
+  claim if @phase is not :idle { @done.size < @job.operations.size and @last_ticket > 0 }
+
+  // Each datum flip was confirmed before anything after it was done or is out at a saw.
+  claim every index in 0..@done.size {
+    if index < @done.size - 1 or @phase is not :idle {
+      is_cleared(@job.operations[index], @done[index])
+    }
+  }
+
+  // An outstanding operation always has a session that answers for it.
+  claim if @phase is :outstanding { @holder is not none }
+
+  // A ticket that has been used up is never the outstanding one.
+  claim every done in @done {
+    0 < done.ticket <= @last_ticket and (@phase is :idle or done.ticket != @last_ticket)
+  }
+
+  // Work that's done is never forgotten, and once work starts, the job stays as it is.
+  claim every method {
+    @done.size >= old @done.size
+      and @last_ticket >= old @last_ticket
+      and (old @last_ticket == 0 or @job == old @job)
+  }
+
+  // Nothing but a report or an acknowledgment settles a release or advances the beam.
+  claim every method except [acknowledge, report, settle] {
+    @done.size == old @done.size
+      and (old @phase is :idle or (@phase is not :idle and @last_ticket == old @last_ticket))
+  }
+
+  // Nothing but a measurement changes the record of what's done, so nothing else confirms a flip.
+  claim every method except [measure] { @done[..old @done.size] == old @done }
+
+  // Only a report answers the question about a drop.
+  claim every method except [report, settle] {
+    old @phase is not :in_doubt(_) or @phase == old @phase
+  }
+
+// Whether the beam may go on past an operation. Only claims use this, and it doesn't share the
+// code's arithmetic, so that one slip can't change both.
+spec fn is_cleared(operation: Operation, done: Done) -> Bool {
+  :datum_flip(flip) = operation else return true
+  reading = done.reading else return false
+  flip.expect_mm - flip.tolerance_mm <= reading <= flip.expect_mm + flip.tolerance_mm
+}
+
+spec fn Beam.is_all_cleared(self) -> Bool {
+  every index in 0..@done.size { is_cleared(@job.operations[index], @done[index]) }
+}
 
 pub Beam is store.Row
 
@@ -57,6 +107,13 @@ pub fn Beam.new(take job: Job) -> Beam { Beam { job } }
 // Makes `session` the one that works on this beam. Nothing has to be saved when a station drops,
 // since the drop is found here, before anyone else can do anything with the beam.
 pub fn Beam.open(edit self, session: Session, is_holder_connected: Bool) fails Refusal {
+  spec is_takeover = old @holder is not none and old @holder != session
+  claim fails == (is_takeover and is_holder_connected)
+  claim if fails { identical(self, old self) } else { @holder == session }
+
+  // An operation that was sent to one session is in doubt for any other.
+  claim if succeeds and is_takeover and old @phase is :outstanding { @phase is :in_doubt(_) }
+
   if @holder is some(holder) and holder != session {
     if is_holder_connected { fail Refusal.busy(holder.station) }
     if @phase is :outstanding { @phase = :in_doubt(holder.station) }
@@ -82,6 +139,29 @@ pub fn Beam.close(edit self, session: Session) fails Refusal {
 
 // Releases the next operation, or returns none if the beam is finished.
 pub fn Beam.release(edit self, session: Session) -> Step? fails Refusal {
+  // It goes ahead exactly when nothing is outstanding and every flip so far is confirmed.
+  spec is_free = old @holder == session and old @phase is :idle
+  claim succeeds == (is_free and (old self).is_all_cleared())
+  claim if fails { identical(self, old self) }
+
+  // If a flip is all that holds it, the refusal gives that flip and its latest reading.
+  claim if is_free and not (old self).is_all_cleared() {
+    fails :unconfirmed(made)
+      and made.number == @done.size
+      and @job.operations[@done.size - 1] == :datum_flip(made.flip)
+      and @done.last() == Done { ticket: made.ticket, reading: made.reading }
+  }
+
+  // What's released is the job's first operation that isn't done, under a new ticket.
+  claim if succeeds { (result is none) == (@done.size == @job.operations.size) }
+  claim if succeeds and result is some(step) {
+    step.operation == @job.operations[@done.size]
+      and step.number == @done.size + 1
+      and step.ticket == @last_ticket
+      and @last_ticket > old @last_ticket
+      and @phase is :outstanding
+  }
+
   @check_holder(session)
   @check_idle()
   if @unconfirmed_flip() is some(flip) { fail Refusal.unconfirmed(flip) }
@@ -93,6 +173,18 @@ pub fn Beam.release(edit self, session: Session) -> Step? fails Refusal {
 }
 
 pub fn Beam.acknowledge(edit self, session: Session, ticket: Ticket) fails Refusal {
+  claim succeeds
+    == (old @holder == session and old @phase is :outstanding and ticket == old @last_ticket)
+  claim if fails { identical(self, old self) }
+
+  // It records one operation, with no reading, so it can't confirm a flip.
+  claim if succeeds {
+    @done == old @done + [Done { ticket, reading: none }] and @phase is :idle
+  }
+
+  // No ticket advances the beam twice.
+  claim if (old @done).any(done => done.ticket == ticket) { fails }
+
   @check_holder(session)
   @check_ticket(ticket)
 
@@ -104,12 +196,25 @@ pub fn Beam.acknowledge(edit self, session: Session, ticket: Ticket) fails Refus
 // Answers the question about a dropped operation. A station may also report on its own, as when its
 // saw jams.
 pub fn Beam.report(edit self, session: Session, ticket: Ticket, outcome: Outcome) fails Refusal {
+  claim succeeds
+    == (old @holder == session
+      and old @phase is :outstanding | :in_doubt(_)
+      and ticket == old @last_ticket)
+  claim if fails { identical(self, old self) }
+  claim if succeeds and outcome is :done {
+    @done == old @done + [Done { ticket, reading: none }]
+  } else {
+    @done == old @done
+  }
+
   @check_holder(session)
   @check_ticket(ticket)
   @settle(outcome)
 }
 
 fn Beam.settle(edit self, outcome: Outcome) {
+  proved require @is_unsettled()
+
   match outcome {
     :done => {
       @done.push(Done { ticket: @last_ticket })
@@ -125,6 +230,21 @@ fn Beam.settle(edit self, outcome: Outcome) {
 // Records a reading for the flip that was made under `ticket`. It replaces any earlier one, so a
 // beam that has slipped since it was confirmed is held again.
 pub fn Beam.measure(edit self, session: Session, ticket: Ticket, reading: Length) fails Refusal {
+  claim succeeds
+    == (old @holder == session
+      and old @phase is :idle
+      and (old @done).last()?.ticket == ticket
+      and @job.operations[@done.size - 1] is :datum_flip(_))
+  claim if fails { identical(self, old self) }
+
+  // The reading goes to the operation that was done under that ticket, and to no other.
+  claim if succeeds { @done.last() == Done { ticket, reading } }
+
+  claim every index in 0..@done.size {
+    @done[index] == (old @done)[index]
+      or (index == @done.size - 1 and (old @done)[index].ticket == ticket)
+  }
+
   @check_holder(session)
   @check_idle()
   if @flip_just_made()?.ticket != ticket { fail Refusal.wrong_flip }
