@@ -18,7 +18,17 @@ pub const database = saved_state.Database<State>.new()
 pub fn State.new() -> State { State {} }
 
 pub State is saved_state.Stored {
-  fn rules(_before: State, _after: State, edit _tx: saved_state.Tx) {}
+  // This runs after every change, and nothing is saved if a rule is broken. A Beam's own claims
+  // can't stop its row from being removed or replaced, which would have the timber cut twice.
+  fn rules(before: State, after: State, edit tx: saved_state.Tx) {
+    is_progress_kept = after.beams.all_changes(before.beams, (_, old_beam, new_beam) => {
+      was = old_beam else return true
+      now = new_beam else return false
+      now.last_ticket >= was.last_ticket and now.done.size >= was.done.size
+    })
+
+    tx.guard_rule("a beam is never forgotten or set back", is_progress_kept)
+  }
 }
 
 // This replaces the station's earlier session, which may look alive long after its power failed.
