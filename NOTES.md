@@ -14,3 +14,13 @@
 4. A repeated or late acknowledgment never advances a beam.
 5. If a station drops mid-operation, nothing more is released for that beam until the server has asked what happened and been told.
 6. Whatever the server has told a station still holds after a crash or a power cut.
+
+## Other rules
+- A job file is read at each `OPEN`, and at no other time. So editing or removing it doesn't stop a station that already has the beam open.
+- A job can be corrected until its first operation is released. After that, `OPEN` is refused until the file describes the same job again. To change the rest of the work, or a wrong expected measurement, issue the remaining steps under a new name.
+- A beam's name can't be used for a second piece of timber. Its record is kept for good, even if its file is removed.
+- `NEXT` never sends an outstanding operation a second time, so a retry can't be taken for a new cut.
+- A flip can be measured only after it's acknowledged or reported done, and then any number of times.
+- A station may have several beams open at once.
+- A station that can't tell what happened leaves the question unanswered, and may `CLOSE` the beam. Whoever opens it next is asked.
+- A restart of the server counts as a drop of every station.

@@ -1,3 +1,94 @@
 # Joint Cut Release Station
 
-A TCP server that feeds each timber beam's operations to saw stations, one at a time.
+A TCP server that feeds each timber beam's operations to saw stations, one at a time. After a flip that changes the datum, it holds the beam until the flip is confirmed by measurement. If a station drops mid-cut, it asks what happened before it releases anything more.
+
+## Running it
+    stet build
+    STATIONS=saw-1:change-this-secret-token tmp/main --listen 127.0.0.1:9000 --jobs jobs
+
+`STATIONS` lists the stations as `name:token` pairs, with commas between them. Give each a random token of 16 bytes or more. Traffic isn't encrypted, so keep it on the shop's own network. Progress is saved in `data`, or the folder that `--data` names.
+
+Try it with `nc 127.0.0.1 9000`, and type the lines marked `>`:
+
+    > HELLO saw-1 change-this-secret-token
+    WELCOME saw-1
+    > OPEN post-1
+    OPENED post-1 done=0 total=5
+    > NEXT post-1
+    STEP post-1 ticket=1 step=1 op=cut datum=foot at=100 : tenon shoulder
+    > ACK post-1 1
+    OK post-1 done=1 total=5
+    > NEXT post-1
+    STEP post-1 ticket=2 step=2 op=datum_flip datum=head expect=3600 tolerance=1.5 : turn end for end, and measure head to shoulder
+    > ACK post-1 2
+    OK post-1 done=2 total=5
+    > NEXT post-1
+    REFUSED post-1 unmeasured ticket=2 step=2 datum=head expect=3600 tolerance=1.5 : the flip at step 2 needs a measurement within 1.5 mm of 3600
+    > MEASURE post-1 2 3600.8
+    CONFIRMED post-1
+    > NEXT post-1
+    STEP post-1 ticket=3 step=3 op=cut datum=head at=450 : brace mortise, 38 wide
+
+Now hang up in the middle of that cut, and connect again:
+
+    > HELLO saw-1 change-this-secret-token
+    WELCOME saw-1
+    > OPEN post-1
+    ASK post-1 dropped=saw-1 ticket=3 step=3 op=cut datum=head at=450 : brace mortise, 38 wide
+    > REPORT post-1 3 partial
+    OK post-1 done=2 total=5
+    > NEXT post-1
+    STEP post-1 ticket=4 step=3 begun=yes op=cut datum=head at=450 : brace mortise, 38 wide
+
+## Job files
+The shop puts a file named `BEAM.json` in the jobs folder for each piece of timber, at any time. [jobs/post-1.json](jobs/post-1.json) is an example. It has the `datum` that the beam starts on, and 1 to 1,000 `operations`. Each of those has an `op`, and an `instruction` of up to 200 bytes for the operator.
+
+| `op` | Other fields | |
+|-|-|-|
+| `cut` | `datum`, `at_mm` | `datum` has to be the one that the beam is on by then. |
+| `flip` | | It keeps the datum, and needs no measurement. |
+| `datum_flip` | `datum`, `expect_mm`, `tolerance_mm` | It changes the datum, and has to be measured. |
+
+Every field is required, and an unknown one is refused. Lengths are in millimeters, with up to three decimal places, and within 1,000,000 of zero. The names of beams, datums and stations are 1 to 64 of `a-z`, `0-9`, `-` and `_`. A file may be up to 1 MiB.
+
+## The protocol
+Each request is a line, and gets one line back. In a reply, what follows the first ` : ` is for the operator. Each release of an operation has a new *ticket*, which the station quotes when it speaks of that release.
+
+| Request | Reply | |
+|-|-|-|
+| `HELLO station token` | `WELCOME` | This comes first. It ends the station's earlier connection. |
+| `OPEN beam` | `OPENED` or `ASK` | Takes the beam for this connection. `ASK` gives the operation that a station dropped with, and needs a `REPORT`. |
+| `NEXT beam` | `STEP` or `FINISHED` | Releases the next operation. |
+| `ACK beam ticket` | `OK` | Says that it has been carried out. |
+| `MEASURE beam ticket mm` | `CONFIRMED` or `HELD` | Measures the datum flip that was just made under that ticket. A reading at the edge of the tolerance is within it. |
+| `REPORT beam ticket outcome` | `OK` | Says what became of an operation, after `ASK` or in place of `ACK`. |
+| `CLOSE beam` | `CLOSED` | Lets another station open the beam, as disconnecting also does. |
+| `PING` | `PONG` | Send it during a long cut, since ten silent minutes count as a drop. |
+
+The outcome `done` counts as an acknowledgment. After `untouched` or `partial`, the same step is released again, and after `partial` it's marked `begun=yes`. `spoiled` stops the beam for good.
+
+Any request about a beam may get `REFUSED beam code`, which changes nothing:
+
+| Code | Why |
+|-|-|
+| `unmeasured`, `out-of-tolerance` | A datum flip isn't confirmed. The reply gives its ticket, what's expected and any reading so far. |
+| `outstanding` | An operation hasn't been acknowledged. |
+| `in-doubt` | The question about a drop hasn't been answered. |
+| `already-done`, `stale-ticket`, `wrong-flip` | The ticket is a repeat, is out of date, or isn't the flip that can be measured. |
+| `not-open`, `busy` | This connection doesn't have the beam, or another one does. |
+| `no-job`, `bad-job`, `job-changed` | The job file is missing, is invalid, or has been edited since work began. |
+| `spoiled` | The beam was reported spoiled. |
+
+A malformed argument gets `ERROR bad-arguments`. `BYE code` ends the connection, and its code is `bad-request`, `bad-token`, `try-later`, `replaced`, `idle`, `full`, `stopping` or `save-failed`. After `BYE` or a lost reply, connect again and `OPEN` the beam, which says where it stands.
+
+## What's proved
+These hold for one beam's record, in src/beam.stet, whatever is asked of it and in any order.
+- An operation is released exactly when the connection that has the beam asks, a step remains, nothing is outstanding or in doubt, the beam isn't spoiled, and every datum flip so far has a reading within tolerance. If only a flip is in the way, the refusal holds that flip and its latest reading.
+- Only a measurement under a flip's own ticket gives it a reading. Acknowledging it, or reporting it done, never does.
+- What's released is the job's first operation that isn't done, under a new ticket. The count of those that are done never goes down.
+- An acknowledgment advances the beam by one step, and only if it's for the outstanding ticket and comes from the connection that has the beam. Any other changes nothing.
+- If another connection takes over a beam that has an operation outstanding, that operation is in doubt until it's reported on.
+
+That a saved beam is never removed or set back isn't proved, but is checked on every save.
+
+The rest is only tested. That includes reading job files and requests, the wording of replies (so that `ASK` is sent), signing in, noticing that a station has dropped, that each request reaches the right rule, and that what a station was told survives a crash, a power cut or a full disk.
