@@ -7,14 +7,14 @@ import server/auth_throttle
 import server/config
 import server/listener
 import server/rules
-import ./protocol
-import ./replies
-import ./session { Session }
-import ./state { database, State }
 import ./beam { Refusal }
 import ./commands
 import ./job
 import ./name { Name }
+import ./protocol
+import ./replies
+import ./session { Session }
+import ./state { database, State }
 
 const max_line_size = 1_024
 
