@@ -68,6 +68,14 @@ pub type Beam {
     old @phase is not :in_doubt(_) or @phase == old @phase
   }
 
+  // An outstanding operation never passes from one session to another.
+  claim every method {
+    old @phase is not :outstanding or @phase is not :outstanding or @holder == old @holder
+  }
+
+  // A spoiled beam stays spoiled.
+  claim every method { old @phase is not :spoiled or @phase is :spoiled }
+
 // Whether the beam may go on past an operation. Only claims use this, and it doesn't share the
 // code's arithmetic, so that one slip can't change both.
 spec fn is_cleared(operation: Operation, done: Done) -> Bool {
@@ -125,6 +133,9 @@ pub fn Beam.open(edit self, session: Session, is_holder_connected: Bool) fails R
 // Takes the shop's latest version of the job. Once work has started, a different one is refused:
 // it may not match what's been cut, and carrying on would ignore the shop's correction.
 pub fn Beam.use_job(edit self, job: Job) fails Refusal {
+  claim succeeds == (job == old @job or old @last_ticket == 0)
+  claim if fails { identical(self, old self) } else { @job == job }
+
   if job == @job { return }
   if @last_ticket != 0 { fail Refusal.job_changed }
   @job = job
@@ -132,6 +143,9 @@ pub fn Beam.use_job(edit self, job: Job) fails Refusal {
 
 // Lets another station open the beam. One that can't answer the question may pass it on this way.
 pub fn Beam.close(edit self, session: Session) fails Refusal {
+  claim succeeds == (old @holder == session and old @phase is not :outstanding)
+  claim if fails { identical(self, old self) } else { @holder is none }
+
   @check_holder(session)
   if @phase is :outstanding { fail Refusal.outstanding(@current_step()) }
   @holder = none
@@ -201,6 +215,10 @@ pub fn Beam.report(edit self, session: Session, ticket: Ticket, outcome: Outcome
       and old @phase is :outstanding | :in_doubt(_)
       and ticket == old @last_ticket)
   claim if fails { identical(self, old self) }
+  claim if succeeds {
+    if outcome is :spoiled { @phase is :spoiled } else { @phase is :idle }
+  }
+
   claim if succeeds and outcome is :done {
     @done == old @done + [Done { ticket, reading: none }]
   } else {
