@@ -1,7 +1,7 @@
 // One beam's progress through its job, and the rules for releasing its operations. Other modules
 // can't write its fields, and a method that refuses changes nothing.
 import server/store
-import ./job { DatumFlip, Job, Length, Operation }
+import ./job { datum_after, DatumFlip, Job, Length, Operation }
 import ./name { Name }
 import ./session { Session }
 
@@ -87,6 +87,9 @@ spec fn is_cleared(operation: Operation, done: Done) -> Bool {
 spec fn Beam.is_all_cleared(self) -> Bool {
   every index in 0..@done.size { is_cleared(@job.operations[index], @done[index]) }
 }
+
+// The datum that the flips which are done have left the beam on.
+pub spec fn Beam.datum(self) -> Name { datum_after(@job.datum, @job.operations[..@done.size]) }
 
 pub Beam is store.Row
 
@@ -174,6 +177,20 @@ pub fn Beam.release(edit self, session: Session) -> Step? fails Refusal {
       and step.ticket == @last_ticket
       and @last_ticket > old @last_ticket
       and @phase is :outstanding
+  }
+
+  // A cut is measured from the datum that the beam is on.
+  claim if succeeds and result is some(step) and step.operation is :cut(cut) {
+    cut.datum == @datum()
+  }
+
+  // No cut is measured from a new datum unless a flip to it has been made and measured.
+  claim if succeeds and result is some(step) and step.operation is :cut(cut) {
+    cut.datum == @job.datum or any index in 0..@done.size {
+      @job.operations[index] is :datum_flip(flip)
+        and flip.datum == cut.datum
+        and is_cleared(@job.operations[index], @done[index])
+    }
   }
 
   @check_holder(session)

@@ -11,7 +11,7 @@ const turn: Operation =
 
 // Returns a beam that `first` has open.
 fn opened(operations: List<Operation>) -> Beam {
-  var beam = Beam(Job { datum: "end-a", operations })
+  var beam = Beam(Job("end-a", operations))
   beam.open(first, false)
   beam
 }

@@ -156,7 +156,7 @@ fn session_of(station: Station, number: Int) -> Session {
 
 test "the commands agree with the model" (first: Kind, rest: List<Kind>, events: List<Event>) {
   kinds = [first] + rest
-  job = Job { datum: "a", operations: kinds.map(kind => operation_of(kind)) }
+  job = Job("a", kinds.map(kind => operation_of(kind)))
   var model = Model { kinds }, state = State.new(), numbers = [1, 1], is_up = [true, true]
   for station in Station.all { state.connect(session_of(station, 1)) }
 

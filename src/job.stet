@@ -1,4 +1,5 @@
 // A job is the list of operations that the shop wants done to one beam. README.md shows its file.
+import bytes { Bytes }
 import io
 import json { Json }
 import ./name { Name }
@@ -33,9 +34,35 @@ pub data DatumFlip {
 pub type Operation = cut(Cut) | flip(Flip) | datum_flip(DatumFlip)
 pub Operation is Json { tag = :member("op") }
 
+// What a job file holds, before it's checked.
+data JobFile { datum: Name, operations: List<Operation> }
+JobFile is Json
+
 // `datum` is the one that the beam starts on.
-pub data Job { datum: Name, operations: List<Operation> }
-pub Job is Json
+pub type Job { pub readonly datum: Name, pub readonly operations: List<Operation> }
+  // This means `cuts_from_its_datums`. It's tested on each saved job at startup, so it has to be
+  // worked out in one pass.
+  claim find_wrong_cut(@datum, @operations) is none
+
+pub Job is Bytes
+pub Job is Equal
+
+// The datum that a beam is on once these operations are done.
+pub spec fn datum_after(start: Name, operations: [Operation]) -> Name {
+  claim result == start or any index in 0..operations.size {
+    operations[index] is :datum_flip(flip) and flip.datum == result
+  }
+
+  last = operations.last() else return start
+  if last is :datum_flip(flip) { return flip.datum }
+  datum_after(start, operations[..operations.size - 1])
+}
+
+pub spec fn cuts_from_its_datums(start: Name, operations: [Operation]) -> Bool {
+  every index in 0..operations.size {
+    if operations[index] is :cut(cut) { cut.datum == datum_after(start, operations[..index]) }
+  }
+}
 
 pub fn DatumFlip.accepts(self, reading: Length) -> Bool {
   (reading - @expect_mm).abs() <= @tolerance_mm
@@ -55,24 +82,45 @@ pub fn load(folder: Path, beam: Name) -> Job? fails InvalidJob {
 
 fn parse(file: [u8]) -> Job fails InvalidJob {
   // A misspelled field is refused, since skipping it could drop something that the shop relies on.
-  job = json.decode_strict<Job>(file) catch e { fail InvalidJob { problem: "{e}" } }
-  if not (1 <= job.operations.size <= max_operations) {
+  contents = json.decode_strict<JobFile>(file) catch e { fail InvalidJob { problem: "{e}" } }
+  Job(contents.datum, contents.operations)
+}
+
+pub fn Job.new(take datum: Name, take operations: List<Operation>) -> Job fails InvalidJob {
+  claim succeeds == (1 <= operations.size <= 1_000 and cuts_from_its_datums(datum, operations))
+  claim if succeeds { result.datum == datum and result.operations == operations }
+
+  if not (1 <= operations.size <= max_operations) {
     fail InvalidJob { problem: "a job has 1 to {max_operations} operations" }
   }
 
-  check_datums(job)
-  job
-}
-
-// A cut from some other datum means that the job leaves out the flip that leads to it.
-fn check_datums(job: Job) {
-  var datum = job.datum
-  for index, operation in job.operations {
-    if operation is :datum_flip(flip) { datum = flip.datum }
-    if operation is :cut(cut) and cut.datum != datum {
-      fail InvalidJob {
-        problem: "step {index + 1} cuts from {cut.datum}, but the datum then is {datum}",
-      }
+  if find_wrong_cut(datum, operations) is some(wrong) {
+    fail InvalidJob {
+      problem: "step {wrong.step} cuts from {wrong.from}, but the datum then is {wrong.datum}",
     }
   }
+
+  Job { datum, operations }
+}
+
+data WrongCut { step: Int, from: Name, datum: Name }
+
+// A cut from some other datum means that the job leaves out the flip that leads to it.
+fn find_wrong_cut(start: Name, operations: [Operation]) -> WrongCut? {
+  claim (result is none) == cuts_from_its_datums(start, operations)
+
+  var datum = start
+  for index, operation in operations {
+    invariant datum == datum_after(start, operations[..index])
+    invariant every earlier in 0..index {
+      if operations[earlier] is :cut(cut) { cut.datum == datum_after(start, operations[..earlier]) }
+    }
+
+    if operation is :datum_flip(flip) { datum = flip.datum }
+    if operation is :cut(cut) and cut.datum != datum {
+      return WrongCut { step: index + 1, from: cut.datum, datum }
+    }
+  }
+
+  none
 }

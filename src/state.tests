@@ -4,7 +4,7 @@ import ./job { Flip, Job }
 const saw = Session { station: "saw-1", id: "first" }
 
 fn new_beam() -> Beam {
-  Beam(Job { datum: "end-a", operations: [:flip(Flip { instruction: "roll it over" })] })
+  Beam(Job("end-a", [:flip(Flip { instruction: "roll it over" })]))
 }
 
 fn started_beam() -> Beam {
