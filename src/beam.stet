@@ -73,6 +73,19 @@ pub type Beam {
     old @phase is not :outstanding or @phase is not :outstanding or @holder == old @holder
   }
 
+  // Only a report or an acknowledgment marks a step as begun, or takes the mark off.
+  claim every method except [acknowledge, report, settle] { @is_next_begun == old @is_next_begun }
+
+  // Only opening or closing the beam changes who has it.
+  claim every method except [open, close] { @holder == old @holder }
+
+  // Only a takeover raises a doubt, and the doubt names the station that was sent the operation.
+  claim every method {
+    if @phase is :in_doubt(dropped) and @phase != old @phase {
+      old @phase is :outstanding and (old @holder)?.station == dropped and @holder != old @holder
+    }
+  }
+
   // A spoiled beam stays spoiled.
   claim every method { old @phase is not :spoiled or @phase is :spoiled }
 
@@ -84,12 +97,41 @@ spec fn is_cleared(operation: Operation, done: Done) -> Bool {
   flip.expect_mm - flip.tolerance_mm <= reading <= flip.expect_mm + flip.tolerance_mm
 }
 
-spec fn Beam.is_all_cleared(self) -> Bool {
+pub spec fn Beam.is_all_cleared(self) -> Bool {
   every index in 0..@done.size { is_cleared(@job.operations[index], @done[index]) }
 }
 
 // The datum that the flips which are done have left the beam on.
 pub spec fn Beam.datum(self) -> Name { datum_after(@job.datum, @job.operations[..@done.size]) }
+
+// Whether `step` is the first operation that isn't done, under the latest ticket.
+pub spec fn Beam.is_latest(self, step: Step) -> Bool {
+  step.ticket == @last_ticket
+    and step.number == @done.size + 1
+    and @job.operations.get(@done.size) == step.operation
+    and step.is_begun == @is_next_begun
+}
+
+// Whether `made` is the last operation that was done, with its reading.
+pub spec fn Beam.is_last_done(self, made: MadeFlip) -> Bool {
+  made.number == @done.size
+    and @job.operations.get(@done.size - 1) == :datum_flip(made.flip)
+    and @done.last() == Done { ticket: made.ticket, reading: made.reading }
+}
+
+// Whether a refusal tells `session` the truth about this beam.
+pub spec fn Beam.explains(self, refusal: Refusal, session: Session) -> Bool {
+  match refusal {
+    :not_open => @holder != session
+    :busy(station) => @holder != session and @holder?.station == station
+    :job_changed => @last_ticket > 0
+    :outstanding(step) => @phase is :outstanding and @is_latest(step)
+    :in_doubt(step) => @phase is :in_doubt(_) and @is_latest(step)
+    :spoiled => @phase is :spoiled
+    :unconfirmed(made) => not @is_all_cleared() and @is_last_done(made)
+    :wrong_flip | :already_done | :stale_ticket => @holder == session
+  }
+}
 
 pub Beam is store.Row
 
@@ -113,7 +155,11 @@ pub type Refusal =
   | already_done
   | stale_ticket
 
-pub fn Beam.new(take job: Job) -> Beam { Beam { job } }
+pub fn Beam.new(take job: Job) -> Beam {
+  claim result.job == job and result.last_ticket == 0 and not result.is_next_begun
+
+  Beam { job }
+}
 
 // Makes `session` the one that works on this beam. Nothing has to be saved when a station drops,
 // since the drop is found here, before anyone else can do anything with the beam.
@@ -121,9 +167,14 @@ pub fn Beam.open(edit self, session: Session, is_holder_connected: Bool) fails R
   spec is_takeover = old @holder is not none and old @holder != session
   claim fails == (is_takeover and is_holder_connected)
   claim if fails { identical(self, old self) } else { @holder == session }
+  claim if fails refusal { refusal is :busy(_) and @explains(refusal, session) }
 
   // An operation that was sent to one session is in doubt for any other.
-  claim if succeeds and is_takeover and old @phase is :outstanding { @phase is :in_doubt(_) }
+  claim if succeeds and is_takeover and old @phase is :outstanding {
+    @phase is :in_doubt(_)
+  } else {
+    @phase == old @phase
+  }
 
   if @holder is some(holder) and holder != session {
     if is_holder_connected { fail Refusal.busy(holder.station) }
@@ -148,6 +199,7 @@ pub fn Beam.use_job(edit self, job: Job) fails Refusal {
 pub fn Beam.close(edit self, session: Session) fails Refusal {
   claim succeeds == (old @holder == session and old @phase is not :outstanding)
   claim if fails { identical(self, old self) } else { @holder is none }
+  claim if fails refusal { @explains(refusal, session) }
 
   @check_holder(session)
   if @phase is :outstanding { fail Refusal.outstanding(@current_step()) }
@@ -159,24 +211,19 @@ pub fn Beam.release(edit self, session: Session) -> Step? fails Refusal {
   // It goes ahead exactly when nothing is outstanding and every flip so far is confirmed.
   spec is_free = old @holder == session and old @phase is :idle
   claim succeeds == (is_free and (old self).is_all_cleared())
-  claim if fails { identical(self, old self) }
+  claim if fails refusal { identical(self, old self) and @explains(refusal, session) }
 
   // If a flip is all that holds it, the refusal gives that flip and its latest reading.
   claim if is_free and not (old self).is_all_cleared() {
-    fails :unconfirmed(made)
-      and made.number == @done.size
-      and @job.operations[@done.size - 1] == :datum_flip(made.flip)
-      and @done.last() == Done { ticket: made.ticket, reading: made.reading }
+    fails :unconfirmed(made) and @is_last_done(made)
   }
 
   // What's released is the job's first operation that isn't done, under a new ticket.
   claim if succeeds { (result is none) == (@done.size == @job.operations.size) }
   claim if succeeds and result is some(step) {
-    step.operation == @job.operations[@done.size]
-      and step.number == @done.size + 1
-      and step.ticket == @last_ticket
-      and @last_ticket > old @last_ticket
-      and @phase is :outstanding
+    @is_latest(step) and @last_ticket > old @last_ticket and @phase is :outstanding
+  } else {
+    identical(self, old self)
   }
 
   // A cut is measured from the datum that the beam is on.
@@ -206,11 +253,14 @@ pub fn Beam.release(edit self, session: Session) -> Step? fails Refusal {
 pub fn Beam.acknowledge(edit self, session: Session, ticket: Ticket) fails Refusal {
   claim succeeds
     == (old @holder == session and old @phase is :outstanding and ticket == old @last_ticket)
-  claim if fails { identical(self, old self) }
+  claim if fails refusal { identical(self, old self) and @explains(refusal, session) }
+
+  // A station is told that an operation was recorded only if it was.
+  claim if fails :already_done { @done.any(done => done.ticket == ticket) }
 
   // It records one operation, with no reading, so it can't confirm a flip.
   claim if succeeds {
-    @done == old @done + [Done { ticket, reading: none }] and @phase is :idle
+    @done == old @done + [Done { ticket, reading: none }] and @phase is :idle and not @is_next_begun
   }
 
   // No ticket advances the beam twice.
@@ -231,7 +281,8 @@ pub fn Beam.report(edit self, session: Session, ticket: Ticket, outcome: Outcome
     == (old @holder == session
       and old @phase is :outstanding | :in_doubt(_)
       and ticket == old @last_ticket)
-  claim if fails { identical(self, old self) }
+  claim if fails refusal { identical(self, old self) and @explains(refusal, session) }
+  claim if fails :already_done { @done.any(done => done.ticket == ticket) }
   claim if succeeds {
     if outcome is :spoiled { @phase is :spoiled } else { @phase is :idle }
   }
@@ -240,6 +291,11 @@ pub fn Beam.report(edit self, session: Session, ticket: Ticket, outcome: Outcome
     @done == old @done + [Done { ticket, reading: none }]
   } else {
     @done == old @done
+  }
+
+  // A step is marked as begun from when it's reported partial until it's done.
+  claim if succeeds {
+    @is_next_begun == (outcome is :partial or (old @is_next_begun and outcome is not :done))
   }
 
   @check_holder(session)
@@ -270,7 +326,7 @@ pub fn Beam.measure(edit self, session: Session, ticket: Ticket, reading: Length
       and old @phase is :idle
       and (old @done).last()?.ticket == ticket
       and @job.operations[@done.size - 1] is :datum_flip(_))
-  claim if fails { identical(self, old self) }
+  claim if fails refusal { identical(self, old self) and @explains(refusal, session) }
 
   // The reading goes to the operation that was done under that ticket, and to no other.
   claim if succeeds { @done.last() == Done { ticket, reading } }
