@@ -1,14 +1,58 @@
 // The requests that change a beam. Each edits a draft of the State and returns its reply, which is
 // sent only once that draft is on disk.
-import ./beam { Beam, Refusal }
+import ./beam { Beam, Done, Outcome, Refusal }
 import ./job { Job }
 import ./name { Name }
 import ./protocol { Action }
 import ./replies
 import ./session { Session }
 import ./state { State }
+import ./wording
 
 pub fn open(edit state: State, session: Session, name: Name, job: Job) -> Text fails Refusal {
+  spec before = (old state).beams.row(name)
+  claim state.changes_only(old state, name)
+  claim if fails { state.beams.row(name) == before }
+
+  // It's busy exactly when another connection has it, and that one is still connected.
+  spec is_live = (old state).is_live(session)
+  spec is_busy =
+    before?.holder is some(holder) and holder != session and (old state).is_live(holder)
+  claim (fails :busy(_)) == (is_live and is_busy)
+  claim if fails :busy(station) { before?.holder?.station == station }
+
+  // Nothing else stops a connected station, except a job that was edited after work began.
+  spec is_edited = before is some(was) and was.last_ticket > 0 and was.job != job
+  claim succeeds == (is_live and not is_busy and not is_edited)
+
+  claim if succeeds {
+    state.beams.row(name) is some(now)
+      and now.holder == session
+      and now.job == job
+      and result.bytes == wording.opened_line(name, now)
+  }
+
+  // Opening a beam neither makes progress nor loses any.
+  claim if succeeds and state.beams.row(name) is some(now) {
+    if before is some(was) {
+      now.done == was.done
+        and now.last_ticket == was.last_ticket
+        and now.is_next_begun == was.is_next_begun
+        and if was.phase is :outstanding and was.holder is some(holder) and holder != session {
+          now.phase == :in_doubt(holder.station)
+        } else {
+          now.phase == was.phase
+        }
+    } else {
+      now.last_ticket == 0 and not now.is_next_begun
+    }
+  }
+
+  // Nobody is handed a beam that another connection left mid-cut without being asked about it.
+  claim if succeeds and before is some(was) and was.holder != session {
+    result.starts_with("ASK") == (was.phase is :outstanding | :in_doubt(_))
+  }
+
   // The station may have signed in again since this request was read.
   if not state.is_connected(session) { fail Refusal.not_open }
 
@@ -21,9 +65,53 @@ pub fn open(edit state: State, session: Session, name: Name, job: Job) -> Text f
 }
 
 pub fn work(edit state: State, session: Session, name: Name, action: Action) -> Text fails Refusal {
+  spec before = (old state).beams.row(name)
+  claim state.changes_only(old state, name)
+  claim if fails { state.beams.row(name) == before }
+
+  // A request is carried out exactly when it's in turn, and from the connection that has the beam.
+  claim succeeds
+    == ((old state).is_live(session)
+      and before is some(was)
+      and was.holder == session
+      and is_in_turn(was, action))
+
+  claim if succeeds {
+    before is some(was) and state.beams.row(name) is some(now) and is_effect_of(action, was, now)
+  }
+
+  // The reply describes the record that's saved.
+  claim if succeeds and state.beams.row(name) is some(now) {
+    match action {
+      :close => result == "CLOSED {name}"
+      :next => result.bytes == wording.next_line(name, now)
+      :acknowledge(_) | :report(_, _) => result.bytes == wording.ok_line(name, now)
+      :measure(_, _) => result.bytes == wording.measured_line(name, now)
+    }
+  }
+
+  claim if fails refusal and (old state).is_live(session) and before is some(was) {
+    was.explains(refusal, session)
+  }
+
+  // No station is told to go on while a flip is unmeasured, or another operation may be at a saw.
+  claim if succeeds and state.beams.row(name) is some(now) and before is some(was) {
+    if result.starts_with("STEP")
+        or result.starts_with("CONFIRMED")
+        or result.starts_with("FINISHED") {
+      now.is_all_cleared() and was.phase is :idle
+    }
+  }
+
   if not state.is_connected(session) { fail Refusal.not_open }
 
-  edit beam = state.beams.get_to_edit(name) else fail Refusal.not_open
+  var beam = state.beams.get(name) else fail Refusal.not_open
+  reply = carry_out(edit beam, session, name, action)
+  state.beams.put(name, beam)
+  reply
+}
+
+fn carry_out(edit beam: Beam, session: Session, name: Name, action: Action) -> Text fails Refusal {
   match action {
     :close => {
       beam.close(session)
@@ -46,4 +134,48 @@ pub fn work(edit state: State, session: Session, name: Name, action: Action) -> 
       replies.recorded(name, beam)
     }
   }
+}
+
+// Whether the connection that has a beam may ask for this now.
+spec fn is_in_turn(beam: Beam, action: Action) -> Bool {
+  match action {
+    :close => beam.phase is not :outstanding
+    :next => beam.phase is :idle and beam.is_all_cleared()
+    :acknowledge(ticket) => beam.phase is :outstanding and ticket == beam.last_ticket
+    :report(ticket, _) => beam.phase is :outstanding | :in_doubt(_) and ticket == beam.last_ticket
+    :measure(ticket, _) => beam.phase is :idle
+      and beam.done.last()?.ticket == ticket
+      and beam.job.operations.get(beam.done.size - 1) is some(:datum_flip(_))
+  }
+}
+
+// Whether `now` is `was` with just this request carried out.
+spec fn is_effect_of(action: Action, was: Beam, now: Beam) -> Bool {
+  is_release = action is :next and was.done.size < was.job.operations.size
+  outcome: Outcome? = match action {
+    :acknowledge(_) => :done
+    :report(_, reported) => reported
+    :close | :next | :measure(_, _) => none
+  }
+
+  is_phase_right = match outcome {
+    some(:spoiled) => now.phase is :spoiled
+    some(_) => now.phase is :idle
+    none => if is_release { now.phase is :outstanding } else { now.phase == was.phase }
+  }
+
+  is_done_right = if action is :measure(ticket, reading) {
+    was.done.size > 0 and now.done == was.done[..was.done.size - 1] + [Done { ticket, reading }]
+  } else if outcome == :done {
+    now.done == was.done + [Done { ticket: was.last_ticket, reading: none }]
+  } else {
+    now.done == was.done
+  }
+
+  is_phase_right
+    and is_done_right
+    and now.job == was.job
+    and now.last_ticket == was.last_ticket + (if is_release { 1 } else { 0 })
+    and now.is_next_begun == (outcome == :partial or (was.is_next_begun and outcome != :done))
+    and if action is :close { now.holder is none } else { now.holder == was.holder }
 }

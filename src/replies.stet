@@ -75,4 +75,4 @@ fn describe_target(flip: DatumFlip) -> Text {
   "datum={flip.datum} expect={millimeters(flip.expect_mm)} tolerance={tolerance}"
 }
 
-fn millimeters(length: Millimeters) -> Text { length.text().without_trailing_zeros() }
+pub fn millimeters(length: Millimeters) -> Text { length.text().without_trailing_zeros() }

@@ -41,3 +41,13 @@ pub fn State.disconnect(edit self, session: Session) {
 pub fn State.is_connected(self, session: Session) -> Bool {
   @sessions.get(session.station) == session
 }
+
+// Whether this is its station's current session. Only claims use this.
+pub spec fn State.is_live(self, session: Session) -> Bool {
+  @sessions.row(session.station) == session
+}
+
+// Whether the only difference from `before` is in the beam that has this name.
+pub spec fn State.changes_only(self, before: State, name: Name) -> Bool {
+  @beams.differs_only_at(before.beams, name) and identical(@sessions, before.sessions)
+}

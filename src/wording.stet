@@ -1,0 +1,60 @@
+// What README.md says that a station is told, worked out from a beam's record. Only claims use
+// this. It's kept apart from replies.stet, so that one slip can't change both.
+import ./beam { Beam }
+import ./job { DatumFlip, Operation }
+import ./name { Name }
+import ./replies { millimeters }
+
+// The answer to OPEN.
+pub spec fn opened_line(name: Name, beam: Beam) -> [u8] {
+  if beam.phase is :in_doubt(dropped) { return "ASK {name} dropped={dropped} " + latest_step(beam) }
+  "OPENED {name} done={beam.done.size} total={beam.job.operations.size}"
+}
+
+// The answer to NEXT.
+pub spec fn next_line(name: Name, beam: Beam) -> [u8] {
+  if beam.done.size == beam.job.operations.size { return "FINISHED {name}" }
+  "STEP {name} " + latest_step(beam)
+}
+
+// The answer to ACK or REPORT.
+pub spec fn ok_line(name: Name, beam: Beam) -> [u8] {
+  "OK {name} done={beam.done.size} total={beam.job.operations.size}"
+}
+
+// The answer to MEASURE.
+pub spec fn measured_line(name: Name, beam: Beam) -> [u8] {
+  if beam.is_all_cleared() { "CONFIRMED {name}" } else { "HELD {name} " + what_is_missing(beam) }
+}
+
+// What the flip that was just made still needs.
+pub spec fn what_is_missing(beam: Beam) -> [u8] {
+  done = beam.done.last() else return []
+  some(:datum_flip(flip)) = beam.job.operations.get(beam.done.size - 1) else return []
+  fields = "ticket={done.ticket} step={beam.done.size} " + target(flip)
+  words = " : the flip at step {beam.done.size} needs a measurement within "
+    + "{millimeters(flip.tolerance_mm)} mm of {millimeters(flip.expect_mm)}"
+
+  reading = done.reading else return "unmeasured " + fields + words
+  "out-of-tolerance " + fields + " measured={millimeters(reading)}" + words
+}
+
+spec fn latest_step(beam: Beam) -> [u8] {
+  operation = beam.job.operations.get(beam.done.size) else return []
+  "ticket={beam.last_ticket} step={beam.done.size + 1} "
+    + (if beam.is_next_begun { "begun=yes " } else { "" })
+    + described(operation)
+}
+
+spec fn described(operation: Operation) -> [u8] {
+  match operation {
+    :cut(cut) => "op=cut datum={cut.datum} at={millimeters(cut.at_mm)} : {cut.instruction}"
+    :flip(flip) => "op=flip : {flip.instruction}"
+    :datum_flip(flip) => "op=datum_flip " + target(flip) + " : {flip.instruction}"
+  }
+}
+
+spec fn target(flip: DatumFlip) -> [u8] {
+  "datum={flip.datum} expect={millimeters(flip.expect_mm)}"
+    + " tolerance={millimeters(flip.tolerance_mm)}"
+}
