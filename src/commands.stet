@@ -94,6 +94,13 @@ pub fn work(edit state: State, session: Session, name: Name, action: Action) -> 
     was.explains(refusal, session)
   }
 
+  // When a flip is all that's in the way, the refusal is about that flip.
+  claim if action is :next and (old state).is_live(session) and before is some(was) {
+    if was.holder == session and was.phase is :idle and not was.is_all_cleared() {
+      fails :unconfirmed(_)
+    }
+  }
+
   // No station is told to go on while a flip is unmeasured, or another operation may be at a saw.
   claim if succeeds and state.beams.row(name) is some(now) and before is some(was) {
     if result.starts_with("STEP")

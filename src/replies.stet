@@ -3,6 +3,7 @@
 import ./beam { Beam, MadeFlip, Refusal, Step }
 import ./job { DatumFlip, Millimeters }
 import ./name { Name }
+import ./wording
 
 pub fn opened(name: Name, beam: Beam) -> Text {
   if beam.phase is :in_doubt(station) and beam.unsettled_step() is some(step) {
@@ -26,6 +27,18 @@ pub fn finished(name: Name) -> Text { "FINISHED {name}" }
 pub fn released(name: Name, step: Step) -> Text { "STEP {name} {describe_step(step)}" }
 
 pub fn refused(name: Name, refusal: Refusal) -> Text {
+  claim result.starts_with("REFUSED {name} ")
+  claim if refusal is :busy(station) {
+    result.starts_with("REFUSED {name} busy station={station} ")
+  }
+
+  // A beam that's held by a flip is refused with what's missing.
+  claim every beam: Beam {
+    if refusal is :unconfirmed(made) and beam.is_last_done(made) {
+      result.bytes == "REFUSED {name} " + wording.what_is_missing(beam)
+    }
+  }
+
   reason = match refusal {
     :not_open => "not-open : send OPEN first"
     :busy(station) => "busy station={station} : another station has this beam open"
@@ -75,4 +88,5 @@ fn describe_target(flip: DatumFlip) -> Text {
   "datum={flip.datum} expect={millimeters(flip.expect_mm)} tolerance={tolerance}"
 }
 
+// The claims about replies share this with the code, so only its tests would notice a slip in it.
 pub fn millimeters(length: Millimeters) -> Text { length.text().without_trailing_zeros() }

@@ -32,9 +32,21 @@ pub State is saved_state.Stored {
 }
 
 // This replaces the station's earlier session, which may look alive long after its power failed.
-pub fn State.connect(edit self, session: Session) { @sessions.put(session.station, session) }
+pub fn State.connect(edit self, session: Session) {
+  claim every other: Session {
+    @is_live(other)
+      == (other == session or (other.station != session.station and (old self).is_live(other)))
+  }
+
+  @sessions.put(session.station, session)
+}
 
 pub fn State.disconnect(edit self, session: Session) {
+  // It ends no other session, even a later one of the same station.
+  claim every other: Session {
+    @is_live(other) == (other != session and (old self).is_live(other))
+  }
+
   if @is_connected(session) { @sessions.remove(session.station) }
 }
 
