@@ -2,6 +2,7 @@
 import server/saved_state
 import server/store
 import ./beam { Beam }
+import ./changes
 import ./name { Name }
 import ./session { Session }
 
@@ -18,17 +19,23 @@ pub const database = saved_state.Database<State>.new()
 pub fn State.new() -> State { State {} }
 
 pub State is saved_state.Stored {
-  // This runs after every change, and nothing is saved if a rule is broken. A Beam's own claims
-  // can't stop its row from being removed or replaced, which would have the timber cut twice.
+  // This runs after every change, and nothing is saved if it's broken. It's also proved for every
+  // change that the program can make. A Beam's own claims can't stop its row from being removed,
+  // or replaced by another, which would have the timber cut twice.
   fn rules(before: State, after: State, edit tx: saved_state.Tx) {
-    is_progress_kept = after.beams.all_changes(before.beams, (_, old_beam, new_beam) => {
-      was = old_beam else return true
-      now = new_beam else return false
-      now.last_ticket >= was.last_ticket and now.done.size >= was.done.size
+    // The checks share one pass, since each pass compares the whole of an edited beam's job.
+    is_fair = after.beams.all_changes(before.beams, (_, was, now) => {
+      changes.find_fault(was, now, before.is_held(was)) is none
     })
 
-    tx.guard_rule("a beam is never forgotten or set back", is_progress_kept)
+    kept_fair = tx.keeps_rule("a beam changes only as changes.stet allows", is_fair)
+    proved require kept_fair
   }
+}
+
+// Whether a station that's still connected has this beam open.
+fn State.is_held(self, beam: Beam?) -> Bool {
+  beam?.holder is some(holder) and @is_connected(holder)
 }
 
 // This replaces the station's earlier session, which may look alive long after its power failed.

@@ -1,41 +1,131 @@
-// These tests break the rule in `State.rules` on purpose, which the commands never do.
-import ./job { Flip, Job }
+// These tests break the rules in `State.rules` on purpose, which the commands never do. A Beam's
+// fields can't be written from here, so each swaps a row for one that has a different history.
+import ./beam { Outcome }
+import ./job { Cut, DatumFlip, Job, Length, Operation }
 
-const saw = Session { station: "saw-1", id: "first" }
+const east = Session { station: "east", id: "first" }
+const west = Session { station: "west", id: "second" }
 
-fn new_beam() -> Beam {
-  Beam(Job("end-a", [:flip(Flip { instruction: "roll it over" })]))
-}
+const cut: Operation = :cut(Cut { datum: "a", at_mm: 150, instruction: "shoulder" })
 
-fn started_beam() -> Beam {
-  var beam = new_beam()
-  beam.open(saw, false)
-  _ = beam.release(saw)
+const turn: Operation =
+  :datum_flip(DatumFlip { datum: "a", expect_mm: 3600, tolerance_mm: 1, instruction: "turn" })
+
+type Move = next | report(Outcome) | measure(Length) | open(Session) | close
+
+// Returns a beam that `east` opened, after these moves by whoever had it.
+fn beam_after(moves: [Move], operations: [Operation] = [turn, cut, cut]) -> Beam {
+  var beam = Beam(Job("a", operations))
+  beam.open(east, false)
+  for move in moves {
+    holder = beam.holder else east
+    match move {
+      :next => _ = beam.release(holder)
+      :report(outcome) => beam.report(holder, beam.last_ticket, outcome)
+      :measure(reading) => beam.measure(holder, beam.done[0].ticket, reading)
+      :open(session) => beam.open(session, false)
+      :close => beam.close(holder)
+    }
+  }
+
   beam
 }
 
-fn finished_beam() -> Beam {
-  var beam = started_beam()
-  beam.acknowledge(saw, 1)
-  beam
-}
-
-fn is_allowed(from: Beam?, to: Beam?) -> Bool {
+// Returns why the store would refuse this change to a row, if it would.
+fn fault_in(from: Beam?, to: Beam?, connected: [Session] = [east, west]) -> changes.Fault? {
   var before = State.new(), tx = saved_state.fake_tx("", Moment.epoch())
+  for session in connected { before.connect(session) }
   if from is some(beam) { before.beams.put("post", beam) }
   var after = copy before
   if to is some(beam) { after.beams.put("post", beam) } else { after.beams.remove("post") }
   saved_state.run_rules(before, after, edit tx)
-  tx.broken_rule is none
+  fault = changes.find_fault(from, to, before.is_held(from))
+  expect (tx.broken_rule is none) == (fault is none)
+  fault
 }
 
-test "a beam can be added and can advance" {
-  expect is_allowed(none, new_beam())
-  expect is_allowed(started_beam(), finished_beam())
+fn fault_between(from: [Move], to: [Move], connected: [Session] = [east, west]) -> changes.Fault? {
+  fault_in(beam_after(from), beam_after(to), connected)
 }
 
-test "a beam can't be forgotten or set back" {
-  expect not is_allowed(finished_beam(), none)
-  expect not is_allowed(finished_beam(), started_beam())
-  expect not is_allowed(started_beam(), new_beam())
+const flipped: List<Move> = [:next, :report(:done)]
+const dropped: List<Move> = [:next, :open(west)]
+
+test "a beam can be added and can advance, one request at a time" {
+  moves: List<Move> = dropped
+    + [:report(:partial), :next, :report(:done), :measure(0), :measure(3600), :close]
+    + [:open(east), :next, :report(:untouched), :next, :report(:spoiled)]
+  expect fault_in(none, beam_after([])) is none
+  for count, move in moves {
+    connected: List<Session> = if move is :open(session) { [session] } else { [east, west] }
+    expect fault_between(moves[..count], moves[..count + 1], connected) is none
+  }
+}
+
+test "a beam can't be forgotten, set back, or added with a history" {
+  expect fault_in(beam_after(flipped), none) == :forgotten
+  expect fault_in(none, beam_after([:next])) == :added_with_history
+
+  expect fault_between(flipped, [:next]) == :set_back
+  expect fault_between([:next], []) == :set_back
+  expect fault_between(flipped, [:next, :report(:untouched)] + flipped) == :set_back
+}
+
+test "a job can be swapped only before its first release" {
+  expect fault_in(beam_after([]), beam_after([], [cut])) is none
+  expect fault_in(beam_after(flipped), beam_after(flipped, [cut, cut, cut])) == :job_swapped
+}
+
+test "a spoiled beam can't be revived" {
+  revived = each<List<Move>>([:next], [:next, :report(:untouched)], flipped)
+  expect fault_between([:next, :report(:spoiled)], revived) == :revived
+}
+
+test "a beam can't be taken from a station that's connected" {
+  expect fault_between([], [:open(west)]) == :taken_from_holder
+  expect fault_between([], [:open(west)], [west]) is none
+}
+
+test "a doubt can't be cleared, except by the connection that was asked" {
+  answer: List<Move> = [:report(each(Outcome.all))]
+  expect fault_between(dropped, dropped + answer) is none
+  expect fault_between(dropped, dropped + answer, [east]) == :not_holders_work
+  expect fault_between(dropped, dropped + [:open(east)] + answer, [east]) == :not_holders_work
+  expect fault_between(dropped + [:close], dropped + answer) == :not_holders_work
+}
+
+test "a doubt can't be passed over, made up or blamed on another station" {
+  expect fault_between([:next], [:open(west), :next], [west]) == :wrong_doubt
+  expect fault_between([:next], dropped + [:report(:untouched)], [west]) == :not_holders_work
+  expect fault_between([:next], dropped + [:open(east)]) == :wrong_doubt
+  expect fault_between(dropped, [:open(west), :next, :open(east), :open(west)]) == :wrong_doubt
+  expect fault_between(dropped, [:open(west), :next]) == :released_out_of_turn
+}
+
+test "an operation can't be released over another, or done without being released" {
+  expect fault_between([:next], [:next, :report(:untouched), :next]) == :released_out_of_turn
+  expect fault_between([:next, :report(:untouched)], [:next]) == :released_out_of_turn
+  expect fault_between([], flipped) == :released_out_of_turn
+  expect fault_between([:next, :report(:untouched)], flipped) == :advanced_out_of_turn
+}
+
+test "a flip can't be given a reading, except by its connected holder between operations" {
+  measured = flipped + [:measure(3600)]
+  expect fault_between(flipped, measured) is none
+  expect fault_between(flipped, measured, [west]) == :not_holders_work
+  expect fault_between(flipped, measured + [:open(west)], [west]) == :not_holders_work
+  expect fault_between([:next], measured) == :advanced_out_of_turn
+  expect fault_between(flipped, measured + [:next]) == :released_out_of_turn
+
+  expect fault_between(measured, flipped) == :measured_out_of_turn
+  later = each<List<Move>>([:next], [:next, :report(:done)])
+  expect fault_between(measured + later, flipped + [:measure(3601)] + later)
+    == :measured_out_of_turn
+}
+
+test "the mark on a begun step can't be lost or made up" {
+  partial: List<Move> = [:next, :report(:partial)]
+  untouched: List<Move> = [:next, :report(:untouched)]
+  expect fault_between(partial, untouched) == :wrong_begun_mark
+  expect fault_between(untouched, partial) == :wrong_begun_mark
 }

@@ -1,0 +1,109 @@
+// How one save may change a beam's row. These checks read only the record's fields and call none of
+// its methods, so a slip in one of those can't be in here too. They can't see the request.
+import ./beam { Beam, Done }
+
+pub type Fault =
+  | forgotten
+  | added_with_history
+  | set_back
+  | job_swapped
+  | revived
+  | taken_from_holder
+  | not_holders_work
+  | wrong_doubt
+  | released_out_of_turn
+  | advanced_out_of_turn
+  | measured_out_of_turn
+  | wrong_begun_mark
+
+// Returns the first thing that's wrong with this change, if anything is. `is_held` says that a
+// station which is still connected had the beam open before it.
+pub fn find_fault(old_row: Beam?, new_row: Beam?, is_held: Bool) -> Fault? {
+  now = new_row else return :forgotten
+  was = old_row else return if is_unstarted(now) { none } else { :added_with_history }
+  if not keeps_progress(was, now) { return :set_back }
+  if was.last_ticket > 0 and now.job != was.job { return :job_swapped }
+  if was.phase is :spoiled and not (now.phase is :spoiled and is_same_work(was, now)) {
+    return :revived
+  }
+
+  is_same_holder = now.holder == was.holder
+  if is_held and not is_same_holder and now.holder is not none { return :taken_from_holder }
+  if is_work(was, now) and not (is_held and is_same_holder) { return :not_holders_work }
+  if not doubts_only_drops(was, now) { return :wrong_doubt }
+  if not releases_in_turn(was, now) { return :released_out_of_turn }
+  if not advances_in_turn(was, now) { return :advanced_out_of_turn }
+  if not measures_in_turn(was, now) { return :measured_out_of_turn }
+  if not keeps_begun_mark(was, now) { return :wrong_begun_mark }
+  none
+}
+
+fn is_unstarted(now: Beam) -> Bool { now.last_ticket == 0 and not now.is_next_begun }
+
+fn keeps_progress(was: Beam, now: Beam) -> Bool {
+  now.last_ticket >= was.last_ticket
+    and now.done.size >= was.done.size
+    and every index in 0..was.done.size { now.done[index].ticket == was.done[index].ticket }
+}
+
+// Releasing, measuring and settling are work, even when what's settled is a doubt.
+fn is_work(was: Beam, now: Beam) -> Bool {
+  not is_same_work(was, now) or (now.phase != was.phase and not is_doubt_raised(was, now))
+}
+
+// An outstanding operation is put in doubt when it changes hands, and at no other time.
+fn doubts_only_drops(was: Beam, now: Beam) -> Bool {
+  if was.phase is :outstanding and now.holder != was.holder { return is_doubt_raised(was, now) }
+  now.phase is not :in_doubt(_) or now.phase == was.phase
+}
+
+fn releases_in_turn(was: Beam, now: Beam) -> Bool {
+  if now.last_ticket == was.last_ticket {
+    return now.phase == was.phase or (is_unsettled(was) and now.phase is not :outstanding)
+  }
+
+  was.phase is :idle
+    and now.phase is :outstanding
+    and now.last_ticket - 1 == was.last_ticket
+    and now.done == was.done
+}
+
+fn advances_in_turn(was: Beam, now: Beam) -> Bool {
+  now.done.size == was.done.size
+    or (is_settled(was, now)
+      and now.done.size == was.done.size + 1
+      and now.done.last() == Done { ticket: was.last_ticket, reading: none })
+}
+
+// Only the flip that was just made can get a reading, and only between operations. A reading is
+// never erased.
+fn measures_in_turn(was: Beam, now: Beam) -> Bool {
+  is_between_operations = was.phase is :idle and now.phase is :idle
+
+  every index, done in was.done {
+    now.done.get(index)?.reading == done.reading
+      or (is_between_operations
+        and index == was.done.size - 1
+        and was.job.operations[index] is :datum_flip(_)
+        and now.done.get(index)?.reading is not none)
+  }
+}
+
+fn keeps_begun_mark(was: Beam, now: Beam) -> Bool {
+  if now.done.size > was.done.size { return not now.is_next_begun }
+  now.is_next_begun == was.is_next_begun or (now.is_next_begun and is_settled(was, now))
+}
+
+fn is_same_work(was: Beam, now: Beam) -> Bool {
+  now.last_ticket == was.last_ticket
+    and now.done == was.done
+    and now.is_next_begun == was.is_next_begun
+}
+
+fn is_unsettled(beam: Beam) -> Bool { beam.phase is :outstanding | :in_doubt(_) }
+
+fn is_settled(was: Beam, now: Beam) -> Bool { is_unsettled(was) and now.phase is :idle }
+
+fn is_doubt_raised(was: Beam, now: Beam) -> Bool {
+  was.phase is :outstanding and now.phase is :in_doubt(dropped) and was.holder?.station == dropped
+}
