@@ -60,7 +60,7 @@ pub fn open(edit state: State, session: Session, name: Name, job: Job) -> Text f
   beam.open(session, beam.holder is some(holder) and state.is_connected(holder))
   beam.use_job(job)
   reply = replies.opened(name, beam)
-  state.beams.put(name, beam)
+  state.put_beam(name, beam)
   reply
 }
 
@@ -114,7 +114,7 @@ pub fn work(edit state: State, session: Session, name: Name, action: Action) -> 
 
   var beam = state.beams.get(name) else fail Refusal.not_open
   reply = carry_out(edit beam, session, name, action)
-  state.beams.put(name, beam)
+  state.put_beam(name, beam)
   reply
 }
 

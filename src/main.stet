@@ -10,8 +10,21 @@ import tasks
 import server/config
 import server/listener
 import server/saved_state
+import ./beam
+import ./commands
 import ./state { database }
 import ./talk
+
+// The rule on saves can't see the request. These make sure that a beam changes only when a station
+// asks, so that the server never reports, measures or acknowledges on a station's behalf.
+claim never uses state.State.put_beam except [commands.open, commands.work]
+claim never uses beam.Beam.acknowledge except [commands.work]
+claim never uses beam.Beam.measure except [commands.work]
+claim never uses beam.Beam.report except [commands.work]
+claim never uses commands.open except [talk.respond]
+claim never uses commands.work except [talk.respond]
+claim never uses talk.respond except [talk.serve_session]
+claim never uses talk.serve_session except [talk.handle_connection]
 
 data Options is cli.Cli {
   listen: net.Address,  // where stations connect

@@ -23,6 +23,21 @@ pub fn parse_hello(line: [u8]) -> Hello? {
 }
 
 pub fn parse(line: [u8]) -> Request fails BadLine {
+  // An action is what its line says, so only MEASURE gives a reading, and only REPORT an outcome.
+  claim if succeeds and result is :work(name, action) {
+    words = line.word_list()
+    words.get(1) == name.bytes and match action {
+      :close => words[0] == "CLOSE"
+      :next => words[0] == "NEXT"
+      :acknowledge(ticket) => words[0] == "ACK" and is_ticket(words[2], ticket)
+      :measure(ticket, reading) => words[0] == "MEASURE"
+        and is_ticket(words[2], ticket)
+        and Millimeters.read(words[3]) == reading
+      :report(ticket, outcome) =>
+        words[0] == "REPORT" and is_ticket(words[2], ticket) and words[3] == outcome.name
+    }
+  }
+
   text = line.utf8() else fail BadLine.unknown_request
   match text.words().list() {
     ["PING"] => :ping
@@ -38,6 +53,8 @@ pub fn parse(line: [u8]) -> Request fails BadLine {
     else => fail BadLine.unknown_request
   }
 }
+
+spec fn is_ticket(word: [u8], ticket: Ticket) -> Bool { value_of_digits(word, 10) == Int(ticket) }
 
 fn is_request(word: Str) -> Bool {
   word is "PING" | "OPEN" | "CLOSE" | "NEXT" | "ACK" | "MEASURE" | "REPORT"

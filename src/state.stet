@@ -7,7 +7,7 @@ import ./name { Name }
 import ./session { Session }
 
 pub type State {
-  pub beams: store.Table<Name, Beam> = store.Table(),
+  pub readonly beams: store.Table<Name, Beam> = store.Table(),
   // Each connected station's current session. A restart ends them all, so they aren't saved.
   sessions: store.Table<Name, Session, store.Unsaved> = store.Table(),
 }
@@ -37,6 +37,9 @@ pub State is saved_state.Stored {
 fn State.is_held(self, beam: Beam?) -> Bool {
   beam?.holder is some(holder) and @is_connected(holder)
 }
+
+// The only way to write a beam's row. main.stet limits who may call it.
+pub fn State.put_beam(edit self, name: Name, take beam: Beam) { @beams.put(name, beam) }
 
 // This replaces the station's earlier session, which may look alive long after its power failed.
 pub fn State.connect(edit self, session: Session) {

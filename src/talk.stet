@@ -7,6 +7,7 @@ import server/auth_throttle
 import server/config
 import server/listener
 import server/rules
+import server/saved_state
 import ./beam { Refusal }
 import ./commands
 import ./job
@@ -34,6 +35,13 @@ fn disconnect(session: Session) {
 }
 
 pub fn handle_connection(edit connection: listener.Connection, tokens: config.Tokens, jobs: Path) {
+  // A connection is served only as the station whose token it gave.
+  claim before serve_session(_, session, _) {
+    any auth_throttle.verify_token_text(_, _, _) returned outcome {
+      outcome is :valid(owner) and owner == session.station
+    }
+  }
+
   connection.mark_idle()
   hello = protocol.parse_hello(connection.read_line(max_line_size))
     else return connection.send(goodbye("bad-request", "begin with HELLO station token"))
@@ -53,6 +61,21 @@ pub fn handle_connection(edit connection: listener.Connection, tokens: config.To
 }
 
 fn serve_session(edit connection: listener.Connection, session: Session, jobs: Path) {
+  // What's carried out is the line that was just parsed, once, in this connection's name.
+  claim before respond(request, sender, _) {
+    sender == session
+      and last protocol.parse returned request
+      and respond.calls.size < protocol.parse.calls.size
+  }
+
+  // Anything that's sent about a beam is the reply to the latest request.
+  claim before listener.Connection.send(_, sent) {
+    sent.starts_with("WELCOME ")
+      or sent.starts_with("BYE ")
+      or sent.starts_with("ERROR ")
+      or (last respond returned answer and sent == "{answer}\n")
+  }
+
   database.change(rules.no_caller(), (state, _) => state.connect(session))
   connection.send("WELCOME {session.station}\n")
 
@@ -81,6 +104,21 @@ fn serve_session(edit connection: listener.Connection, session: Session, jobs: P
 }
 
 fn respond(request: protocol.Request, session: Session, jobs: Path) -> Text {
+  // A request reaches only its own command, with its own arguments.
+  claim before commands.work(_, sender, name, action) {
+    sender == session and request == :work(name, action)
+  }
+
+  claim before commands.open(_, sender, name, beam_job) {
+    sender == session and request == :open(name) and job.load(jobs, name) returned some(beam_job)
+  }
+
+  // Any reply about a beam, except a refusal, is its command's, and the store has saved the change.
+  claim if succeeds and request is not :ping and not result.starts_with("REFUSED ") {
+    saved_state.Database.change returned _
+      and (commands.open returned result or commands.work returned result)
+  }
+
   match request {
     :ping => "PONG"
     :open(name) => {
