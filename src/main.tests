@@ -4,6 +4,7 @@ import server/scenarios {
   close, kill, power_loss, send_sigterm, set_disk_fault, start, wait, write_bytes,
   write_bytes_until, write_file,
 }
+import ./model { Model, Say, Station }
 
 with scenarios
 
@@ -464,5 +465,94 @@ test "a cut that can't be saved isn't sent, and the beam is free once there's ro
     sign_in("b", "saw-2")
     expect send("b", "OPEN brace") == "OPENED brace done=0 total=3"
     expect send("b", "NEXT brace") == "STEP brace ticket=1 {brace_cut}"
+  })
+}
+
+// ## Against the model
+
+type BeamName = brace | post
+
+type Event =
+  | say(Station, BeamName, Say)
+  | work_properly(Station, BeamName)  // Without this, few runs would get far into a job.
+  | hang_up(Station)
+  | sign_in_again(Station)  // The old connection is left open.
+  | crash
+  | power_cut
+
+type Events = List<Event> where it.size <= 24
+
+fn saw(station: Station) -> Text { "saw-{Int(station) + 1}" }
+
+fn line_for(say: Say, beam: Str, model: Model) -> Text {
+  ticket = if say is :acknowledge(age) | :measure(age, _) | :report(age, _) {
+    // A line can't hold a negative ticket, and 0 was never issued either.
+    max(model.ticket(age), 0)
+  } else {
+    0
+  }
+
+  match say {
+    :open => "OPEN {beam}"
+    :close => "CLOSE {beam}"
+    :next => "NEXT {beam}"
+    :acknowledge(_) => "ACK {beam} {ticket}"
+    :measure(_, reading) => "MEASURE {beam} {ticket} {reading.length}"
+    :report(_, outcome) => "REPORT {beam} {ticket} {outcome.name}"
+  }
+}
+
+// This covers what the proofs take as given: that drops are noticed, that no two connections share
+// a session, and that a restart brings back every beam as it was saved.
+test "two stations on two beams agree with the model, through drops and restarts" (events: Events) {
+  with_server(() => {
+    write_file("jobs/post.json", post.replace("3600", "1000").replace("1.5", "1"))
+    var models = [Model("brace", [:cut, :flip, :cut]), Model("post", [:datum_flip, :cut])]
+    var connections: List<Text?> = [none, none]
+
+    // Each run ends with a power cut and a look at both beams.
+    ending: List<Event> = [:power_cut, :work_properly(:east, :brace), :work_properly(:west, :post)]
+    for index, event in events + ending {
+      var dropped = List<Station>()
+      match event {
+        :say(station, beam, _) | :work_properly(station, beam) => {
+          says: List<Say> = if event is :say(_, _, say) {
+            [say]
+          } else {
+            [:open, :acknowledge(0), :measure(0, :longest), :next]
+          }
+
+          connection = connections[Int(station)] else "connection {index}"
+          if connections[Int(station)] is none { sign_in(connection, saw(station)) }
+          connections[Int(station)] = connection
+
+          edit model = models[Int(beam)]
+          for say in says {
+            reply = send(connection, line_for(say, beam.name, model))
+            expect reply.starts_with(model.answer(station, say))
+          }
+        }
+        :hang_up(station) => {
+          if connections[Int(station)].take() is some(connection) { close(connection) }
+          wait(1s)
+          dropped.push(station)
+        }
+        :sign_in_again(station) => {
+          sign_in("connection {index}", saw(station))
+          connections[Int(station)] = "connection {index}"
+          dropped.push(station)
+        }
+        :crash | :power_cut => {
+          if event is :crash { kill() } else { power_loss() }
+          start([])
+          connections = [none, none]
+          dropped = [:east, :west]
+        }
+      }
+
+      for station in dropped {
+        for edit model in models { model.drop(station) }
+      }
+    }
   })
 }
