@@ -1,7 +1,7 @@
 // These tests run the real main on a simulated network, disk and clock.
 import tasks
 import server/scenarios {
-  close, kill, power_loss, send_sigterm, set_disk_fault, start, wait, write_bytes,
+  checkpoint, close, kill, power_loss, send_sigterm, set_disk_fault, start, wait, write_bytes,
   write_bytes_until, write_file,
 }
 import ./model { Model, Say, Station }
@@ -72,6 +72,59 @@ test "nothing is answered until a station signs in with its own token" {
   })
 }
 
+// Returns what a guesser and saw-1 are told while saw-2, which has this token, starts a cut and
+// drops.
+fn seen_by_others(secret: Str) -> List<Text> {
+  var seen = List<Text>()
+  scenarios.run(
+    main,
+    settings: [
+      "--listen",
+      "127.0.0.1:8090",
+      "--jobs",
+      "jobs",
+      "STATIONS=saw-1:{token("saw-1")},saw-2:{secret}",
+    ],
+    files: [("jobs/brace.json", brace)],
+    () => {
+      since = checkpoint()
+      expect send("owner", "HELLO saw-2 {secret}") == "WELCOME saw-2"
+      for line in ["OPEN brace", "NEXT brace"] { _ = send("owner", line) }
+
+      for guess in ["saw-2 {token("saw-2")}", "saw-2 {token("saw-1")}", "saw-2", "saw-9 x"] {
+        seen.push(send(guess, "HELLO {guess}"))
+      }
+
+      sign_in("a", "saw-1")
+      for line in ["OPEN brace", "NEXT brace", "ACK brace 1"] { seen.push(send("a", line)) }
+      close("owner")
+      wait(1s)
+      for line in ["OPEN brace", "NEXT brace", "REPORT brace 1 done"] { seen.push(send("a", line)) }
+      expect since.places_reached(secret).is_empty()
+    },
+  )
+
+  seen
+}
+
+test "nothing that others are told depends on a station's token, and it isn't logged" {
+  seen = seen_by_others("{token("saw-2")}-and-more")
+  expect seen == seen_by_others("something-quite-different")
+  expect seen.any(line => line.starts_with("REFUSED brace busy station=saw-2"))
+  expect seen.any(line => line.starts_with("ASK brace dropped=saw-2"))
+}
+
+// Only public addresses get `try-later`, and a scene's clients are all local.
+test "other people's wrong tokens don't lock a station out" {
+  with_server(() => {
+    for n in 0..40 {
+      expect send("guess {n}", "HELLO saw-1 guess") == "BYE bad-token : wrong station or token"
+    }
+
+    sign_in("a", "saw-1")
+  })
+}
+
 test "a line that isn't a request closes the connection, and later lines aren't run" {
   with_server(() => {
     sign_in("a", "saw-1")
@@ -81,6 +134,10 @@ test "a line that isn't a request closes the connection, and later lines aren't 
 
     sign_in("b", "saw-1")
     expect send("b", "x".repeat(1_025)) == "BYE bad-request : the line is too long"
+
+    sign_in("c", "saw-1")
+    expect write_bytes("c", concat(["OPEN ", [0xff], "\n"]), 1s).bytes()
+      == "BYE bad-request : that isn't a request\n"
   })
 }
 
@@ -306,9 +363,24 @@ test "neither a power cut nor another station gets past an unmeasured flip" {
   })
 }
 
+test "a reading that's cut off by a drop isn't taken for a shorter one" {
+  with_server(() => {
+    sign_in("a", "saw-1")
+    for line in ["OPEN post", "NEXT post", "ACK post 1"] { _ = send("a", line) }
+    _ = write_bytes("a", "MEASURE post 1 3601", 1s)  // It was going to be 3601.9.
+    if each(true, false) { close("a") }
+    wait(1m)
+
+    sign_in("b", "saw-2")
+    expect send("b", "OPEN post") == "OPENED post done=1 total=2"
+    expect send("b", "NEXT post") == "REFUSED post unmeasured {post_flip} : {post_needs}"
+  })
+}
+
 // ## Drops
 
 const brace_cut = "step=1 op=cut datum=end-a at=100 : shoulder"
+const begun_brace_cut = "step=1 begun=yes op=cut datum=end-a at=100 : shoulder"
 
 // Has saw-1 sign in on this connection and start the brace's first cut.
 fn start_cutting(connection: Str) {
@@ -411,6 +483,23 @@ test "an acknowledgment that races a reconnection counts before the question or 
   })
 }
 
+test "when stations answer for a dropped cut at once, only one answer counts" {
+  with_server(() => {
+    start_cutting("a")
+    close("a")
+    for station in ["saw-2", "saw-3"] { sign_in(station, station) }
+    answers = [("saw-2", "done"), ("saw-3", "partial")]
+    replies = simulate(only: [], () => tasks.map(answers, ((station, outcome)) => {
+      for line in ["OPEN brace", "REPORT brace 1 {outcome}"] { _ = send(station, line) }
+      send(station, "NEXT brace")
+    }))
+
+    refused = "REFUSED brace not-open : send OPEN first"
+    expect replies == ["STEP brace ticket=2 step=2 op=flip : roll it over", refused]
+      or replies == [refused, "STEP brace ticket=2 {begun_brace_cut}"]
+  })
+}
+
 // ## Faults
 
 // This runs many times, each with a different fault inside `simulate`: a crash, a power cut, a full
@@ -451,6 +540,33 @@ test "whatever fails, a bad reading that was answered still holds the beam" {
     reply = send("b", "NEXT post")
     is_held = reply == "REFUSED post out-of-tolerance {post_flip} measured=3590 : {post_needs}"
     expect is_held or (not was_held and reply.starts_with("STEP post ticket=2 step=2"))
+  })
+}
+
+test "whatever fails, a question stays open until its answer is saved, and then that holds" {
+  with_server(() => {
+    start_cutting("a")
+    close("a")
+    sign_in("b", "saw-2")
+    (outcome, next) = each(
+      ("partial", "STEP brace ticket=2 {begun_brace_cut}"),
+      ("spoiled", "REFUSED brace spoiled : this beam was reported spoiled"),
+    )
+    was_recorded = simulate(() => {
+      send("b", "OPEN brace").starts_with("ASK")
+        and send("b", "REPORT brace 1 {outcome}").starts_with("OK")
+    })
+
+    power_loss()
+    start([])
+    sign_in("c", "saw-3")
+    reply = send("c", "OPEN brace")
+    if reply == "ASK brace dropped=saw-1 ticket=1 {brace_cut}" {
+      expect not was_recorded
+    } else {
+      expect reply == "OPENED brace done=0 total=3"
+      expect send("c", "NEXT brace") == next
+    }
   })
 }
 
