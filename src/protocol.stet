@@ -23,6 +23,10 @@ pub fn parse_hello(line: [u8]) -> Hello? {
 }
 
 pub fn parse(line: [u8]) -> Request fails BadLine {
+  claim if succeeds and result is :open(name) {
+    line.word_list().get(0) == "OPEN".bytes and line.word_list().get(1) == name.bytes
+  }
+
   // An action is what its line says, so only MEASURE gives a reading, and only REPORT an outcome.
   claim if succeeds and result is :work(name, action) {
     words = line.word_list()
