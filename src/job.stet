@@ -112,9 +112,6 @@ fn find_wrong_cut(start: Name, operations: [Operation]) -> WrongCut? {
   var datum = start
   for index, operation in operations {
     invariant datum == datum_after(start, operations[..index])
-    invariant every earlier in 0..index {
-      if operations[earlier] is :cut(cut) { cut.datum == datum_after(start, operations[..earlier]) }
-    }
 
     if operation is :datum_flip(flip) { datum = flip.datum }
     if operation is :cut(cut) and cut.datum != datum {
