@@ -14,6 +14,9 @@
 4. A repeated or late acknowledgment never advances a beam.
 5. If a station drops mid-operation, nothing more is released for that beam until the server has asked what happened and been told.
 6. Whatever the server has told a station still holds after a crash or a power cut.
+7. A released cut is measured from the datum that the beam is on.
+8. A request changes only the beam that it names. The server never reports, measures or acknowledges on a station's behalf.
+9. A job is fixed once work begins, and a spoiled beam stays spoiled.
 
 ## Other rules
 - A job file is read at each `OPEN`, and at no other time. So editing or removing it doesn't stop a station that already has the beam open.
@@ -24,3 +27,5 @@
 - A station may have several beams open at once.
 - A station that can't tell what happened leaves the question unanswered, and may `CLOSE` the beam. Whoever opens it next is asked.
 - A restart of the server counts as a drop of every station.
+- A line that a drop cuts off before its newline isn't carried out.
+- Wrong tokens are slowed down (`try-later`) only if they come from a public address. On the shop's own network, only a token's length and randomness stop guessing.

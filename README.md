@@ -82,13 +82,42 @@ Any request about a beam may get `REFUSED beam code`, which changes nothing:
 A malformed argument gets `ERROR bad-arguments`. `BYE code` ends the connection, and its code is `bad-request`, `bad-token`, `try-later`, `replaced`, `idle`, `full`, `stopping` or `save-failed`. After `BYE` or a lost reply, connect again and `OPEN` the beam, which says where it stands.
 
 ## What's proved
-These hold for one beam's record, in src/beam.stet, whatever is asked of it and in any order.
-- An operation is released exactly when the connection that has the beam asks, a step remains, nothing is outstanding or in doubt, the beam isn't spoiled, and every datum flip so far has a reading within tolerance. If only a flip is in the way, the refusal holds that flip and its latest reading.
+These hold whatever stations ask, and in any order.
+
+**One beam** (src/beam.stet, src/job.stet)
+- An operation is released exactly when the connection that has the beam asks, a step remains, nothing is outstanding or in doubt, the beam isn't spoiled, and every datum flip so far has a reading within tolerance.
 - Only a measurement under a flip's own ticket gives it a reading. Acknowledging it, or reporting it done, never does.
 - What's released is the job's first operation that isn't done, under a new ticket. The count of those that are done never goes down.
+- A released cut is measured from the datum of the last datum flip that was done, or else from the one that the beam started on.
 - An acknowledgment advances the beam by one step, and only if it's for the outstanding ticket and comes from the connection that has the beam. Any other changes nothing.
 - If another connection takes over a beam that has an operation outstanding, that operation is in doubt until it's reported on.
 
-That a saved beam is never removed or set back isn't proved, but is checked on every save.
+**Each request** (src/commands.stet, src/replies.stet)
+- It changes only the beam that it names, and only as it asks. One that's in turn is carried out, and a refused one changes nothing.
+- Given a valid job file, `OPEN` is refused as `busy` exactly when another connection has the beam and still counts as connected. A connection that was replaced can do nothing.
+- `OPENED`, `ASK`, `STEP`, `FINISHED`, `OK`, `CONFIRMED` and `HELD` say just what's in the record that's saved, as src/wording.stet spells them out. So `ASK` is sent exactly when an operation is in doubt, and names the station that was sent it. A step has `begun=yes` from when it's reported `partial` until it's done.
+- If only a flip is in the way of `NEXT`, it's refused for that flip, and the wording of that refusal gives what's expected and any reading so far.
 
-The rest is only tested. That includes reading job files and requests, the wording of replies (so that `ASK` is sent), signing in, noticing that a station has dropped, that each request reaches the right rule, and that what a station was told survives a crash, a power cut or a full disk.
+**The connection** (src/talk.stet, src/protocol.stet, src/main.stet)
+- Requests are served only in the name of the station that the token check returned.
+- A request about a beam is parsed to what its words say, and reaches its own command with those arguments. Any reply about a beam, other than a refusal, is that command's, and is sent only after the store has reported the change saved.
+- Outside src/state.stet, only those commands can write a beam's row. So only a station's `REPORT` clears a doubt, and only its `MEASURE` gives a reading.
+
+**Every save** (src/state.stet, src/changes.stet). These are proved for every change that the program makes, and are checked again as it runs.
+- No beam is removed or set back, no job is swapped once work has begun, and no spoiled beam is revived.
+- A beam isn't handed to another connection while the one that has it counts as connected. An operation is released, settled or measured, or a doubt cleared, only while one connected station has the beam before and after.
+- An outstanding operation that changes hands is put in doubt. Only the flip that was just made gets a reading, and only between operations.
+
+This check can't see the request, so by itself it can't tell a station's report or measurement from one that the server made up in its name. The claims about the connection rule that out.
+
+### Where the proofs stop
+They take the word of Stet's libraries, mainly that the store's tables work and that a change which succeeds is saved. They also take as given which sessions count as connected. Nothing can show that a station's report or measurement is true.
+
+These are only tested:
+- Noticing that a station has dropped, and giving each connection a session of its own.
+- That what a station was told survives a crash, a power cut or a full disk.
+- Reading a job file's JSON, splitting the input into lines, and that a valid line is accepted and answered.
+- How a length is written in a reply, the rest of the refusals' wording, and that a refusal which is sent is the one that its command gave.
+- Signing in, and that a station's token isn't logged and makes no difference to what others are told.
+
+`BYE try-later` and `BYE full` are neither proved nor tested.
