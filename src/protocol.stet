@@ -23,6 +23,7 @@ pub fn parse_hello(line: [u8]) -> Hello? {
 }
 
 pub fn parse(line: [u8]) -> Request fails BadLine {
+  claim if succeeds and result is :ping { line.word_list().get(0) == "PING".bytes }
   claim if succeeds and result is :open(name) {
     line.word_list().get(0) == "OPEN".bytes and line.word_list().get(1) == name.bytes
   }
