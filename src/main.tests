@@ -584,6 +584,20 @@ test "a cut that can't be saved isn't sent, and the beam is free once there's ro
   })
 }
 
+test "a station that drops while the disk is failing doesn't keep its beam" {
+  with_server(() => {
+    start_cutting("a")
+    set_disk_fault(:error)
+    expect send("a", "ACK brace 1")
+      == "BYE save-failed : the request may or may not have been saved"
+
+    set_disk_fault(:ok)
+    wait(1m)
+    sign_in("b", "saw-2")
+    expect send("b", "OPEN brace") == "ASK brace dropped=saw-1 ticket=1 {brace_cut}"
+  })
+}
+
 // ## Against the model
 
 type BeamName = brace | post
