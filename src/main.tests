@@ -598,6 +598,72 @@ test "a station that drops while the disk is failing doesn't keep its beam" {
   })
 }
 
+type Move = work(Station, BeamName) | hang_up(Station) | bad_line(Station) | silence
+
+table DiskState | fault: scenarios.DiskFault {
+  working       | :ok
+  full          | :full
+  failing       | :error
+  slow          | :slow(2s)
+}
+
+type Moves = List<(DiskState, Move)> where it.size <= 8
+
+test "whatever the disk did, a beam is busy only while its connection answers" (moves: Moves) {
+  with_server(() => {
+    var connections: List<Text?> = [none, none]
+    var holders: List<Text?> = [none, none]  // The last connection that was given each beam.
+
+    // Each run begins with both stations at work.
+    beginning: Moves = [(:working, :work(:east, :brace)), (:working, :work(:west, :post))]
+    for index, (disk, move) in beginning + moves {
+      set_disk_fault(disk.fault, optional: true)
+      match move {
+        :work(station, beam) => {
+          edit current = connections[Int(station)]
+          connection = current else "connection {index}"
+          if current is none {
+            _ = send(connection, "HELLO {saw(station)} {token(saw(station))}")
+          }
+
+          reply = send(connection, "OPEN {beam.name}")
+          if reply.starts_with("OPENED") or reply.starts_with("ASK") {
+            holders[Int(beam)] = connection
+          }
+
+          _ = send(connection, "NEXT {beam.name}")
+          current = if is_answering(connection) { connection } else { none }
+        }
+        :hang_up(station) => {
+          if connections[Int(station)].take() is some(connection) { close(connection) }
+          wait(1s)
+        }
+        :bad_line(station) => {
+          if connections[Int(station)].take() is some(connection) { _ = send(connection, "???") }
+        }
+        :silence => {
+          wait(11m, jumps: 4)
+          connections = [none, none]
+        }
+      }
+    }
+
+    set_disk_fault(:ok)
+    wait(1m, jumps: 4)
+    sign_in("newcomer", "saw-3")
+    for beam in BeamName.all {
+      reply = send("newcomer", "OPEN {beam.name}")
+      if holders[Int(beam)] is some(connection) and is_answering(connection) {
+        expect reply.starts_with("REFUSED {beam.name} busy ")
+      } else {
+        expect reply.starts_with("ASK {beam.name} ")
+      }
+    }
+  })
+}
+
+fn is_answering(connection: Str) -> Bool { send(connection, "PING") == "PONG" }
+
 // ## Against the model
 
 type BeamName = brace | post
