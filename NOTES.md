@@ -17,6 +17,7 @@
 7. A released cut is measured from the datum that the beam is on.
 8. A request changes only the beam that it names. The server never reports, measures or acknowledges on a station's behalf.
 9. A job is fixed once work begins, and a spoiled beam stays spoiled.
+10. A connection that has ended keeps no beam from another station, whatever the disk was doing when it ended.
 
 ## Other rules
 - A job file is read at each `OPEN`, and at no other time. So editing or removing it doesn't stop a station that already has the beam open.

@@ -101,6 +101,7 @@ These hold whatever stations ask, and in any order.
 **The connection** (src/talk.stet, src/protocol.stet, src/main.stet)
 - Requests are served only in the name of the station that the token check returned.
 - A request about a beam is parsed to what its words say, and reaches its own command with those arguments. Any reply about a beam, other than a refusal, is that command's, and is sent only after the store has reported the change saved.
+- Outside src/state.stet, and apart from a sign-in, a session is ended only if src/presence.stet says that its connection is gone.
 - Outside src/state.stet, only those commands can write a beam's row. So only a station's `REPORT` clears a doubt, and only its `MEASURE` gives a reading.
 
 **Every save** (src/state.stet, src/changes.stet). These are proved for every change that the program makes, and are checked again as it runs.
@@ -114,7 +115,7 @@ This check can't see the request, so by itself it can't tell a station's report 
 They take the word of Stet's libraries, mainly that the store's tables work and that a change which succeeds is saved. They also take as given which sessions count as connected. Nothing can show that a station's report or measurement is true.
 
 These are only tested:
-- Noticing that a station has dropped, and giving each connection a session of its own.
+- Noticing that a station has dropped, even while the disk is failing, and giving each connection a session of its own.
 - That what a station was told survives a crash, a power cut or a full disk.
 - Reading a job file's JSON, splitting the input into lines, and that a valid line is accepted and answered.
 - How a length is written in a reply, the rest of the refusals' wording, and that a refusal which is sent is the one that its command gave.

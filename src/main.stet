@@ -26,6 +26,10 @@ claim never uses commands.work except [talk.respond]
 claim never uses talk.respond except [talk.serve_session]
 claim never uses talk.serve_session except [talk.handle_connection]
 
+// A station loses its beams to another only by dropping, or by signing in again.
+claim never uses state.State.disconnect except [talk.disconnect_if_dropped]
+claim never uses state.State.connect except [talk.serve_session]
+
 data Options is cli.Cli {
   listen: net.Address,  // where stations connect
   jobs: cli.File,       // the folder that has a NAME.json for each beam

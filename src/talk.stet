@@ -12,6 +12,7 @@ import ./beam { Refusal }
 import ./commands
 import ./job
 import ./name { Name }
+import ./presence { Present }
 import ./protocol
 import ./replies
 import ./session { Session }
@@ -23,15 +24,6 @@ pub const options: listener.Options = listener.Options {
   idle_timeout: 10m,
   request_read_timeout: 30s,
   shutdown_timeout: 4s,
-}
-
-// However a connection ends, even in a panic, this is dropped and its session ends.
-unique type Presence { station: Name, id: Text } cleanup disconnect(Session { station, id })
-
-fn disconnect(session: Session) {
-  database.change(rules.no_caller(), (state, _) => state.disconnect(session)) catch e {
-    Log.line("{session.station} counts as connected until it signs in again: {e}")
-  }
 }
 
 pub fn handle_connection(edit connection: listener.Connection, tokens: config.Tokens, jobs: Path) {
@@ -53,7 +45,7 @@ pub fn handle_connection(edit connection: listener.Connection, tokens: config.To
   }
 
   session = Session { station: hello.station, id: "{uuid.v4(Random.bytes(16))}" }
-  _presence = Presence { station: session.station, id: session.id }
+  _presence = Present.arrive(session)
   serve_session(edit connection, session, jobs) catch error.Error(e) {
     Log.line("can't save a change for {session.station}: {e}")
     connection.send(goodbye("save-failed", "the request may or may not have been saved"))
@@ -115,7 +107,7 @@ fn respond(request: protocol.Request, session: Session, jobs: Path) -> Text {
 
   // Any reply about a beam, except a refusal, is its command's, and the store has saved the change.
   claim if succeeds and request is not :ping and not result.starts_with("REFUSED ") {
-    saved_state.Database.change returned _
+    saved_state.Database<State>.change<Text> returned result
       and (commands.open returned result or commands.work returned result)
   }
 
@@ -124,11 +116,22 @@ fn respond(request: protocol.Request, session: Session, jobs: Path) -> Text {
     :open(name) => {
       found = job.load(jobs, name) catch e { return replies.bad_job(name, e.problem) }
       beam_job = found else return replies.no_job(name)
+      disconnect_if_dropped(name)
       change_beam(name, state => commands.open(edit state, session, name, beam_job))
     }
     :work(name, action) =>
       change_beam(name, state => commands.work(edit state, session, name, action))
   }
+}
+
+// Ends the session that has this beam, if its connection is gone. A session never comes back, so
+// that's still so when the change runs. If the change fails, the next OPEN tries again.
+fn disconnect_if_dropped(name: Name) {
+  claim before State.disconnect(_, ended) { Present.has(ended) returned false }
+
+  holder = database.state().beams.get(name)?.holder else return
+  if Present.has(holder) { return }
+  database.change(rules.no_caller(), (state, _) => state.disconnect(holder))
 }
 
 // Returns the command's reply once its edits are on disk. If it's refused, they're discarded.
