@@ -598,6 +598,33 @@ test "a station that drops while the disk is failing doesn't keep its beam" {
   })
 }
 
+test "a jobs folder that hangs holds up only the OPEN that reads it, and not for long" {
+  with_server(() => {
+    start_cutting("a")
+    sign_in("b", "saw-2")
+    set_disk_fault(:stalled("jobs"))
+    expect write_bytes("b", "OPEN post\n", 1s).bytes().is_empty()
+    expect send("a", "ACK brace 1") == "OK brace done=1 total=3"
+
+    wait(10s)
+    expect receive("b") == "REFUSED post bad-job : the file can't be read (it's taking too long)"
+
+    set_disk_fault(:ok)
+    expect send("b", "OPEN post") == "OPENED post done=0 total=2"
+  })
+}
+
+test "a jobs folder that hangs doesn't hold up a shutdown" {
+  with_server(() => {
+    sign_in("a", "saw-1")
+    set_disk_fault(:stalled("jobs"))
+    _ = write_bytes("a", "OPEN post\n", 1s)
+    since = checkpoint()
+    send_sigterm()
+    expect since.exit_codes() == [0]
+  })
+}
+
 type Move = work(Station, BeamName) | hang_up(Station) | bad_line(Station) | silence
 
 table DiskState | fault: scenarios.DiskFault {
