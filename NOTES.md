@@ -21,6 +21,7 @@
 
 ## Other rules
 - A job file is read at each `OPEN`, and at no other time. So editing or removing it doesn't stop a station that already has the beam open.
+- If a job file can't be read within ten seconds, that `OPEN` is refused as `bad-job`. Other stations aren't held up meanwhile.
 - A job can be corrected until its first operation is released. After that, `OPEN` is refused until the file describes the same job again. To change the rest of the work, or a wrong expected measurement, issue the remaining steps under a new name.
 - A beam's name can't be used for a second piece of timber. Its record is kept for good, even if its file is removed.
 - `NEXT` never sends an outstanding operation a second time, so a retry can't be taken for a new cut.

@@ -1,12 +1,16 @@
 // A job is the list of operations that the shop wants done to one beam. README.md shows its file.
 import bytes { Bytes }
+import cores
 import io
 import json { Json }
+import tasks
 import ./name { Name }
 
 // These limits are far beyond any real beam.
 const max_operations = 1_000
 const max_file_size = 1 << 20
+
+const max_read_time = 10s
 
 // Lengths are exact, so a measurement at the very edge of a tolerance is never rounded either way.
 pub type Millimeters = Decimal(3)
@@ -72,12 +76,25 @@ pub data InvalidJob { problem: Text }
 
 // Reads the job for a beam from the shop's folder, or returns none if there's no such file.
 pub fn load(folder: Path, beam: Name) -> Job? fails InvalidJob {
-  file = io.read("{folder}/{beam}.json", max_file_size) catch e {
-    if e.reason is :missing { return none }
-    fail InvalidJob { problem: "the file can't be read ({e.reason})" }
+  // The folder may be a network share that has hung, and a plain read would stop every station.
+  path: Path = "{folder}/{beam}.json"
+  file = tasks.limit_waits(max_read_time, () => {
+    cores.without_blocking(() => io.read(path, max_file_size))
+  }) catch e {
+    match e {
+      io.Error(error) => {
+        if error.reason is :missing { return none }
+        fail unreadable("{error.reason}")
+      }
+      cores.Interrupted(_) => fail unreadable("it's taking too long")
+    }
   }
 
   parse(file)
+}
+
+fn unreadable(reason: Str) -> InvalidJob {
+  InvalidJob { problem: "the file can't be read ({reason})" }
 }
 
 fn parse(file: [u8]) -> Job fails InvalidJob {
