@@ -30,4 +30,4 @@
 - A station that can't tell what happened leaves the question unanswered, and may `CLOSE` the beam. Whoever opens it next is asked.
 - A restart of the server counts as a drop of every station.
 - A line that a drop cuts off before its newline isn't carried out.
-- Wrong tokens are slowed down (`try-later`) only if they come from a public address. On the shop's own network, only a token's length and randomness stop guessing.
+- Wrong tokens are slowed down (`try-later`) only if they come from a public address and are under 16 bytes. On the shop's own network, only a token's length and randomness stop guessing.

@@ -120,5 +120,5 @@ These are only tested:
 - Reading a job file's JSON, splitting the input into lines, and that a valid line is accepted and answered.
 - How a length is written in a reply, the rest of the refusals' wording, and that a refusal which is sent is the one that its command gave.
 - Signing in, and that a station's token isn't logged and makes no difference to what others are told.
-
-`BYE try-later` and `BYE full` are neither proved nor tested.
+- That guessing from a public address gets `BYE try-later`, and that clients which never sign in get `BYE full` and don't crowd out the stations.
+- That a jobs folder which hangs stops neither the other stations nor a shutdown.

@@ -1,4 +1,5 @@
 // These tests run the real main on a simulated network, disk and clock.
+import fake_net
 import tasks
 import server/scenarios {
   checkpoint, close, kill, power_loss, send_sigterm, set_disk_fault, start, wait, write_bytes,
@@ -114,7 +115,7 @@ test "nothing that others are told depends on a station's token, and it isn't lo
   expect seen.any(line => line.starts_with("ASK brace dropped=saw-2"))
 }
 
-// Only public addresses get `try-later`, and a scene's clients are all local.
+// Only public addresses get `try-later`, and these clients are local.
 test "other people's wrong tokens don't lock a station out" {
   with_server(() => {
     for n in 0..40 {
@@ -122,6 +123,26 @@ test "other people's wrong tokens don't lock a station out" {
     }
 
     sign_in("a", "saw-1")
+  })
+}
+
+// This dials for itself, since the connections that `send` makes are always local.
+fn sign_in_from_afar(secret: Str) -> Text {
+  fake_net.at(fake_net.nth_address(1))
+  socket = net.connect("127.0.0.1", 8090)
+  var connection = listener.wrap_outgoing(socket.id(), 10s)
+  connection.send("HELLO saw-1 {secret}\n")
+  connection.read_line(100).utf8_lossy()
+}
+
+test "a public address gets thirty guesses at once, but a long token is always checked" {
+  with_server(() => {
+    wrong = "BYE bad-token : wrong station or token"
+    for _ in 0..30 { expect sign_in_from_afar("guess") == wrong }
+    expect sign_in_from_afar("guess") == "BYE try-later : too many wrong tokens"
+
+    expect sign_in_from_afar(token("saw-9")) == wrong
+    expect sign_in_from_afar(token("saw-1")) == "WELCOME saw-1"
   })
 }
 

@@ -1,7 +1,9 @@
 #!/usr/bin/env python3
-"""Runs the built server on real sockets: the largest job, a busy shop, and a kill mid-cut."""
+"""Runs the built server on real sockets: the largest job, a busy shop, a kill mid-cut and a flood."""
 import json
 import os
+import resource
+import select
 import socket
 import subprocess
 from concurrent.futures import ThreadPoolExecutor
@@ -14,11 +16,12 @@ def token(station):
     return f"the-secret-token-of-{station}"
 
 
-def start_server():
+def start_server(before_start=None):
     server = subprocess.Popen(
         [os.environ["PROGRAM"], "--listen", f"127.0.0.1:{PORT}", "--jobs", "jobs"],
         env={**os.environ, "STATIONS": ",".join(f"{name}:{token(name)}" for name in STATIONS)},
         stdout=subprocess.PIPE,
+        preexec_fn=before_start,
     )
     assert server.stdout.readline().startswith(b"listening"), "the server didn't start"
     return server
@@ -58,6 +61,28 @@ def work_through(name, beam, steps):
     station.expect(f"NEXT {beam}", f"FINISHED {beam}\n")
 
 
+def allow_few_connections():
+    resource.setrlimit(resource.RLIMIT_NOFILE, (200, 200))
+
+
+def work_during_flood():
+    """Clients that never sign in fill the server, and they're the ones that have to leave."""
+    write_job("sill", 2)
+    station = Station("saw-1")
+    station.expect("OPEN sill", "OPENED sill ")
+    station.expect("NEXT sill", "STEP sill ticket=1 ")
+
+    flood = [socket.create_connection(("127.0.0.1", PORT), timeout=60) for _ in range(200)]
+    turned_away, _, _ = select.select(flood, [], [], 60)
+    assert turned_away, "the server never filled up"
+    assert turned_away[0].makefile().readline().startswith("BYE full ")
+
+    Station("saw-2").expect("OPEN sill", "REFUSED sill busy station=saw-1 ")
+    station.expect("ACK sill 1", "OK sill done=1 ")
+    for client in flood:
+        client.close()
+
+
 os.mkdir("jobs")
 server = start_server()
 try:
@@ -81,5 +106,8 @@ try:
 
     server.terminate()
     assert server.wait(10) == 0, "the server didn't stop cleanly"
+
+    server = start_server(allow_few_connections)
+    work_during_flood()
 finally:
     server.kill()
