@@ -6,3 +6,4 @@ limits src/main.stet
   may read $--jobs, $BACKUP_SENT
   may edit $--data, data
   nobody may use saved_state.Tx.skip_proof
+  nobody may use saved_state.Tx.rollback, saved_state.Tx.dry_run

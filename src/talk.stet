@@ -60,12 +60,15 @@ fn serve_session(edit connection: listener.Connection, session: Session, jobs: P
       and respond.calls.size < protocol.parse.calls.size
   }
 
-  // Anything that's sent about a beam is the reply to the latest request.
+  // Anything that's sent about a beam is the reply to the latest request, and is sent only once.
   claim before listener.Connection.send(_, sent) {
     sent.starts_with("WELCOME ")
       or sent.starts_with("BYE ")
       or sent.starts_with("ERROR ")
-      or (last respond returned answer and sent == "{answer}\n")
+      or (last protocol.parse returned _
+        and last respond returned answer
+        and sent == "{answer}\n"
+        and listener.Connection.send.calls.size == protocol.parse.calls.size)
   }
 
   database.change(rules.no_caller(), (state, _) => state.connect(session))
@@ -104,6 +107,11 @@ fn respond(request: protocol.Request, session: Session, jobs: Path) -> Text {
   claim before commands.open(_, sender, name, beam_job) {
     sender == session and request == :open(name) and job.load(jobs, name) returned some(beam_job)
   }
+
+  // A beam is never refused as busy without a look at whether its holder has dropped.
+  claim before commands.open(_, _, name, _) { disconnect_if_dropped(name) returned _ }
+
+  claim if succeeds and request is :ping { result == "PONG" }
 
   // Any reply about a beam, except a refusal, is its command's, and the store has saved the change.
   claim if succeeds and request is not :ping and not result.starts_with("REFUSED ") {
