@@ -6,7 +6,9 @@ A TCP server that feeds each timber beam's operations to saw stations, one at a 
     stet build
     STATIONS=saw-1:change-this-secret-token tmp/main --listen 127.0.0.1:9000 --jobs jobs
 
-`STATIONS` lists the stations as `name:token` pairs, with commas between them. Give each a random token of 16 bytes or more. Traffic isn't encrypted, so keep it on the shop's own network. Progress is saved in `data`, or the folder that `--data` names.
+`STATIONS` lists the stations as `name:token` pairs, with commas between them. Give each a random token of 16 bytes or more, with no spaces. Traffic isn't encrypted, so keep it on the shop's own network. Progress is saved in `data`, or the folder that `--data` names.
+
+After the first start, set `DATA_THERE=1` as well. The server then refuses to start if that folder has no saved progress, as when it's run from the wrong place. Without it, the server only logs a warning, and releases every beam again from its first step.
 
 Try it with `nc 127.0.0.1 9000`, and type the lines marked `>`:
 
@@ -60,7 +62,7 @@ Each request is a line, and gets one line back. In a reply, what follows the fir
 | `OPEN beam` | `OPENED` or `ASK` | Takes the beam for this connection. `ASK` gives the operation that a station dropped with, and needs a `REPORT`. |
 | `NEXT beam` | `STEP` or `FINISHED` | Releases the next operation. |
 | `ACK beam ticket` | `OK` | Says that it has been carried out. |
-| `MEASURE beam ticket mm` | `CONFIRMED` or `HELD` | Measures the datum flip that was just made under that ticket. A reading at the edge of the tolerance is within it. |
+| `MEASURE beam ticket mm` | `CONFIRMED` or `HELD` | Measures the datum flip that was just made under that ticket, to at most three decimal places. A reading at the edge of the tolerance is within it. |
 | `REPORT beam ticket outcome` | `OK` | Says what became of an operation, after `ASK` or in place of `ACK`. |
 | `CLOSE beam` | `CLOSED` | Lets another station open the beam, as disconnecting also does. |
 | `PING` | `PONG` | Send it during a long cut, since ten silent minutes count as a drop. |
@@ -76,10 +78,10 @@ Any request about a beam may get `REFUSED beam code`, which changes nothing:
 | `in-doubt` | The question about a drop hasn't been answered. |
 | `already-done`, `stale-ticket`, `wrong-flip` | The ticket is a repeat, is out of date, or isn't the flip that can be measured. |
 | `not-open`, `busy` | This connection doesn't have the beam, or another one does. |
-| `no-job`, `bad-job`, `job-changed` | The job file is missing, is invalid, or has been edited since work began. |
+| `no-job`, `bad-job`, `job-changed` | The job file is missing, is invalid or unreadable, or has been edited since work began. |
 | `spoiled` | The beam was reported spoiled. |
 
-A malformed argument gets `ERROR bad-arguments`. `BYE code` ends the connection, and its code is `bad-request`, `bad-token`, `try-later`, `replaced`, `idle`, `full`, `stopping` or `save-failed`. After `BYE` or a lost reply, connect again and `OPEN` the beam, which says where it stands.
+A malformed argument gets `ERROR bad-arguments`. `BYE code` ends the connection, and its code is `bad-request`, `bad-token`, `try-later`, `replaced`, `idle`, `full`, `stopping` or `save-failed`. After `BYE` or a lost reply, connect again and `OPEN` the beam, which says how many steps are done, or asks about the one that was out. It doesn't show a reading, so send an unanswered `MEASURE` again before `NEXT`.
 
 ## What's proved
 These hold whatever stations ask, and in any order.
@@ -95,7 +97,7 @@ These hold whatever stations ask, and in any order.
 **Each request** (src/commands.stet, src/replies.stet)
 - It changes only the beam that it names, and only as it asks. One that's in turn is carried out, and a refused one changes nothing.
 - Given a valid job file, `OPEN` is refused as `busy` exactly when another connection has the beam and still counts as connected. A connection that was replaced can do nothing.
-- `OPENED`, `ASK`, `STEP`, `FINISHED`, `OK`, `CONFIRMED` and `HELD` say just what's in the record that's saved, as src/wording.stet spells them out. So `ASK` is sent exactly when an operation is in doubt, and names the station that was sent it. A step has `begun=yes` from when it's reported `partial` until it's done.
+- `OPENED`, `ASK`, `STEP`, `FINISHED`, `OK`, `CONFIRMED` and `HELD` say just what's in the record that's saved, as src/wording.stet spells them out. So an `OPEN` that isn't refused gets `ASK` exactly when an operation is in doubt, and that names the station that was sent it. A step has `begun=yes` from when it's reported `partial` until it's done.
 - If only a flip is in the way of `NEXT`, it's refused for that flip, and the wording of that refusal gives what's expected and any reading so far.
 
 **The connection** (src/talk.stet, src/protocol.stet, src/main.stet)
@@ -116,7 +118,7 @@ They take the word of Stet's libraries, mainly that the store's tables work and 
 
 These are only tested:
 - Noticing that a station has dropped, even while the disk is failing, and giving each connection a session of its own.
-- That what a station was told survives a crash, a power cut or a full disk.
+- That what a station was told survives a crash, a power cut or a full disk, in the folder that `--data` names.
 - Reading a job file's JSON, splitting the input into lines, and that a valid line is accepted and answered.
 - How a length is written in a reply, the rest of the refusals' wording, and that a refusal which is sent is the one that its command gave.
 - Signing in, and that a station's token isn't logged and makes no difference to what others are told.

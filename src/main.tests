@@ -280,6 +280,18 @@ test "the shop can correct a job until its first release, and after that an edit
   })
 }
 
+// NOTES.md asks the owner whether this is what the shop wants.
+test "a correction doesn't reach a station that already has the beam open" {
+  with_server(() => {
+    sign_in("a", "saw-1")
+    expect send("a", "OPEN brace") == "OPENED brace done=0 total=3"
+    write_file("jobs/brace.json", brace.replace("100", "110"))
+    expect send("a", "NEXT brace") == "STEP brace ticket=1 {brace_cut}"
+    expect send("a", "OPEN brace").starts_with("REFUSED brace job-changed ")
+    expect send("a", "ACK brace 1") == "OK brace done=1 total=3"
+  })
+}
+
 test "when stations reach for a beam at once, only one is given its first cut" {
   with_server(() => {
     stations = ["saw-1", "saw-2", "saw-3"]
@@ -330,6 +342,37 @@ test "a beam's progress survives a power cut" {
     sign_in("b", "saw-1")
     expect send("b", "OPEN brace") == "OPENED brace done=1 total=3"
     expect send("b", "NEXT brace") == "STEP brace ticket=2 step=2 op=flip : roll it over"
+  })
+}
+
+fn start_elsewhere() {
+  start(["--listen", "127.0.0.1:8090", "--jobs", "jobs", "--data", "elsewhere"])
+}
+
+test "progress is kept in the folder that --data names" {
+  with_server(() => {
+    start_cutting("a")
+    kill()
+
+    start_elsewhere()
+    sign_in("b", "saw-1")
+    expect send("b", "OPEN brace") == "OPENED brace done=0 total=3"
+  })
+}
+
+test "with DATA_THERE, the server refuses to start without its saved progress" {
+  with_server(() => {
+    start_cutting("a")
+    kill()
+    start(["DATA_THERE=1"])
+    sign_in("b", "saw-1")
+    expect send("b", "OPEN brace") == "ASK brace dropped=saw-1 ticket=1 {brace_cut}"
+
+    kill()
+    since = checkpoint()
+    start_elsewhere()
+    expect since.was_logged("the data folder doesn't contain a store")
+    expect since.exit_codes() == [2]
   })
 }
 
