@@ -103,7 +103,7 @@ These hold whatever stations ask, and in any order.
 **The connection** (src/talk.stet, src/protocol.stet, src/main.stet)
 - Requests are served only in the name of the station that the token check returned.
 - A request about a beam is parsed to what its words say, and reaches its own command with those arguments. Any reply about a beam, other than a refusal, is that command's, and is sent at most once, and only after the store has reported the change saved.
-- Outside src/state.stet, and apart from a sign-in, a session is ended only if src/presence.stet says that its connection is gone. Each `OPEN` makes that check before it's carried out.
+- Outside src/state.stet, and apart from a sign-in, a session is ended only if src/presence.stet says that its connection is gone. That a dropped station's beam is then freed is only tested.
 - Outside src/state.stet, only those commands can write a beam's row. So only a station's `REPORT` clears a doubt, and only its `MEASURE` gives a reading.
 
 **Every save** (src/state.stet, src/changes.stet). These are proved for every change that the program makes, and are checked again as it runs.
