@@ -2,8 +2,8 @@
 import fake_net
 import tasks
 import server/scenarios {
-  checkpoint, close, kill, power_loss, send_sigterm, set_disk_fault, start, wait, write_bytes,
-  write_bytes_until, write_file,
+  checkpoint, close, kill, power_loss, remove_file, send_sigterm, set_disk_fault, start, wait,
+  write_bytes, write_bytes_until, write_file,
 }
 import ./model { Model, Say, Station }
 
@@ -25,6 +25,18 @@ const post = """
   ]}
   """
 
+// README.md's example.
+const post_1 = """
+  \{"datum": "foot", "operations": [
+    \{"op": "cut", "datum": "foot", "at_mm": 100, "instruction": "tenon shoulder"},
+    \{"op": "datum_flip", "datum": "head", "expect_mm": 3600, "tolerance_mm": 1.5,
+      "instruction": "turn end for end, and measure head to shoulder"},
+    \{"op": "cut", "datum": "head", "at_mm": 450, "instruction": "brace mortise, 38 wide"},
+    \{"op": "flip", "instruction": "roll a quarter turn"},
+    \{"op": "cut", "datum": "head", "at_mm": 487.5, "instruction": "peg hole"}
+  ]}
+  """
+
 fn token(station: Str) -> Text { "the-secret-token-of-{station}" }
 
 fn with_server(scenario: fn()) {
@@ -42,6 +54,9 @@ fn with_server(scenario: fn()) {
 fn send(connection: Str, request: Str) -> Text {
   write_bytes(connection, "{request}\n", 10s).bytes().utf8_lossy().trim_end()
 }
+
+// Returns the reply without its words for the operator.
+fn ask(connection: Str, request: Str) -> Text { send(connection, request).cut_text(" : ").0 }
 
 fn receive(connection: Str) -> Text {
   write_bytes(connection, "", 1s).bytes().utf8_lossy().trim_end()
@@ -280,18 +295,6 @@ test "the shop can correct a job until its first release, and after that an edit
   })
 }
 
-// NOTES.md asks the owner whether this is what the shop wants.
-test "a correction doesn't reach a station that already has the beam open" {
-  with_server(() => {
-    sign_in("a", "saw-1")
-    expect send("a", "OPEN brace") == "OPENED brace done=0 total=3"
-    write_file("jobs/brace.json", brace.replace("100", "110"))
-    expect send("a", "NEXT brace") == "STEP brace ticket=1 {brace_cut}"
-    expect send("a", "OPEN brace").starts_with("REFUSED brace job-changed ")
-    expect send("a", "ACK brace 1") == "OK brace done=1 total=3"
-  })
-}
-
 test "when stations reach for a beam at once, only one is given its first cut" {
   with_server(() => {
     stations = ["saw-1", "saw-2", "saw-3"]
@@ -373,6 +376,76 @@ test "with DATA_THERE, the server refuses to start without its saved progress" {
     start_elsewhere()
     expect since.was_logged("the data folder doesn't contain a store")
     expect since.exit_codes() == [2]
+  })
+}
+
+// ## Job files that change while a beam is open
+
+// Has saw-1 open a copy of post-1 on the connection "saw", and carry out this many of its steps. A
+// flip that's the last of them is left unmeasured.
+fn begin_post_1(beam: Str, steps: Int) {
+  write_file("jobs/{beam}.json", post_1)
+  sign_in("saw", "saw-1")
+  expect send("saw", "OPEN {beam}") == "OPENED {beam} done=0 total=5"
+  for step in 1..=steps {
+    if step == 3 {
+      expect send("saw", "MEASURE {beam} 2 3600") == "CONFIRMED {beam}"
+    }
+
+    expect send("saw", "NEXT {beam}").starts_with("STEP {beam} ticket={step} step={step} ")
+    expect send("saw", "ACK {beam} {step}") == "OK {beam} done={step} total=5"
+  }
+}
+
+test "a cut that's corrected after OPEN is released only with its new value" {
+  with_server(() => {
+    begin_post_1("a", steps: 0)
+    write_file("jobs/a.json", post_1.replace("100", "110"))
+    converse(
+      "saw",
+      """
+        NEXT a
+          REFUSED a job-changed : the job file has changed, so OPEN again to take the correction
+        OPEN a
+          OPENED a done=0 total=5
+        NEXT a
+          STEP a ticket=1 step=1 op=cut datum=foot at=110 : tenon shoulder
+        """,
+    )
+  })
+}
+
+const post_1_flip = "ticket=2 step=2 datum=head expect=3600 tolerance=1.5"
+
+test "once work has begun, NEXT is refused in OPEN's words until the file is put back" {
+  with_server(() => {
+    begin_post_1("b", steps: 2)
+    write_file("jobs/b.json", post_1.replace("450", "540"))
+    expect ask("saw", "NEXT b") == "REFUSED b unmeasured {post_1_flip}"
+    expect ask("saw", "MEASURE b 2 3600") == "CONFIRMED b"
+    expect ask("saw", "NEXT b") == "REFUSED b job-changed"
+    expect send("saw", "NEXT b") == send("saw", "OPEN b")
+
+    remove_file("jobs/b.json")
+    expect ask("saw", "NEXT b") == "REFUSED b no-job"
+    expect send("saw", "NEXT b") == send("saw", "OPEN b")
+
+    write_file("jobs/b.json", "\{")
+    expect ask("saw", "NEXT b") == "REFUSED b bad-job"
+    expect send("saw", "NEXT b") == send("saw", "OPEN b")
+
+    write_file("jobs/b.json", post_1.replace(": ", ":\n\t"))
+    expect ask("saw", "NEXT b") == "STEP b ticket=3 step=3 op=cut datum=head at=450"
+  })
+}
+
+test "a beam isn't finished while its file has another step" {
+  with_server(() => {
+    begin_post_1("c", steps: 5)
+    write_file("jobs/c.json", post_1.replace("]", `, {"op": "flip", "instruction": "stack it"}]`))
+    expect ask("saw", "NEXT c") == "REFUSED c job-changed"
+    write_file("jobs/c.json", post_1)
+    expect ask("saw", "NEXT c") == "FINISHED c"
   })
 }
 
@@ -659,6 +732,28 @@ test "a station that drops while the disk is failing doesn't keep its beam" {
     wait(1m)
     sign_in("b", "saw-2")
     expect send("b", "OPEN brace") == "ASK brace dropped=saw-1 ticket=1 {brace_cut}"
+  })
+}
+
+test "a jobs folder that hangs holds up only a NEXT that's in turn, and not for long" {
+  with_server(() => {
+    start_cutting("a")
+    outstanding = "REFUSED brace outstanding ticket=1 step=1"
+    sign_in("b", "saw-2")
+    expect send("b", "OPEN post") == "OPENED post done=0 total=2"
+    set_disk_fault(:stalled("jobs"))
+    expect write_bytes("b", "NEXT post\n", 1s).bytes().is_empty()
+    expect write_bytes("a", "NEXT brace\n", 1s).bytes().starts_with(outstanding)
+    expect send("a", "ACK brace 1") == "OK brace done=1 total=3"
+    expect send("a", "CLOSE brace") == "CLOSED brace"
+
+    wait(7s)
+    expect receive("b") == ""
+    wait(1s)
+    expect receive("b") == "REFUSED post bad-job : the file can't be read (it's taking too long)"
+
+    set_disk_fault(:ok)
+    expect send("b", "NEXT post").starts_with("STEP post ticket=1 step=1 ")
   })
 }
 
