@@ -18,6 +18,7 @@ import ./talk
 // The rule on saves can't see the request. These make sure that a beam changes only when a station
 // asks, so that the server never reports, measures or acknowledges on a station's behalf.
 claim never uses state.State.put_beam except [commands.open, commands.work]
+claim never uses beam.Beam.release except [commands.work]
 claim never uses beam.Beam.acknowledge except [commands.work]
 claim never uses beam.Beam.measure except [commands.work]
 claim never uses beam.Beam.report except [commands.work]

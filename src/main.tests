@@ -5,7 +5,7 @@ import server/scenarios {
   checkpoint, close, kill, power_loss, remove_file, send_sigterm, set_disk_fault, start, wait,
   write_bytes, write_bytes_until, write_file,
 }
-import ./model { Model, Say, Station }
+import ./model { Edition, Model, Say, Station }
 
 with scenarios
 
@@ -857,6 +857,8 @@ type BeamName = brace | post
 type Event =
   | say(Station, BeamName, Say)
   | work_properly(Station, BeamName)  // Without this, few runs would get far into a job.
+  | edit_file(BeamName, Edition)
+  | put_file_back(BeamName)
   | hang_up(Station)
   | sign_in_again(Station)  // The old connection is left open.
   | crash
@@ -865,6 +867,19 @@ type Event =
 type Events = List<Event> where it.size <= 24
 
 fn saw(station: Station) -> Text { "saw-{Int(station) + 1}" }
+
+// The first cut of each job is at 100, or at 110 once it's corrected.
+fn write_edition(beam: BeamName, edition: Edition) {
+  path = "jobs/{beam.name}.json"
+  original = if beam is :brace { brace } else { post.replace("3600", "1000").replace("1.5", "1") }
+  write_file(path, match edition {
+    :original | :missing => original
+    :corrected => original.replace(`"at_mm": 100`, `"at_mm": 110`)
+    :invalid => "\{"
+  })
+
+  if edition is :missing { remove_file(path) }
+}
 
 fn line_for(say: Say, beam: Str, model: Model) -> Text {
   ticket = if say is :acknowledge(age) | :measure(age, _) | :report(age, _) {
@@ -885,15 +900,18 @@ fn line_for(say: Say, beam: Str, model: Model) -> Text {
 }
 
 // This covers what the proofs take as given: that drops are noticed, that no two connections share
-// a session, and that a restart brings back every beam as it was saved.
-test "two stations on two beams agree with the model, through drops and restarts" (events: Events) {
+// a session, that a job file is read afresh, and that a restart brings back every beam as saved.
+test "two stations on two beams agree with the model, through edits, drops and restarts" (
+  events: Events,
+) {
   with_server(() => {
-    write_file("jobs/post.json", post.replace("3600", "1000").replace("1.5", "1"))
+    write_edition(:post, :original)
     var models = [Model("brace", [:cut, :flip, :cut]), Model("post", [:datum_flip, :cut])]
     var connections: List<Text?> = [none, none]
 
     // Each run ends with a power cut and a look at both beams.
-    ending: List<Event> = [:power_cut, :work_properly(:east, :brace), :work_properly(:west, :post)]
+    ending: List<Event> = [:power_cut, :put_file_back(:brace), :put_file_back(:post)]
+      + [:work_properly(:east, :brace), :work_properly(:west, :post)]
     for index, event in events + ending {
       var dropped = List<Station>()
       match event {
@@ -912,7 +930,17 @@ test "two stations on two beams agree with the model, through drops and restarts
           for say in says {
             reply = send(connection, line_for(say, beam.name, model))
             expect reply.starts_with(model.answer(station, say))
+
+            // No saw is sent a cut that the file no longer has.
+            if reply.starts_with("STEP ") and reply.ends_with(" : shoulder") {
+              expect reply.contains(if model.file is :corrected { " at=110 " } else { " at=100 " })
+            }
           }
+        }
+        :edit_file(beam, _) | :put_file_back(beam) => {
+          edit model = models[Int(beam)]
+          model.file = if event is :edit_file(_, edition) { edition } else { model.job }
+          write_edition(beam, model.file)
         }
         :hang_up(station) => {
           if connections[Int(station)].take() is some(connection) { close(connection) }

@@ -16,11 +16,14 @@ pub table Reading | length: Length | is_good: Bool {
 
 pub type Say = open | close | next | acknowledge(Age) | measure(Age, Reading) | report(Age, Outcome)
 
+// What a beam's job file holds. `corrected` is a valid job that differs from `original` in one cut.
+pub type Edition = original | corrected | missing | invalid
+
 data Release {
   step: Int,
   outcome: Outcome? = none,
   was_dropped: Bool = false,
-  is_measured: Bool = false,
+  is_good: Bool? = none,  // Whether its latest reading is within tolerance.
 }
 
 pub type Model {
@@ -28,6 +31,8 @@ pub type Model {
   kinds: List<Kind>,
   releases: List<Release> = [],  // Ticket n is releases[n - 1].
   holder: Station? = none,
+  pub file: Edition = :original,
+  pub readonly job: Edition = :original,  // The one that the beam has.
 }
 
 pub fn Model.new(take name: Text, take kinds: List<Kind>) -> Model { Model { name, kinds } }
@@ -57,24 +62,51 @@ pub fn Model.drop(edit self, station: Station) {
   }
 }
 
+// Returns the code of the refusal, if the file doesn't describe the beam's job.
+fn Model.file_refusal(self) -> Text? {
+  match @file {
+    :missing => "no-job"
+    :invalid => "bad-job"
+    :original | :corrected => if @file == @job { none } else { "job-changed" }
+  }
+}
+
+// Returns the code of the refusal, if something other than the file is in the way of NEXT.
+fn Model.next_refusal(self) -> Text? {
+  if @unsettled() is some(release) {
+    return if release.was_dropped { "in-doubt" } else { "outstanding" }
+  }
+
+  if @is_stopped() { return "spoiled" }
+  flip = try @releases.first_where(release => @is_made_flip(release) and release.is_good != true)
+  if flip.is_good is none { "unmeasured" } else { "out-of-tolerance" }
+}
+
+fn Model.open(edit self, station: Station) -> Text {
+  is_busy = @holder is some(holder) and holder != station
+  if @file is :original | :corrected {
+    if is_busy { return "REFUSED {@name} busy" }
+    if @releases.is_empty() { @job = @file }
+  }
+
+  if @file_refusal() is some(code) { return "REFUSED {@name} {code}" }
+  @holder = station
+  if @unsettled()?.was_dropped == true { "ASK" } else { "OPENED" }
+}
+
 // Returns how the reply should begin.
 pub fn Model.answer(edit self, station: Station, say: Say) -> Text {
-  if say is :open and @holder is none { @holder = station }
-  if @holder != station { return "REFUSED" }
+  if say is not :open and @holder != station { return "REFUSED {@name} not-open" }
 
   match say {
-    :open => if @unsettled()?.was_dropped == true { "ASK" } else { "OPENED" }
+    :open => @open(station)
     :close => {
       if @unsettled()?.was_dropped == false { return "REFUSED" }
       @holder = none
       "CLOSED"
     }
     :next => {
-      if @is_stopped() { return "REFUSED" }
-      if @releases.any(release => @is_made_flip(release) and not release.is_measured) {
-        return "REFUSED"
-      }
-
+      if (@next_refusal() else @file_refusal()) is some(code) { return "REFUSED {@name} {code}" }
       if @steps_done() == @kinds.size { return "FINISHED" }
       step = @steps_done() + 1
       is_begun = @releases.any(release => release.step == step and release.outcome == :partial)
@@ -95,7 +127,7 @@ pub fn Model.answer(edit self, station: Station, say: Say) -> Text {
         return "REFUSED"
       }
 
-      @releases[index].is_measured = reading.is_good
+      @releases[index].is_good = reading.is_good
       if reading.is_good { "CONFIRMED" } else { "HELD" }
     }
   }

@@ -8,7 +8,7 @@ import server/config
 import server/listener
 import server/rules
 import server/saved_state
-import ./beam { Refusal }
+import ./beam { Beam, Refusal }
 import ./commands
 import ./job
 import ./name { Name }
@@ -106,6 +106,11 @@ fn respond(request: protocol.Request, session: Session, jobs: Path) -> Text {
 
   claim before commands.open(_, sender, name, beam_job) {
     sender == session and request == :open(name) and job.load(jobs, name) returned some(beam_job)
+  }
+
+  // A step is released, or a beam called finished, only by the job that its file has just given.
+  claim before Beam.release(beam, _) {
+    request is :work(name, :next) and job.load(jobs, name) returned some(beam.job)
   }
 
   // A beam is never refused as busy without a look at whether its holder has dropped.
