@@ -1,7 +1,6 @@
 # Notes
 
 ## Open questions about the spec
-- **Should an edit to a job stop a station that already has the beam open?** Here it doesn't. If the shop corrects a cut from 100 to 110 after `OPEN` and before the first `NEXT`, the cut is released at 100, and the correction is then refused as `job-changed`. The alternative is to read the file at each `NEXT`, which would stop work whenever the jobs folder can't be read.
 - **Should work that has begun go on without its job file?** Here `OPEN` is refused if the file is missing, invalid or changed, so a dropped cut isn't asked about until it's put back. The alternative is to ask, or carry on, from the saved copy.
 - **Should a reading with more than three decimal places count?** Here it gets `ERROR` and changes nothing. So 3600.053125, converted from inches, confirms no flip, and 3590.1234 doesn't take back an earlier good reading. The alternative is to accept finer readings, or to hold the beam after one that can't be read.
 - **Should a weak or unusable entry in `STATIONS` be refused?** Here a token under 16 bytes only gets a warning in the log, though a four-digit one can be guessed in under a second on the shop's network. A name such as `Saw-1`, or a token with a space, gets no warning, and that station can never sign in. The alternative is to refuse short tokens at `HELLO` and bad names at startup, which would stop a shop that has them today.
@@ -22,11 +21,12 @@
 8. A request changes only the beam that it names. The server never reports, measures or acknowledges on a station's behalf.
 9. A job is fixed once work begins, and a spoiled beam stays spoiled.
 10. A connection that has ended keeps no beam from another station, whatever the disk was doing when it ended.
+11. A step is released only if the job file, read for that request, still describes the beam's job.
 
 ## Other rules
-- A job file is read at each `OPEN`, and at no other time. So editing or removing it doesn't stop a station that already has the beam open.
-- If a job file can't be read within ten seconds, that `OPEN` is refused as `bad-job`. Other stations aren't held up meanwhile.
-- A job can be corrected until its first operation is released, and the correction takes effect at the next `OPEN`. After that release, `OPEN` is refused until the file describes the same job again. To change the rest of the work, or a wrong expected measurement, issue the remaining steps under a new name.
+- A `NEXT` that's refused for something other than the file is answered at once, even while the jobs folder hangs.
+- A station that drops while its `OPEN` or `NEXT` waits for a job file keeps its beams until that wait ends, which is ten seconds at most.
+- To change the rest of the work after a beam's first release, or a wrong expected measurement, issue the remaining steps under a new name.
 - A beam's name can't be used for a second piece of timber. Its record is kept for good, even if its file is removed.
 - `NEXT` never sends an outstanding operation a second time, so a retry can't be taken for a new cut.
 - A flip can be measured only after it's acknowledged or reported done, and then any number of times.

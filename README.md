@@ -53,6 +53,8 @@ The shop puts a file named `BEAM.json` in the jobs folder for each piece of timb
 
 Every field is required, and an unknown one is refused. Lengths are in millimeters, with up to three decimal places, and within 1,000,000 of zero. The names of beams, datums and stations are 1 to 64 of `a-z`, `0-9`, `-` and `_`. A file may be up to 1 MiB.
 
+The file is read for each `OPEN` and `NEXT`, and a step is released, or a beam called finished, only while it describes the job that the beam has. Spacing makes no difference. Until the first release, a correction is taken by the next `OPEN`. After that, the file has to be put back. A file that can't be read within ten seconds gets `bad-job`, and no other connection waits for it. `ACK`, `REPORT`, `MEASURE` and `CLOSE` never depend on the file.
+
 ## The protocol
 Each request is a line, and gets one line back. In a reply, what follows the first ` : ` is for the operator. Each release of an operation has a new *ticket*, which the station quotes when it speaks of that release.
 
@@ -78,7 +80,7 @@ Any request about a beam may get `REFUSED beam code`, which changes nothing:
 | `in-doubt` | The question about a drop hasn't been answered. |
 | `already-done`, `stale-ticket`, `wrong-flip` | The ticket is a repeat, is out of date, or isn't the flip that can be measured. |
 | `not-open`, `busy` | This connection doesn't have the beam, or another one does. |
-| `no-job`, `bad-job`, `job-changed` | The job file is missing, is invalid or unreadable, or has been edited since work began. |
+| `no-job`, `bad-job`, `job-changed` | The job file is missing, is invalid or unreadable, or no longer describes the beam's job. `NEXT` gets these only if nothing else is in its way, and the station keeps the beam. |
 | `spoiled` | The beam was reported spoiled. |
 
 A malformed argument gets `ERROR bad-arguments`. `BYE code` ends the connection, and its code is `bad-request`, `bad-token`, `try-later`, `replaced`, `idle`, `full`, `stopping` or `save-failed`. After `BYE` or a lost reply, connect again and `OPEN` the beam, which says how many steps are done, or asks about the one that was out. It doesn't show a reading, so send an unanswered `MEASURE` again before `NEXT`.
@@ -98,11 +100,13 @@ These hold whatever stations ask, and in any order.
 - It changes only the beam that it names, and only as it asks. One that's in turn is carried out, and a refused one changes nothing.
 - Given a valid job file, `OPEN` is refused as `busy` exactly when another connection has the beam and still counts as connected. A connection that was replaced can do nothing.
 - `OPENED`, `ASK`, `STEP`, `FINISHED`, `OK`, `CONFIRMED` and `HELD` say just what's in the record that's saved, as src/wording.stet spells them out. So an `OPEN` that isn't refused gets `ASK` exactly when an operation is in doubt, and that names the station that was sent it. A step has `begun=yes` from when it's reported `partial` until it's done.
+- `NEXT` gets `STEP` or `FINISHED` exactly when it's in turn and the job that was read from the file is the beam's. It's refused for the file only if nothing else is in its way.
 - If only a flip is in the way of `NEXT`, it's refused for that flip, and the wording of that refusal gives what's expected and any reading so far.
 
 **The connection** (src/talk.stet, src/protocol.stet, src/main.stet)
 - Requests are served only in the name of the station that the token check returned.
 - A request about a beam is parsed to what its words say, and reaches its own command with those arguments. Any reply about a beam, other than a refusal, is that command's, and is sent at most once, and only after the store has reported the change saved.
+- A step is released only by a `NEXT` that has itself read the beam's file, and found the beam's job there.
 - Outside src/state.stet, and apart from a sign-in, a session is ended only if src/presence.stet says that its connection is gone. That a dropped station's beam is then freed is only tested.
 - Outside src/state.stet, only those commands can write a beam's row. So only a station's `REPORT` clears a doubt, and only its `MEASURE` gives a reading.
 

@@ -1,7 +1,7 @@
 // One beam's progress through its job, and the rules for releasing its operations. Other modules
 // can't write its fields, and a method that refuses changes nothing.
 import server/store
-import ./job { datum_after, DatumFlip, Job, Length, Operation }
+import ./job { datum_after, DatumFlip, Job, Length, Lookup, Operation }
 import ./name { Name }
 import ./session { Session }
 
@@ -124,6 +124,8 @@ pub spec fn Beam.explains(self, refusal: Refusal, session: Session) -> Bool {
   match refusal {
     :not_open => @holder != session
     :busy(station) => @holder != session and @holder?.station == station
+    :no_job | :bad_job(_) => true  // These say nothing about the beam.
+    :job_corrected => @last_ticket == 0
     :job_changed => @last_ticket > 0
     :outstanding(step) => @phase is :outstanding and @is_latest(step)
     :in_doubt(step) => @phase is :in_doubt(_) and @is_latest(step)
@@ -146,6 +148,9 @@ pub fn MadeFlip.is_confirmed(self) -> Bool { @reading is some(reading) and @flip
 pub type Refusal =
   | not_open
   | busy(station: Name)
+  | no_job
+  | bad_job(problem: Text)
+  | job_corrected  // The file has changed, and it's not too late for an OPEN to take that.
   | job_changed
   | outstanding(Step)
   | in_doubt(Step)
@@ -154,6 +159,15 @@ pub type Refusal =
   | wrong_flip
   | already_done
   | stale_ticket
+
+// Returns the job in a file, for a request that can't do without it.
+pub fn job_in(file: Lookup) -> read Job fails Refusal {
+  match file {
+    :found(job) => job
+    :missing => fail Refusal.no_job
+    :invalid(problem) => fail Refusal.bad_job(problem)
+  }
+}
 
 pub fn Beam.new(take job: Job) -> Beam {
   claim result.job == job and result.last_ticket == 0 and not result.is_next_begun
@@ -193,6 +207,12 @@ pub fn Beam.use_job(edit self, job: Job) fails Refusal {
   if job == @job { return }
   if @last_ticket != 0 { fail Refusal.job_changed }
   @job = job
+}
+
+// Refuses unless the shop still wants the job that this beam has.
+pub fn Beam.check_job(self, job: Job) fails Refusal {
+  if job == @job { return }
+  fail if @last_ticket == 0 { Refusal.job_corrected } else { Refusal.job_changed }
 }
 
 // Lets another station open the beam. One that can't answer the question may pass it on this way.
@@ -240,14 +260,19 @@ pub fn Beam.release(edit self, session: Session) -> Step? fails Refusal {
     }
   }
 
-  @check_holder(session)
-  @check_idle()
-  if @unconfirmed_flip() is some(flip) { fail Refusal.unconfirmed(flip) }
+  @check_ready(session)
   if @done.size == @job.operations.size { return none }
 
   @last_ticket += 1
   @phase = :outstanding
   @current_step()
+}
+
+// Refuses as `release` would.
+pub fn Beam.check_ready(self, session: Session) fails Refusal {
+  @check_holder(session)
+  @check_idle()
+  if @unconfirmed_flip() is some(flip) { fail Refusal.unconfirmed(flip) }
 }
 
 pub fn Beam.acknowledge(edit self, session: Session, ticket: Ticket) fails Refusal {

@@ -1,7 +1,7 @@
 // The requests that change a beam. Each edits a draft of the State and returns its reply, which is
 // sent only once that draft is on disk.
-import ./beam { Beam, Done, Outcome, Refusal }
-import ./job { Job }
+import ./beam { Beam, Done, job_in, Outcome, Refusal }
+import ./job { Job, Lookup }
 import ./name { Name }
 import ./protocol { Action }
 import ./replies
@@ -64,6 +64,64 @@ pub fn open(edit state: State, session: Session, name: Name, job: Job) -> Text f
   reply
 }
 
+// Refuses a NEXT that's out of turn, which it is whatever the job file holds.
+pub fn check_next(state: State, session: Session, name: Name) fails Refusal {
+  spec row = state.beams.row(name)
+  claim succeeds == (is_free(state, session, name) and row is some(was) and was.is_all_cleared())
+  claim if fails refusal { not is_about_file(refusal) }
+  claim if fails refusal and state.is_live(session) and row is some(was) {
+    was.explains(refusal, session)
+  }
+
+  // When a flip is all that's in the way, the refusal is about that flip.
+  claim if fails refusal and is_free(state, session, name) { refusal is :unconfirmed(_) }
+
+  if not state.is_connected(session) { fail Refusal.not_open }
+
+  beam = state.beams.get(name) else fail Refusal.not_open
+  beam.check_ready(session)
+}
+
+pub fn next(edit state: State, session: Session, name: Name, file: Lookup) -> Text fails Refusal {
+  spec before = (old state).beams.row(name)
+  claim state.changes_only(old state, name)
+  claim if fails { state.beams.row(name) == before }
+
+  // It goes ahead exactly when it's in turn, and the file describes the job that the beam has.
+  spec is_ready = is_free(old state, session, name) and before?.is_all_cleared() == true
+  claim succeeds == (is_ready and before is some(was) and file == :found(was.job))
+
+  // The file is blamed only when nothing else is in the way, and then for what's wrong with it.
+  claim if fails refusal { is_about_file(refusal) == is_ready }
+  claim if fails refusal and is_ready { is_fault_of(file, refusal) }
+  claim if is_free(old state, session, name) and not is_ready { fails :unconfirmed(_) }
+  claim if fails refusal and (old state).is_live(session) and before is some(was) {
+    was.explains(refusal, session)
+  }
+
+  // It releases one step if any remains, and the reply describes the record that's saved.
+  claim if succeeds {
+    before is some(was)
+      and state.beams.row(name) is some(now)
+      and is_release(was, now)
+      and result.bytes == wording.next_line(name, now)
+  }
+
+  // No station is told to go on while a flip is unmeasured, another operation may be at a saw, or
+  // the shop wants something else.
+  claim if succeeds and state.beams.row(name) is some(now) and before is some(was) {
+    now.is_all_cleared() and was.phase is :idle and file == :found(now.job)
+  }
+
+  check_next(state, session, name)
+
+  var beam = state.beams.get(name) else fail Refusal.not_open
+  beam.check_job(job_in(file))
+  step = beam.release(session) else return replies.finished(name)
+  state.put_beam(name, beam)
+  replies.released(name, step)
+}
+
 pub fn work(edit state: State, session: Session, name: Name, action: Action) -> Text fails Refusal {
   spec before = (old state).beams.row(name)
   claim state.changes_only(old state, name)
@@ -84,7 +142,6 @@ pub fn work(edit state: State, session: Session, name: Name, action: Action) -> 
   claim if succeeds and state.beams.row(name) is some(now) {
     match action {
       :close => result == "CLOSED {name}"
-      :next => result.bytes == wording.next_line(name, now)
       :acknowledge(_) | :report(_, _) => result.bytes == wording.ok_line(name, now)
       :measure(_, _) => result.bytes == wording.measured_line(name, now)
     }
@@ -92,13 +149,6 @@ pub fn work(edit state: State, session: Session, name: Name, action: Action) -> 
 
   claim if fails refusal and (old state).is_live(session) and before is some(was) {
     was.explains(refusal, session)
-  }
-
-  // When a flip is all that's in the way, the refusal is about that flip.
-  claim if action is :next and (old state).is_live(session) and before is some(was) {
-    if was.holder == session and was.phase is :idle and not was.is_all_cleared() {
-      fails :unconfirmed(_)
-    }
   }
 
   // No station is told to go on while a flip is unmeasured, or another operation may be at a saw.
@@ -124,10 +174,6 @@ fn carry_out(edit beam: Beam, session: Session, name: Name, action: Action) -> T
       beam.close(session)
       replies.closed(name)
     }
-    :next => {
-      step = beam.release(session) else return replies.finished(name)
-      replies.released(name, step)
-    }
     :acknowledge(ticket) => {
       beam.acknowledge(session, ticket)
       replies.recorded(name, beam)
@@ -143,11 +189,41 @@ fn carry_out(edit beam: Beam, session: Session, name: Name, action: Action) -> T
   }
 }
 
+// Whether this connection has the beam, and is between two of its operations.
+spec fn is_free(state: State, session: Session, name: Name) -> Bool {
+  beam = state.beams.row(name) else return false
+  state.is_live(session) and beam.holder == session and beam.phase is :idle
+}
+
+spec fn is_about_file(refusal: Refusal) -> Bool {
+  refusal is :no_job | :bad_job(_) | :job_corrected | :job_changed
+}
+
+// Whether this is the refusal for a file that doesn't describe the beam's job.
+spec fn is_fault_of(file: Lookup, refusal: Refusal) -> Bool {
+  match file {
+    :found(_) => refusal is :job_corrected | :job_changed
+    :missing => refusal is :no_job
+    :invalid(problem) => refusal == :bad_job(problem)
+  }
+}
+
+// Whether `now` is `was` with its next step released, or just `was` if no step remains.
+spec fn is_release(was: Beam, now: Beam) -> Bool {
+  if was.done.size == was.job.operations.size { return now == was }
+
+  now.phase is :outstanding
+    and now.last_ticket == was.last_ticket + 1
+    and now.done == was.done
+    and now.job == was.job
+    and now.is_next_begun == was.is_next_begun
+    and now.holder == was.holder
+}
+
 // Whether the connection that has a beam may ask for this now.
 spec fn is_in_turn(beam: Beam, action: Action) -> Bool {
   match action {
     :close => beam.phase is not :outstanding
-    :next => beam.phase is :idle and beam.is_all_cleared()
     :acknowledge(ticket) => beam.phase is :outstanding and ticket == beam.last_ticket
     :report(ticket, _) => beam.phase is :outstanding | :in_doubt(_) and ticket == beam.last_ticket
     :measure(ticket, _) => beam.phase is :idle
@@ -158,17 +234,16 @@ spec fn is_in_turn(beam: Beam, action: Action) -> Bool {
 
 // Whether `now` is `was` with just this request carried out.
 spec fn is_effect_of(action: Action, was: Beam, now: Beam) -> Bool {
-  is_release = action is :next and was.done.size < was.job.operations.size
   outcome: Outcome? = match action {
     :acknowledge(_) => :done
     :report(_, reported) => reported
-    :close | :next | :measure(_, _) => none
+    :close | :measure(_, _) => none
   }
 
   is_phase_right = match outcome {
     some(:spoiled) => now.phase is :spoiled
     some(_) => now.phase is :idle
-    none => if is_release { now.phase is :outstanding } else { now.phase == was.phase }
+    none => now.phase == was.phase
   }
 
   is_done_right = if action is :measure(ticket, reading) {
@@ -182,7 +257,7 @@ spec fn is_effect_of(action: Action, was: Beam, now: Beam) -> Bool {
   is_phase_right
     and is_done_right
     and now.job == was.job
-    and now.last_ticket == was.last_ticket + (if is_release { 1 } else { 0 })
+    and now.last_ticket == was.last_ticket
     and now.is_next_begun == (outcome == :partial or (was.is_next_begun and outcome != :done))
     and if action is :close { now.holder is none } else { now.holder == was.holder }
 }

@@ -22,21 +22,17 @@ fn operation_of(kind: Kind) -> Operation {
 // Returns the reply. As in the store, a refused command's edits are discarded.
 fn run(edit state: State, session: Session, job: Job, say: Say) -> Text {
   latest = state.beams.get("beam")?.last_ticket else 0
-  action: Action? = match say {
-    :open => none
-    :close => :close
-    :next => :next
-    :acknowledge(age) => :acknowledge(latest - Ticket(age))
-    :measure(age, reading) => :measure(latest - Ticket(age), reading.length)
-    :report(age, outcome) => :report(latest - Ticket(age), outcome)
-  }
-
   var draft = copy state
-  reply = (if action is some(act) {
-    work(edit draft, session, "beam", act)
-  } else {
-    open(edit draft, session, "beam", job)
-  }) catch refusal {
+  reply = match say {
+    :open => open(edit draft, session, "beam", job)
+    :next => next(edit draft, session, "beam", :found(job))
+    :close => work(edit draft, session, "beam", :close)
+    :acknowledge(age) => work(edit draft, session, "beam", :acknowledge(latest - Ticket(age)))
+    :measure(age, reading) =>
+      work(edit draft, session, "beam", :measure(latest - Ticket(age), reading.length))
+    :report(age, outcome) =>
+      work(edit draft, session, "beam", :report(latest - Ticket(age), outcome))
+  } catch refusal {
     return replies.refused("beam", refusal)
   }
 

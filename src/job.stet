@@ -74,8 +74,11 @@ pub fn DatumFlip.accepts(self, reading: Length) -> Bool {
 
 pub data InvalidJob { problem: Text }
 
-// Reads the job for a beam from the shop's folder, or returns none if there's no such file.
-pub fn load(folder: Path, beam: Name) -> Job? fails InvalidJob {
+// What one read of a beam's job file found.
+pub type Lookup = found(Job) | missing | invalid(problem: Text)
+
+// Reads the job for a beam from the shop's folder.
+pub fn load(folder: Path, beam: Name) -> Lookup {
   // The folder may be a network share that has hung, and a plain read would stop every station.
   path: Path = "{folder}/{beam}.json"
   file = tasks.limit_waits(max_read_time, () => {
@@ -83,19 +86,17 @@ pub fn load(folder: Path, beam: Name) -> Job? fails InvalidJob {
   }) catch e {
     match e {
       io.Error(error) => {
-        if error.reason is :missing { return none }
-        fail unreadable("{error.reason}")
+        if error.reason is :missing { return :missing }
+        return unreadable("{error.reason}")
       }
-      cores.Interrupted(_) => fail unreadable("it's taking too long")
+      cores.Interrupted(_) => return unreadable("it's taking too long")
     }
   }
 
-  parse(file)
+  :found(parse(file) catch e { return :invalid(e.problem) })
 }
 
-fn unreadable(reason: Str) -> InvalidJob {
-  InvalidJob { problem: "the file can't be read ({reason})" }
-}
+fn unreadable(reason: Str) -> Lookup { :invalid("the file can't be read ({reason})") }
 
 fn parse(file: [u8]) -> Job fails InvalidJob {
   // A misspelled field is refused, since skipping it could drop something that the shop relies on.

@@ -773,11 +773,29 @@ test "a jobs folder that hangs holds up only the OPEN that reads it, and not for
   })
 }
 
+test "a NEXT that's still reading its file releases nothing once the beam has changed hands" {
+  with_server(() => {
+    sign_in("old", "saw-1")
+    expect send("old", "OPEN brace") == "OPENED brace done=0 total=3"
+    set_disk_fault(:stalled("jobs"))
+    expect write_bytes("old", "NEXT brace\n", 1s).bytes().is_empty()
+    sign_in("new", "saw-1")
+    sign_in("other", "saw-2")
+    expect write_bytes("other", "OPEN brace\n", 1s).bytes().is_empty()
+
+    set_disk_fault(:ok)
+    expect receive("old").starts_with("REFUSED brace not-open ")
+    expect receive("other") == "OPENED brace done=0 total=3"
+    expect send("other", "NEXT brace") == "STEP brace ticket=1 {brace_cut}"
+  })
+}
+
 test "a jobs folder that hangs doesn't hold up a shutdown" {
   with_server(() => {
     sign_in("a", "saw-1")
+    expect send("a", "OPEN post") == "OPENED post done=0 total=2"
     set_disk_fault(:stalled("jobs"))
-    _ = write_bytes("a", "OPEN post\n", 1s)
+    _ = write_bytes("a", each("OPEN post\n", "NEXT post\n"), 1s)
     since = checkpoint()
     send_sigterm()
     expect since.exit_codes() == [0]

@@ -5,15 +5,10 @@ import ./name { Name }
 
 pub data Hello { station: Name, token: Text }
 
-pub type Request = ping | open(beam: Name) | work(beam: Name, Action)
+pub type Request = ping | open(beam: Name) | next(beam: Name) | work(beam: Name, Action)
 
-// What a station can do with a beam that it has open.
-pub type Action =
-  | close
-  | next
-  | acknowledge(Ticket)
-  | measure(Ticket, Length)
-  | report(Ticket, Outcome)
+// What a station can do with a beam that it has open, whatever has become of the job file.
+pub type Action = close | acknowledge(Ticket) | measure(Ticket, Length) | report(Ticket, Outcome)
 
 pub type BadLine = unknown_request | bad_arguments
 
@@ -28,12 +23,15 @@ pub fn parse(line: [u8]) -> Request fails BadLine {
     line.word_list().get(0) == "OPEN".bytes and line.word_list().get(1) == name.bytes
   }
 
+  claim if succeeds and result is :next(name) {
+    line.word_list().get(0) == "NEXT".bytes and line.word_list().get(1) == name.bytes
+  }
+
   // An action is what its line says, so only MEASURE gives a reading, and only REPORT an outcome.
   claim if succeeds and result is :work(name, action) {
     words = line.word_list()
     words.get(1) == name.bytes and match action {
       :close => words[0] == "CLOSE"
-      :next => words[0] == "NEXT"
       :acknowledge(ticket) => words[0] == "ACK" and is_ticket(words[2], ticket)
       :measure(ticket, reading) => words[0] == "MEASURE"
         and is_ticket(words[2], ticket)
@@ -47,8 +45,8 @@ pub fn parse(line: [u8]) -> Request fails BadLine {
   match text.words().list() {
     ["PING"] => :ping
     ["OPEN", beam] => :open(parse_name(beam))
+    ["NEXT", beam] => :next(parse_name(beam))
     ["CLOSE", beam] => :work(parse_name(beam), :close)
-    ["NEXT", beam] => :work(parse_name(beam), :next)
     ["ACK", beam, ticket] => :work(parse_name(beam), :acknowledge(parse_ticket(ticket)))
     ["MEASURE", beam, ticket, reading] =>
       :work(parse_name(beam), :measure(parse_ticket(ticket), parse_length(reading)))

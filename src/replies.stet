@@ -42,6 +42,9 @@ pub fn refused(name: Name, refusal: Refusal) -> Text {
   reason = match refusal {
     :not_open => "not-open : send OPEN first"
     :busy(station) => "busy station={station} : another station has this beam open"
+    :no_job => "no-job : the shop has no {name}.json"
+    :bad_job(problem) => "bad-job : {problem}"
+    :job_corrected => "job-changed : the job file has changed, so OPEN again to take the correction"
     :job_changed => "job-changed : the job file has changed since work on this beam began"
     :outstanding(step) => "outstanding {identify(step)} : that operation isn't acknowledged yet"
     :in_doubt(step) => "in-doubt {identify(step)} : REPORT what happened to that operation"
@@ -54,10 +57,6 @@ pub fn refused(name: Name, refusal: Refusal) -> Text {
 
   "REFUSED {name} {reason}"
 }
-
-pub fn no_job(name: Name) -> Text { "REFUSED {name} no-job : the shop has no {name}.json" }
-
-pub fn bad_job(name: Name, problem: Str) -> Text { "REFUSED {name} bad-job : {problem}" }
 
 fn progress(beam: Beam) -> Text { "done={beam.done.size} total={beam.job.operations.size}" }
 

@@ -8,7 +8,7 @@ import server/config
 import server/listener
 import server/rules
 import server/saved_state
-import ./beam { Beam, Refusal }
+import ./beam { Beam, job_in, Refusal }
 import ./commands
 import ./job
 import ./name { Name }
@@ -105,12 +105,16 @@ fn respond(request: protocol.Request, session: Session, jobs: Path) -> Text {
   }
 
   claim before commands.open(_, sender, name, beam_job) {
-    sender == session and request == :open(name) and job.load(jobs, name) returned some(beam_job)
+    sender == session and request == :open(name) and job.load(jobs, name) returned :found(beam_job)
+  }
+
+  claim before commands.next(_, sender, name, file) {
+    sender == session and request == :next(name) and job.load(jobs, name) returned file
   }
 
   // A step is released, or a beam called finished, only by the job that its file has just given.
   claim before Beam.release(beam, _) {
-    request is :work(name, :next) and job.load(jobs, name) returned some(beam.job)
+    request is :next(name) and job.load(jobs, name) returned :found(beam.job)
   }
 
   // A beam is never refused as busy without a look at whether its holder has dropped.
@@ -121,16 +125,27 @@ fn respond(request: protocol.Request, session: Session, jobs: Path) -> Text {
   // Any reply about a beam, except a refusal, is its command's, and the store has saved the change.
   claim if succeeds and request is not :ping and not result.starts_with("REFUSED ") {
     saved_state.Database<State>.change<Text> returned result
-      and (commands.open returned result or commands.work returned result)
+      and (commands.open returned result
+        or commands.next returned result
+        or commands.work returned result)
   }
 
   match request {
     :ping => "PONG"
     :open(name) => {
-      found = job.load(jobs, name) catch e { return replies.bad_job(name, e.problem) }
-      beam_job = found else return replies.no_job(name)
+      file = job.load(jobs, name)
+      beam_job = job_in(file) catch refusal { return replies.refused(name, refusal) }
       disconnect_if_dropped(name)
       change_beam(name, state => commands.open(edit state, session, name, beam_job))
+    }
+    :next(name) => {
+      // This spares one that's out of turn the wait for the folder. The command checks again.
+      commands.check_next(database.state(), session, name) catch refusal {
+        return replies.refused(name, refusal)
+      }
+
+      file = job.load(jobs, name)
+      change_beam(name, state => commands.next(edit state, session, name, file))
     }
     :work(name, action) =>
       change_beam(name, state => commands.work(edit state, session, name, action))
