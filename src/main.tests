@@ -563,6 +563,40 @@ test "however a station drops mid-cut, the server asks what happened before it r
   })
 }
 
+const post_1_cut = "ticket=1 step=1 op=cut datum=foot at=100"
+
+test "a dropped cut is asked about after its job file is removed" {
+  with_server(() => {
+    begin_post_1("d", steps: 0)
+    expect ask("saw", "NEXT d") == "STEP d {post_1_cut}"
+    if each(true, false) {
+      close("saw")
+    } else {
+      kill()
+      start([])
+    }
+
+    remove_file("jobs/d.json")
+    sign_in("other", "saw-2")
+    expect ask("other", "OPEN d") == "ASK d dropped=saw-1 {post_1_cut}"
+    expect ask("other", "NEXT d") == "REFUSED d in-doubt ticket=1 step=1"
+    expect ask("other", "REPORT d 1 done") == "OK d done=1 total=5"
+    expect ask("other", "NEXT d") == "REFUSED d no-job"
+    expect ask("other", "OPEN d") == "REFUSED d no-job"
+  })
+}
+
+test "a cut that wasn't dropped isn't asked about when its job file is removed" {
+  with_server(() => {
+    begin_post_1("e", steps: 0)
+    expect ask("saw", "NEXT e") == "STEP e {post_1_cut}"
+    remove_file("jobs/e.json")
+    sign_in("other", "saw-2")
+    expect ask("other", "OPEN e") == "REFUSED e no-job"
+    expect ask("saw", "ACK e 1") == "OK e done=1 total=5"
+  })
+}
+
 test "a station that's still connected keeps its cut, until it signs in again itself" {
   with_server(() => {
     start_cutting("old")
@@ -732,6 +766,24 @@ test "a station that drops while the disk is failing doesn't keep its beam" {
     wait(1m)
     sign_in("b", "saw-2")
     expect send("b", "OPEN brace") == "ASK brace dropped=saw-1 ticket=1 {brace_cut}"
+  })
+}
+
+test "an OPEN that has no job and no question is told so, even while the disk is failing" {
+  with_server(() => {
+    start_cutting("a")
+    sign_in("b", "saw-2")
+    expect send("b", "OPEN post") == "OPENED post done=0 total=2"
+    sign_in("c", "saw-3")
+    for beam in ["brace", "post"] { remove_file("jobs/{beam}.json") }
+    close("b")
+    write_file("jobs/sill.json", brace)
+    set_disk_fault(each<scenarios.DiskFault>(:error, :full))
+    expect ask("c", "OPEN sill") == "BYE save-failed"
+
+    for beam in ["rafter", "brace", "post"] {
+      expect ask("a", "OPEN {beam}") == "REFUSED {beam} no-job"
+    }
   })
 }
 
