@@ -53,6 +53,11 @@ pub fn open(edit state: State, session: Session, name: Name, job: Job) -> Text f
     result.starts_with("ASK") == (was.phase is :outstanding | :in_doubt(_))
   }
 
+  // Whatever the file holds, an operator who could say what happened to a dropped cut is asked.
+  spec is_dropped = before is some(left)
+    and (left.phase is :in_doubt(_) or (left.phase is :outstanding and left.holder != session))
+  claim if is_live and not is_busy and is_dropped { succeeds and result.starts_with("ASK") }
+
   // The station may have signed in again since this request was read.
   if not state.is_connected(session) { fail Refusal.not_open }
 

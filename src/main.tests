@@ -586,6 +586,50 @@ test "a dropped cut is asked about after its job file is removed" {
   })
 }
 
+type FileFault = removed | invalid | too_large | changed | hung
+
+// The ways that a question can be waiting when saw-2 opens the beam.
+type Waiting = never_asked | asked_of_saw_2 | passed_on | dropped_again | restarted
+
+test "whatever became of the job file, whoever opens a dropped beam next has to answer for it" {
+  with_server(() => {
+    question = "ASK brace dropped=saw-1 ticket=1 {brace_cut}"
+    start_cutting("a")
+    close("a")
+    waiting = each(Waiting.all)
+    if waiting is :passed_on | :dropped_again | :restarted {
+      sign_in("c", "saw-3")
+      expect send("c", "OPEN brace") == question
+    }
+
+    if waiting is :passed_on { expect send("c", "CLOSE brace") == "CLOSED brace" }
+    if waiting is :dropped_again { close("c") }
+    if waiting is :restarted {
+      power_loss()
+      start([])
+    }
+
+    sign_in("b", "saw-2")
+    if waiting is :asked_of_saw_2 { expect send("b", "OPEN brace") == question }
+
+    match each(FileFault.all) {
+      :removed => remove_file("jobs/brace.json")
+      :invalid => write_file("jobs/brace.json", "\{")
+      :too_large => write_file("jobs/brace.json", " ".repeat(1 << 20) + brace)
+      :changed => write_file("jobs/brace.json", brace.replace("100", "110"))
+      :hung => set_disk_fault(:stalled("jobs"))
+    }
+
+    expect write_bytes("b", "OPEN brace\n", 11s).bytes() == "{question}\n"
+    expect ask("b", "NEXT brace") == "REFUSED brace in-doubt ticket=1 step=1"
+    expect send("b", "REPORT brace 1 partial") == "OK brace done=0 total=3"
+
+    set_disk_fault(:ok)
+    write_file("jobs/brace.json", brace)
+    expect send("b", "NEXT brace") == "STEP brace ticket=2 {begun_brace_cut}"
+  })
+}
+
 test "a cut that wasn't dropped isn't asked about when its job file is removed" {
   with_server(() => {
     begin_post_1("e", steps: 0)
@@ -979,8 +1023,10 @@ test "two stations on two beams agree with the model, through edits, drops and r
     var models = [Model("brace", [:cut, :flip, :cut]), Model("post", [:datum_flip, :cut])]
     var connections: List<Text?> = [none, none]
 
-    // Each run ends with a power cut and a look at both beams.
-    ending: List<Event> = [:power_cut, :put_file_back(:brace), :put_file_back(:post)]
+    // Each run ends with a power cut and a look at both beams, before and after their files are
+    // put back.
+    ending: List<Event> = [:power_cut, :say(:east, :brace, :open), :say(:west, :post, :open)]
+      + [:put_file_back(:brace), :put_file_back(:post)]
       + [:work_properly(:east, :brace), :work_properly(:west, :post)]
     for index, event in events + ending {
       var dropped = List<Station>()

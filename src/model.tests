@@ -84,6 +84,11 @@ fn Model.next_refusal(self) -> Text? {
 
 fn Model.open(edit self, station: Station) -> Text {
   is_busy = @holder is some(holder) and holder != station
+  if not is_busy and @unsettled()?.was_dropped == true {
+    @holder = station
+    return "ASK"
+  }
+
   if @file is :original | :corrected {
     if is_busy { return "REFUSED {@name} busy" }
     if @releases.is_empty() { @job = @file }
@@ -91,7 +96,7 @@ fn Model.open(edit self, station: Station) -> Text {
 
   if @file_refusal() is some(code) { return "REFUSED {@name} {code}" }
   @holder = station
-  if @unsettled()?.was_dropped == true { "ASK" } else { "OPENED" }
+  "OPENED"
 }
 
 // Returns how the reply should begin.
