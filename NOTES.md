@@ -1,7 +1,6 @@
 # Notes
 
 ## Open questions about the spec
-- **Should work that has begun go on without its job file?** Here `OPEN` is refused if the file is missing, invalid or changed, so a dropped cut isn't asked about until it's put back. The alternative is to ask, or carry on, from the saved copy.
 - **Should a reading with more than three decimal places count?** Here it gets `ERROR` and changes nothing. So 3600.053125, converted from inches, confirms no flip, and 3590.1234 doesn't take back an earlier good reading. The alternative is to accept finer readings, or to hold the beam after one that can't be read.
 - **Should a weak or unusable entry in `STATIONS` be refused?** Here a token under 16 bytes only gets a warning in the log, though a four-digit one can be guessed in under a second on the shop's network. A name such as `Saw-1`, or a token with a space, gets no warning, and that station can never sign in. The alternative is to refuse short tokens at `HELLO` and bad names at startup, which would stop a shop that has them today.
 - **Does an unmeasured flip hold later flips, as well as later cuts?** Here it does, since a second flip would take away the position that has to be measured. A beam that ends with such a flip isn't finished until it's measured.
@@ -15,7 +14,7 @@
 2. A beam's operations are released in the job's order. None is skipped, and one that's done is never released again.
 3. A beam has at most one operation outstanding, and only one station works on it at a time.
 4. A repeated or late acknowledgment never advances a beam.
-5. If a station drops mid-operation, nothing more is released for that beam until the server has asked what happened and been told.
+5. If a station drops mid-operation, whoever opens that beam next is asked what happened, whatever became of the job file, and nothing is released until they answer.
 6. Whatever the server has told a station still holds after a crash or a power cut.
 7. A released cut is measured from the datum that the beam is on.
 8. A request changes only the beam that it names. The server never reports, measures or acknowledges on a station's behalf.
@@ -25,6 +24,7 @@
 
 ## Other rules
 - A `NEXT` that's refused for something other than the file is answered at once, even while the jobs folder hangs.
+- An `OPEN` always reads the file first, so while the jobs folder hangs, its `ASK` comes after ten seconds.
 - A station that drops while its `OPEN` or `NEXT` waits for a job file keeps its beams until that wait ends, which is ten seconds at most.
 - To change the rest of the work after a beam's first release, or a wrong expected measurement, issue the remaining steps under a new name.
 - A beam's name can't be used for a second piece of timber. Its record is kept for good, even if its file is removed.

@@ -53,7 +53,7 @@ The shop puts a file named `BEAM.json` in the jobs folder for each piece of timb
 
 Every field is required, and an unknown one is refused. Lengths are in millimeters, with up to three decimal places, and within 1,000,000 of zero. The names of beams, datums and stations are 1 to 64 of `a-z`, `0-9`, `-` and `_`. A file may be up to 1 MiB.
 
-The file is read for each `OPEN` and `NEXT`, and a step is released, or a beam called finished, only while it describes the job that the beam has. Spacing makes no difference. Until the first release, a correction is taken by the next `OPEN`. After that, the file has to be put back. A file that can't be read within ten seconds gets `bad-job`, and no other connection waits for it. `ACK`, `REPORT`, `MEASURE` and `CLOSE` never depend on the file.
+The file is read for each `OPEN` and `NEXT`, and a step is released, or a beam called finished, only while it describes the job that the beam has. Spacing makes no difference. Until the first release, a correction is taken by the next `OPEN`. After that, the file has to be put back. A file that can't be read within ten seconds gets `bad-job`, and no other connection waits for it. `ACK`, `REPORT`, `MEASURE` and `CLOSE` never depend on the file, and a dropped operation is asked about from the saved job, whatever has become of the file.
 
 ## The protocol
 Each request is a line, and gets one line back. In a reply, what follows the first ` : ` is for the operator. Each release of an operation has a new *ticket*, which the station quotes when it speaks of that release.
@@ -99,6 +99,7 @@ These hold whatever stations ask, and in any order.
 **Each request** (src/commands.stet, src/replies.stet)
 - It changes only the beam that it names, and only as it asks. One that's in turn is carried out, and a refused one changes nothing.
 - Given a valid job file, `OPEN` is refused as `busy` exactly when another connection has the beam and still counts as connected. A connection that was replaced can do nothing.
+- Whatever the job file holds, the command for `OPEN` answers `ASK`, from the saved job, if an operation was dropped and the beam isn't busy. Any other `OPEN` needs a valid file, with the same job if work has begun.
 - `OPENED`, `ASK`, `STEP`, `FINISHED`, `OK`, `CONFIRMED` and `HELD` say just what's in the record that's saved, as src/wording.stet spells them out. So an `OPEN` that isn't refused gets `ASK` exactly when an operation is in doubt, and that names the station that was sent it. A step has `begun=yes` from when it's reported `partial` until it's done.
 - `NEXT` gets `STEP` or `FINISHED` exactly when it's in turn and the job that was read from the file is the beam's. It's refused for the file only if nothing else is in its way.
 - If only a flip is in the way of `NEXT`, it's refused for that flip, and the wording of that refusal gives what's expected and any reading so far.
@@ -121,7 +122,7 @@ This check can't see the request, so by itself it can't tell a station's report 
 They take the word of Stet's libraries, mainly that the store's tables work and that a change which succeeds is saved. They also take as given which sessions count as connected. Nothing can show that a station's report or measurement is true.
 
 These are only tested:
-- Noticing that a station has dropped, even while the disk is failing, and giving each connection a session of its own.
+- Noticing that a station has dropped, even while the disk is failing or the job file is gone, and giving each connection a session of its own.
 - That what a station was told survives a crash, a power cut or a full disk, in the folder that `--data` names.
 - Reading a job file's JSON, splitting the input into lines, and that a valid line is accepted and answered.
 - How a length is written in a reply, the rest of the refusals' wording, and that a refusal which is sent is the one that its command gave.

@@ -198,6 +198,12 @@ pub fn Beam.open(edit self, session: Session, is_holder_connected: Bool) fails R
   @holder = session
 }
 
+// Whether `open` would succeed, and leave `session` with a drop to answer for.
+pub fn Beam.has_question(self, session: Session, is_holder_connected: Bool) -> Bool {
+  if @holder == session { return @phase is :in_doubt(_) }
+  @is_unsettled() and not is_holder_connected
+}
+
 // Takes the shop's latest version of the job. Once work has started, a different one is refused:
 // it may not match what's been cut, and carrying on would ignore the shop's correction.
 pub fn Beam.use_job(edit self, job: Job) fails Refusal {

@@ -1,7 +1,7 @@
 // The requests that change a beam. Each edits a draft of the State and returns its reply, which is
 // sent only once that draft is on disk.
 import ./beam { Beam, Done, job_in, Outcome, Refusal }
-import ./job { Job, Lookup }
+import ./job { Lookup }
 import ./name { Name }
 import ./protocol { Action }
 import ./replies
@@ -9,26 +9,34 @@ import ./session { Session }
 import ./state { State }
 import ./wording
 
-pub fn open(edit state: State, session: Session, name: Name, job: Job) -> Text fails Refusal {
+pub fn open(edit state: State, session: Session, name: Name, file: Lookup) -> Text fails Refusal {
   spec before = (old state).beams.row(name)
   claim state.changes_only(old state, name)
   claim if fails { state.beams.row(name) == before }
 
-  // It's busy exactly when another connection has it, and that one is still connected.
+  // Given a valid file, it's busy exactly when another connection has it and is still connected.
   spec is_live = (old state).is_live(session)
   spec is_busy =
     before?.holder is some(holder) and holder != session and (old state).is_live(holder)
-  claim (fails :busy(_)) == (is_live and is_busy)
+  claim (fails :busy(_)) == (is_live and is_busy and file is :found(_))
   claim if fails :busy(station) { before?.holder?.station == station }
 
-  // Nothing else stops a connected station, except a job that was edited after work began.
-  spec is_edited = before is some(was) and was.last_ticket > 0 and was.job != job
-  claim succeeds == (is_live and not is_busy and not is_edited)
+  // Whatever the file holds, an operator who could say what happened to a dropped cut is asked.
+  spec is_dropped = before is some(left)
+    and (left.phase is :in_doubt(_) or (left.phase is :outstanding and left.holder != session))
+  spec is_asked = is_live and not is_busy and is_dropped
+  claim if is_asked { succeeds and result.starts_with("ASK") }
+
+  // Any other OPEN needs a valid file, whose job wasn't edited after work began.
+  spec is_usable =
+    file is :found(job) and not (before is some(was) and was.last_ticket > 0 and was.job != job)
+  claim succeeds == (is_asked or (is_live and not is_busy and is_usable))
+  claim if fails refusal and file is not :found(_) { is_fault_of(file, refusal) }
 
   claim if succeeds {
     state.beams.row(name) is some(now)
       and now.holder == session
-      and now.job == job
+      and (if is_asked { before?.job == now.job } else { file == :found(now.job) })
       and result.bytes == wording.opened_line(name, now)
   }
 
@@ -53,16 +61,17 @@ pub fn open(edit state: State, session: Session, name: Name, job: Job) -> Text f
     result.starts_with("ASK") == (was.phase is :outstanding | :in_doubt(_))
   }
 
-  // Whatever the file holds, an operator who could say what happened to a dropped cut is asked.
-  spec is_dropped = before is some(left)
-    and (left.phase is :in_doubt(_) or (left.phase is :outstanding and left.holder != session))
-  claim if is_live and not is_busy and is_dropped { succeeds and result.starts_with("ASK") }
+  saved = state.beams.get(name)
+  is_connected = state.is_connected(session)
+  is_holder_connected = saved?.holder is some(holder) and state.is_connected(holder)
+  has_question = is_connected and saved?.has_question(session, is_holder_connected) == true
+  job = if has_question and saved is some(beam) { beam.job } else { job_in(file) }
 
   // The station may have signed in again since this request was read.
-  if not state.is_connected(session) { fail Refusal.not_open }
+  if not is_connected { fail Refusal.not_open }
 
-  var beam = state.beams.get(name) else Beam(job)
-  beam.open(session, beam.holder is some(holder) and state.is_connected(holder))
+  var beam = saved else Beam(job)
+  beam.open(session, is_holder_connected)
   beam.use_job(job)
   reply = replies.opened(name, beam)
   state.put_beam(name, beam)

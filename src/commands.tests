@@ -1,6 +1,6 @@
 // Compares the commands with a plain model, over any mix of requests, reconnections and drops.
 import ./beam { Ticket }
-import ./job { Cut, DatumFlip, Flip, Operation }
+import ./job { Cut, DatumFlip, Flip, Job, Operation }
 import ./model { Kind, Model, Say, Station }
 
 type Event =
@@ -24,7 +24,7 @@ fn run(edit state: State, session: Session, job: Job, say: Say) -> Text {
   latest = state.beams.get("beam")?.last_ticket else 0
   var draft = copy state
   reply = match say {
-    :open => open(edit draft, session, "beam", job)
+    :open => open(edit draft, session, "beam", :found(job))
     :next => next(edit draft, session, "beam", :found(job))
     :close => work(edit draft, session, "beam", :close)
     :acknowledge(age) => work(edit draft, session, "beam", :acknowledge(latest - Ticket(age)))

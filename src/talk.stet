@@ -104,8 +104,8 @@ fn respond(request: protocol.Request, session: Session, jobs: Path) -> Text {
     sender == session and request == :work(name, action)
   }
 
-  claim before commands.open(_, sender, name, beam_job) {
-    sender == session and request == :open(name) and job.load(jobs, name) returned :found(beam_job)
+  claim before commands.open(_, sender, name, file) {
+    sender == session and request == :open(name) and job.load(jobs, name) returned file
   }
 
   claim before commands.next(_, sender, name, file) {
@@ -134,9 +134,14 @@ fn respond(request: protocol.Request, session: Session, jobs: Path) -> Text {
     :ping => "PONG"
     :open(name) => {
       file = job.load(jobs, name)
-      beam_job = job_in(file) catch refusal { return replies.refused(name, refusal) }
+
+      // The command would refuse this too, but can't run while the disk is failing.
+      if not has_question(name, session) {
+        _ = job_in(file) catch refusal { return replies.refused(name, refusal) }
+      }
+
       disconnect_if_dropped(name)
-      change_beam(name, state => commands.open(edit state, session, name, beam_job))
+      change_beam(name, state => commands.open(edit state, session, name, file))
     }
     :next(name) => {
       // This spares one that's out of turn the wait for the folder. The command checks again.
@@ -150,6 +155,15 @@ fn respond(request: protocol.Request, session: Session, jobs: Path) -> Text {
     :work(name, action) =>
       change_beam(name, state => commands.work(edit state, session, name, action))
   }
+}
+
+// Whether this session would be asked about a drop, even one that the store doesn't know of yet.
+fn has_question(name: Name, session: Session) -> Bool {
+  state = database.state()
+  beam = state.beams.get(name) else return false
+  is_holder_connected =
+    beam.holder is some(holder) and state.is_connected(holder) and Present.has(holder)
+  beam.has_question(session, is_holder_connected)
 }
 
 // Ends the session that has this beam, if its connection is gone. A session never comes back, so
