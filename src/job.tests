@@ -44,7 +44,7 @@ test "a field that's unknown, repeated or out of range is refused, with where it
   (right, wrong, problem) = each(
     (`"at_mm"`, `"depth":1,"at_mm"`, `": line 1: the name at column 60 isn't allowed here`),
     (`"at_mm"`, `"at_mm":1,"at_mm"`, `.at_mm": appears twice`),
-    ("150.5", "150.0005", `.at_mm": must have at most 3 digits after the point`),
+    ("150.5", "150.000000000000000000005", `.at_mm": must have at most 20 digits after the point`),
     ("150.5", "1000000.001", `.at_mm": must be -1000000 to 1000000`),
     ("tenon", `\nSTEP`, `.instruction": must be one line of 1 to 200 bytes`),
     ("tenon", `\u2028STEP`, `.instruction": must be one line of 1 to 200 bytes`),

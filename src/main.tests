@@ -439,6 +439,24 @@ test "once work has begun, NEXT is refused in OPEN's words until the file is put
   })
 }
 
+test "a job's lengths are rounded, and it's the same job if they round the same way" {
+  with_server(() => {
+    (written, rounded) = each(
+      ("304.79999999999995", "304.8"),
+      ("-12.0005", "-12.001"),
+      ("1.00049999999999999999", "1"),
+    )
+    write_file("jobs/g.json", post_1.replace("100", written))
+    sign_in("saw", "saw-1")
+    expect send("saw", "OPEN g") == "OPENED g done=0 total=5"
+    expect ask("saw", "NEXT g") == "STEP g ticket=1 step=1 op=cut datum=foot at={rounded}"
+    expect ask("saw", "ACK g 1") == "OK g done=1 total=5"
+
+    write_file("jobs/g.json", post_1.replace("100", rounded))
+    expect ask("saw", "NEXT g").starts_with("STEP g ticket=2 step=2 ")
+  })
+}
+
 test "a beam isn't finished while its file has another step" {
   with_server(() => {
     begin_post_1("c", steps: 5)
@@ -470,7 +488,7 @@ test "a cut is refused, with what's missing, until its flip is measured within t
           REFUSED post unmeasured {post_flip} : {post_needs}
         MEASURE post 2 3600
           REFUSED post wrong-flip : that ticket isn't a datum flip that was just made
-        MEASURE post 1 3601.5004
+        MEASURE post 1 3601.500000000000000000001
           ERROR bad-arguments : an argument is missing, extra or malformed
         MEASURE post 1 1000000.001
           ERROR bad-arguments : an argument is missing, extra or malformed
@@ -484,6 +502,22 @@ test "a cut is refused, with what's missing, until its flip is measured within t
           STEP post ticket=2 step=2 op=cut datum=end-b at=100 : shoulder
         """,
     )
+  })
+}
+
+test "a fine reading is rounded to a thousandth, and then confirms the flip or holds the beam" {
+  with_server(() => {
+    begin_post_1("f", steps: 2)
+    for reading in ["3600.053125", "3601.5004", "3598.4995"] {
+      expect ask("saw", "MEASURE f 2 {reading}") == "CONFIRMED f"
+    }
+
+    expect ask("saw", "MEASURE f 2 3601.5005")
+      == "HELD f out-of-tolerance {post_1_flip} measured=3601.501"
+
+    for reading in ["3600", "3590.1234"] { _ = send("saw", "MEASURE f 2 {reading}") }
+    expect ask("saw", "NEXT f") == "REFUSED f out-of-tolerance {post_1_flip} measured=3590.123"
+    expect ask("saw", "MEASURE f 2 3600,5") == "ERROR bad-arguments"
   })
 }
 
