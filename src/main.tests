@@ -1042,7 +1042,7 @@ fn line_for(say: Say, beam: Str, model: Model) -> Text {
     :close => "CLOSE {beam}"
     :next => "NEXT {beam}"
     :acknowledge(_) => "ACK {beam} {ticket}"
-    :measure(_, reading) => "MEASURE {beam} {ticket} {reading.length}"
+    :measure(_, reading) => "MEASURE {beam} {ticket} {reading.written}"
     :report(_, outcome) => "REPORT {beam} {ticket} {outcome.name}"
   }
 }

@@ -7,11 +7,12 @@ pub type Kind = cut | flip | datum_flip
 pub type Station = east | west
 pub type Age = Int where -1 <= it <= 2  // How far a ticket is behind the latest one.
 
-pub table Reading | length: Length | is_good: Bool {
-  too_short       | 998.999        | false
-  shortest        | 999            | true
-  longest         | 1001           | true
-  too_long        | 1001.001       | false
+// `length` is what `written` rounds to.
+pub table Reading | written: Str                | length: Length | is_good: Bool {
+  too_short       | "998.99949999999999999999"  | 998.999        | false
+  shortest        | "998.9995"                  | 999            | true
+  longest         | "1001.00049999999999999999" | 1001           | true
+  too_long        | "1001.0005"                 | 1001.001       | false
 }
 
 pub type Say = open | close | next | acknowledge(Age) | measure(Age, Reading) | report(Age, Outcome)
