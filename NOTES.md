@@ -1,7 +1,6 @@
 # Notes
 
 ## Open questions about the spec
-- **Should a reading with more than three decimal places count?** Here it gets `ERROR` and changes nothing. So 3600.053125, converted from inches, confirms no flip, and 3590.1234 doesn't take back an earlier good reading. The alternative is to accept finer readings, or to hold the beam after one that can't be read.
 - **Should a weak or unusable entry in `STATIONS` be refused?** Here a token under 16 bytes only gets a warning in the log, though a four-digit one can be guessed in under a second on the shop's network. A name such as `Saw-1`, or a token with a space, gets no warning, and that station can never sign in. The alternative is to refuse short tokens at `HELLO` and bad names at startup, which would stop a shop that has them today.
 - **Does an unmeasured flip hold later flips, as well as later cuts?** Here it does, since a second flip would take away the position that has to be measured. A beam that ends with such a flip isn't finished until it's measured.
 - **What if a good measurement is followed by a bad one?** Here the latest counts, so the beam is held again.
@@ -10,7 +9,7 @@
 - **Is the next operation pushed after an acknowledgment?** Here the station asks for it, so that it can stop between two steps and there's a request to refuse.
 
 ## Rules that must always hold
-1. After a flip that changes the datum, nothing more is released until a measurement for that flip is within tolerance. Acknowledging the flip is never enough, and the refusal says what's missing.
+1. After a flip that changes the datum, nothing more is released unless that flip's latest reading, rounded, is within tolerance. Acknowledging the flip is never enough, and the refusal says what's missing.
 2. A beam's operations are released in the job's order. None is skipped, and one that's done is never released again.
 3. A beam has at most one operation outstanding, and only one station works on it at a time.
 4. A repeated or late acknowledgment never advances a beam.
@@ -30,6 +29,8 @@
 - A beam's name can't be used for a second piece of timber. Its record is kept for good, even if its file is removed.
 - `NEXT` never sends an outstanding operation a second time, so a retry can't be taken for a new cut.
 - A flip can be measured only after it's acknowledged or reported done, and then any number of times.
+- A length's decimal places are counted once any exponent is applied, and without zeros at the end. So `1.5e3` is a length, and `5.551115123125783e-17`, which has 32 places, isn't.
+- A `MEASURE` that gets `ERROR` isn't a reading, so an earlier good one still stands.
 - A station may have several beams open at once.
 - A station that can't tell what happened leaves the question unanswered, and may `CLOSE` the beam. Whoever opens it next is asked.
 - A restart of the server counts as a drop of every station.

@@ -51,7 +51,7 @@ The shop puts a file named `BEAM.json` in the jobs folder for each piece of timb
 | `flip` | | It keeps the datum, and needs no measurement. |
 | `datum_flip` | `datum`, `expect_mm`, `tolerance_mm` | It changes the datum, and has to be measured. |
 
-Every field is required, and an unknown one is refused. Lengths are in millimeters, with up to three decimal places, and within 1,000,000 of zero. The names of beams, datums and stations are 1 to 64 of `a-z`, `0-9`, `-` and `_`. A file may be up to 1 MiB.
+Every field is required, and an unknown one is refused. Lengths are in millimeters, with up to 20 decimal places, and within 1,000,000 of zero. Each is rounded once, from its digits, to the nearest thousandth, with halves away from zero. Every limit, comparison and reply uses the rounded value. The names of beams, datums and stations are 1 to 64 of `a-z`, `0-9`, `-` and `_`. A file may be up to 1 MiB.
 
 The file is read for each `OPEN` and `NEXT`, and a step is released, or a beam called finished, only while it describes the job that the beam has. Spacing makes no difference. Until the first release, a correction is taken by the next `OPEN`. After that, the file has to be put back. A file that can't be read within ten seconds gets `bad-job`, and no other connection waits for it. `ACK`, `REPORT`, `MEASURE` and `CLOSE` never depend on the file, and a dropped operation is asked about from the saved job, whatever has become of the file.
 
@@ -64,7 +64,7 @@ Each request is a line, and gets one line back. In a reply, what follows the fir
 | `OPEN beam` | `OPENED` or `ASK` | Takes the beam for this connection. `ASK` gives the operation that a station dropped with, and needs a `REPORT`. |
 | `NEXT beam` | `STEP` or `FINISHED` | Releases the next operation. |
 | `ACK beam ticket` | `OK` | Says that it has been carried out. |
-| `MEASURE beam ticket mm` | `CONFIRMED` or `HELD` | Measures the datum flip that was just made under that ticket, to at most three decimal places. A reading at the edge of the tolerance is within it. |
+| `MEASURE beam ticket mm` | `CONFIRMED` or `HELD` | Measures the datum flip that was just made under that ticket. The reading is rounded as a job's lengths are. A reading at the edge of the tolerance is within it. |
 | `REPORT beam ticket outcome` | `OK` | Says what became of an operation, after `ASK` or in place of `ACK`. |
 | `CLOSE beam` | `CLOSED` | Lets another station open the beam, as disconnecting also does. |
 | `PING` | `PONG` | Send it during a long cut, since ten silent minutes count as a drop. |
@@ -125,6 +125,7 @@ These are only tested:
 - Noticing that a station has dropped, even while the disk is failing or the job file is gone, and giving each connection a session of its own.
 - That what a station was told survives a crash, a power cut or a full disk, in the folder that `--data` names.
 - Reading a job file's JSON, splitting the input into lines, and that a valid line is accepted and answered.
+- Rounding a length that has more than three decimal places, in a `MEASURE` or a job file.
 - How a length is written in a reply, the rest of the refusals' wording, and that a refusal which is sent is the one that its command gave.
 - Signing in, and that a station's token isn't logged and makes no difference to what others are told.
 - That guessing from a public address gets `BYE try-later`, and that clients which never sign in get `BYE full` and don't crowd out the stations.

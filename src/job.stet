@@ -5,6 +5,7 @@ import io
 import json { Json }
 import tasks
 import ./name { Name }
+import ./rounding { Rounded }
 
 // These limits are far beyond any real beam.
 const max_operations = 1_000
@@ -12,7 +13,7 @@ const max_file_size = 1 << 20
 
 const max_read_time = 10s
 
-// Lengths are exact, so a measurement at the very edge of a tolerance is never rounded either way.
+// A length is rounded once, as it's read. From then on it's exact, even at the edge of a tolerance.
 pub type Millimeters = Decimal(3)
 pub type Length = Millimeters where -1_000_000 <= it <= 1_000_000
 pub type Tolerance = Millimeters where 0 <= it <= 1_000_000
@@ -36,11 +37,44 @@ pub data DatumFlip {
 }
 
 pub type Operation = cut(Cut) | flip(Flip) | datum_flip(DatumFlip)
-pub Operation is Json { tag = :member("op") }
+pub Operation is Json { tag = :member("op") }  // For writing one. FileOperation reads it.
 
-// What a job file holds, before it's checked.
-data JobFile { datum: Name, operations: List<Operation> }
+// What a job file holds, before it's checked. It has types of its own so that reading its lengths
+// has no bearing on the ones that are saved.
+data JobFile { datum: Name, operations: List<FileOperation> }
 JobFile is Json
+
+type FileOperation = cut(FileCut) | flip(Flip) | datum_flip(FileDatumFlip)
+FileOperation is Json { tag = :member("op") }
+
+type FileLength = Rounded where -1_000_000 <= it <= 1_000_000
+type FileTolerance = Rounded where 0 <= it <= 1_000_000
+
+data FileCut { datum: Name, at_mm: FileLength, instruction: Instruction }
+
+data FileDatumFlip {
+  datum: Name,
+  expect_mm: FileLength,
+  tolerance_mm: FileTolerance,
+  instruction: Instruction,
+}
+
+fn FileOperation.to_operation(self) -> Operation {
+  match self {
+    :cut(cut) => :cut(Cut {
+      datum: cut.datum,
+      at_mm: Millimeters.units(cut.at_mm.units),
+      instruction: cut.instruction,
+    })
+    :flip(flip) => :flip(flip)
+    :datum_flip(flip) => :datum_flip(DatumFlip {
+      datum: flip.datum,
+      expect_mm: Millimeters.units(flip.expect_mm.units),
+      tolerance_mm: Millimeters.units(flip.tolerance_mm.units),
+      instruction: flip.instruction,
+    })
+  }
+}
 
 // `datum` is the one that the beam starts on.
 pub type Job { pub readonly datum: Name, pub readonly operations: List<Operation> }
@@ -101,7 +135,7 @@ fn unreadable(reason: Str) -> Lookup { :invalid("the file can't be read ({reason
 fn parse(file: [u8]) -> Job fails InvalidJob {
   // A misspelled field is refused, since skipping it could drop something that the shop relies on.
   contents = json.decode_strict<JobFile>(file) catch e { fail InvalidJob { problem: "{e}" } }
-  Job(contents.datum, contents.operations)
+  Job(contents.datum, contents.operations.map(written => written.to_operation()))
 }
 
 pub fn Job.new(take datum: Name, take operations: List<Operation>) -> Job fails InvalidJob {

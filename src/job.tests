@@ -22,6 +22,12 @@ test "a job keeps its operations in order" {
   ]
 }
 
+test "any operation that's written to a file is read back whole" (operation: Operation) {
+  start = if operation is :cut(cut) { cut.datum } else { "end-a" }
+  file = `{"datum":"` + start + `","operations":[` + json.encode(operation) + "]}"
+  expect parse(file).operations == [operation]
+}
+
 test "a job has 1 to 1,000 operations" {
   expect problem_with(List.filled(each(0, 1_001), roll)) == "a job has 1 to 1000 operations"
   expect problem_with(List.filled(each(1, 1_000), roll)) == "none"

@@ -1,7 +1,8 @@
 // Parses the lines that a station sends. README.md describes them.
 import ./beam { Outcome, Ticket }
-import ./job { Length, Millimeters }
+import ./job { Length }
 import ./name { Name }
+import ./rounding { read_millimeters }
 
 pub data Hello { station: Name, token: Text }
 
@@ -35,7 +36,7 @@ pub fn parse(line: [u8]) -> Request fails BadLine {
       :acknowledge(ticket) => words[0] == "ACK" and is_ticket(words[2], ticket)
       :measure(ticket, reading) => words[0] == "MEASURE"
         and is_ticket(words[2], ticket)
-        and Millimeters.read(words[3]) == reading
+        and ((read_millimeters(words[3]) == reading) catch _ { false })
       :report(ticket, outcome) =>
         words[0] == "REPORT" and is_ticket(words[2], ticket) and words[3] == outcome.name
     }
@@ -69,8 +70,14 @@ fn parse_ticket(word: Str) -> Ticket {
   Ticket(word.parse_digits(10) else fail BadLine.bad_arguments)
 }
 
+const signs = ascii_set("+-")
+
 fn parse_length(word: Str) -> Length {
-  millimeters = Millimeters.read(word) else fail BadLine.bad_arguments
+  // As for any Decimal, an exponent has at most three digits.
+  (_, exponent) = word.lower_ascii().cut('e')
+  if exponent is some(digits) and digits.trim_chars(signs).size > 3 { fail BadLine.bad_arguments }
+
+  millimeters = read_millimeters(word) catch _ { fail BadLine.bad_arguments }
   Length.of(millimeters) else fail BadLine.bad_arguments
 }
 
