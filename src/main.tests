@@ -88,6 +88,32 @@ test "nothing is answered until a station signs in with its own token" {
   })
 }
 
+// Runs the scenario once the server has been started with this STATIONS, and gives it the moment
+// before that.
+fn with_stations(stations: Str, scenario: fn(scenarios.Checkpoint)) {
+  scenarios.run(main, autostart: false, settings: ["STATIONS={stations}"], () => {
+    since = checkpoint()
+    start(["--listen", "127.0.0.1:8090", "--jobs", "jobs"])
+    scenario(since)
+  })
+}
+
+const bad_token = "BYE bad-token : wrong station or token"
+
+test "a token of 15 bytes doesn't sign in, even if it's listed, and one of 16 does" {
+  with_stations("saw-1:123456789012345,saw-2:1234567890123456", _ => {
+    expect send("a", "HELLO saw-1 123456789012345") == bad_token
+    expect send("b", "HELLO saw-2 1234567890123456") == "WELCOME saw-2"
+  })
+}
+
+test "the server doesn't start with a station that could never sign in" {
+  with_stations("Saw-1:change-this-secret-token", since => {
+    expect since.exit_codes() == [2]
+    expect since.output() == ""
+  })
+}
+
 // Returns what a guesser and saw-1 are told while saw-2, which has this token, starts a cut and
 // drops.
 fn seen_by_others(secret: Str) -> List<Text> {
