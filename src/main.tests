@@ -1,5 +1,6 @@
 // These tests run the real main on a simulated network, disk and clock.
 import fake_net
+import json
 import tasks
 import server/scenarios {
   checkpoint, close, kill, power_loss, remove_file, send_sigterm, set_disk_fault, start, wait,
@@ -107,6 +108,43 @@ test "a token of 15 bytes doesn't sign in, even if it's listed, and one of 16 do
   })
 }
 
+test "a listed token signs in, and ends the station's connection, only if it has 16 bytes" {
+  secret = each("7", "é").repeat(each(1, 4, 7, 8, 15, 16, 17))
+  with_stations("saw-1:{token("saw-1")},saw-1:{secret}", _ => {
+    sign_in("old", "saw-1")
+    reply = write_bytes("new", "HELLO saw-1 {secret}\nPING\n", 1s)
+    if secret.bytes.size >= 16 {
+      expect reply.bytes() == "WELCOME saw-1\nPONG\n"
+      expect receive("old").starts_with("BYE replaced ")
+    } else {
+      expect reply.bytes() == "{bad_token}\n" and reply.is_closed()
+      expect send("old", "PING") == "PONG"
+    }
+  })
+}
+
+test "any bad name stops the server, which gives the rule and prints nothing from STATIONS" {
+  name = each("Kq-1", "kq 1", "kq.1", "kqé", " kq", "", "kq".repeat(32) + "x", "kq".repeat(200))
+  (good, bad) = ("good-saw:{token("one")}", "{name}:{token("two")}")
+  stations = each(
+    "{good},{bad}",
+    "{bad},{good}",
+    json.object().put(token("one"), "good-saw").put(token("two"), name).finish(),
+  )
+
+  with_stations(stations, since => {
+    expect since.exit_codes() == [2]
+    expect since.output() == ""
+    expect since.was_logged("must be 1 to 64 of a-z, 0-9, - and _")
+    for listed in ["kq", "Kq", "good-saw", token("")] { expect not since.was_logged(listed) }
+  })
+}
+
+test "every valid name can sign in" {
+  name = each("a", "0", "-", "_", "z9".repeat(32))
+  with_stations("{name}:{token(name)}", _ => sign_in("a", name))
+}
+
 test "the server doesn't start with a station that could never sign in" {
   with_stations("Saw-1:change-this-secret-token", since => {
     expect since.exit_codes() == [2]
@@ -184,6 +222,13 @@ test "a public address gets thirty guesses at once, but a long token is always c
 
     expect sign_in_from_afar(token("saw-9")) == wrong
     expect sign_in_from_afar(token("saw-1")) == "WELCOME saw-1"
+  })
+}
+
+test "an address that's out of guesses gets try-later, even with a short token that's listed" {
+  with_stations("saw-1:1234", _ => {
+    for _ in 0..30 { expect sign_in_from_afar("guess") == bad_token }
+    expect sign_in_from_afar("1234") == "BYE try-later : too many wrong tokens"
   })
 }
 

@@ -27,10 +27,10 @@ pub const options: listener.Options = listener.Options {
 }
 
 pub fn handle_connection(edit connection: listener.Connection, tokens: config.Tokens, jobs: Path) {
-  // A connection is served only as the station whose token it gave.
+  // A connection is served only as the station whose token it gave, and never for a short token.
   claim before serve_session(_, session, _) {
-    any auth_throttle.verify_token_text(_, _, _) returned outcome {
-      outcome is :valid(owner) and owner == session.station
+    any auth_throttle.verify_token_text(_, token, _) returned outcome {
+      outcome is :valid(owner) and owner == session.station and token.size >= 16
     }
   }
 
