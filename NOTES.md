@@ -1,12 +1,7 @@
 # Notes
 
 ## Open questions about the spec
-- **Should a weak or unusable entry in `STATIONS` be refused?** Here a token under 16 bytes only gets a warning in the log, though a four-digit one can be guessed in under a second on the shop's network. A name such as `Saw-1`, or a token with a space, gets no warning, and that station can never sign in. The alternative is to refuse short tokens at `HELLO` and bad names at startup, which would stop a shop that has them today.
-- **Does an unmeasured flip hold later flips, as well as later cuts?** Here it does, since a second flip would take away the position that has to be measured. A beam that ends with such a flip isn't finished until it's measured.
-- **What if a good measurement is followed by a bad one?** Here the latest counts, so the beam is held again.
-- **Does a measurement still count once the beam moves to another station?** Here it does, since it belongs to the flip. The new station may measure again if no later step is done or outstanding.
-- **Who may say what happened after a drop?** Here, whichever station opens the beam next, since the saw that dropped may be broken.
-- **Is the next operation pushed after an acknowledgment?** Here the station asks for it, so that it can stop between two steps and there's a request to refuse.
+None.
 
 ## Rules that must always hold
 1. After a flip that changes the datum, nothing more is released unless that flip's latest reading, rounded, is within tolerance. Acknowledging the flip is never enough, and the refusal says what's missing.
@@ -28,11 +23,16 @@
 - To change the rest of the work after a beam's first release, or a wrong expected measurement, issue the remaining steps under a new name.
 - A beam's name can't be used for a second piece of timber. Its record is kept for good, even if its file is removed.
 - `NEXT` never sends an outstanding operation a second time, so a retry can't be taken for a new cut.
-- A flip can be measured only after it's acknowledged or reported done, and then any number of times.
+- The station asks for each step. None is pushed after an acknowledgment.
+- An unmeasured flip holds later flips as well as later cuts, and a beam that ends with one isn't finished until it's measured.
+- A flip can be measured only after it's acknowledged or reported done, and then any number of times. The latest reading counts, so a bad one after a good one holds the beam again.
+- A reading still counts once the beam moves to another station, which may measure again if no later step is done or outstanding.
 - A length's decimal places are counted once any exponent is applied, and without zeros at the end. So `1.5e3` is a length, and `5.551115123125783e-17`, which has 32 places, isn't.
 - A `MEASURE` that gets `ERROR` isn't a reading, so an earlier good one still stands.
 - A station may have several beams open at once.
+- Whoever opens a dropped beam next answers for it, since the saw that dropped may be broken.
 - A station that can't tell what happened leaves the question unanswered, and may `CLOSE` the beam. Whoever opens it next is asked.
 - A restart of the server counts as a drop of every station.
 - A line that a drop cuts off before its newline isn't carried out.
+- A token that's listed but has a space in it can never sign in, and the server starts all the same.
 - Wrong tokens are slowed down (`try-later`) only if they come from a public address and are under 16 bytes. On the shop's own network, only a token's length and randomness stop guessing.

@@ -6,7 +6,7 @@ A TCP server that feeds each timber beam's operations to saw stations, one at a 
     stet build
     STATIONS=saw-1:change-this-secret-token tmp/main --listen 127.0.0.1:9000 --jobs jobs
 
-`STATIONS` lists the stations as `name:token` pairs, with commas between them. Give each a random token of 16 bytes or more, with no spaces. Traffic isn't encrypted, so keep it on the shop's own network. Progress is saved in `data`, or the folder that `--data` names.
+`STATIONS` lists the stations as `name:token` pairs, with commas between them. Give each a random token of 16 bytes or more, with no spaces. A shorter one gets `BYE bad-token`, even if it's listed. The server doesn't start unless every name is 1 to 64 of `a-z`, `0-9`, `-` and `_`. Traffic isn't encrypted, so keep it on the shop's own network. Progress is saved in `data`, or the folder that `--data` names.
 
 After the first start, set `DATA_THERE=1` as well. The server then refuses to start if that folder has no saved progress, as when it's run from the wrong place. Without it, the server only logs a warning, and releases every beam again from its first step.
 
@@ -105,7 +105,7 @@ These hold whatever stations ask, and in any order.
 - If only a flip is in the way of `NEXT`, it's refused for that flip, and the wording of that refusal gives what's expected and any reading so far.
 
 **The connection** (src/talk.stet, src/protocol.stet, src/main.stet)
-- Requests are served only in the name of the station that the token check returned.
+- Requests are served only in the name of the station that the token check returned, and never for a token under 16 bytes.
 - A request about a beam is parsed to what its words say, and reaches its own command with those arguments. Any reply about a beam, other than a refusal, is that command's, and is sent at most once, and only after the store has reported the change saved.
 - A step is released only by a `NEXT` that has itself read the beam's file, and found the beam's job there.
 - Outside src/state.stet, and apart from a sign-in, a session is ended only if src/presence.stet says that its connection is gone. That a dropped station's beam is then freed is only tested.
@@ -128,5 +128,6 @@ These are only tested:
 - Rounding a length that has more than three decimal places, in a `MEASURE` or a job file.
 - How a length is written in a reply, the rest of the refusals' wording, and that a refusal which is sent is the one that its command gave.
 - Signing in, and that a station's token isn't logged and makes no difference to what others are told.
+- That a bad name in `STATIONS` stops the server, with a message that quotes nothing from it.
 - That guessing from a public address gets `BYE try-later`, and that clients which never sign in get `BYE full` and don't crowd out the stations.
 - That a jobs folder which hangs stops neither the other stations nor a shutdown.

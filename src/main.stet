@@ -12,6 +12,7 @@ import server/listener
 import server/saved_state
 import ./beam
 import ./commands
+import ./name { Name }
 import ./state { database }
 import ./talk
 
@@ -38,6 +39,20 @@ data Options is cli.Cli {
   data: cli.File?,      // the folder that records each beam's progress (data by default)
 }
 
+// No message here quotes a name, since in a swapped pair that would be the token.
+fn read_stations() -> config.Tokens {
+  rule: LogLine = "each station's name must be 1 to 64 of a-z, 0-9, - and _"
+
+  // The library refuses some bad names itself, but by a looser rule.
+  tokens = config.tokens_from_env("STATIONS") catch e {
+    Log.line("STATIONS: {rule}")
+    fail e
+  }
+
+  if tokens.names().any(name => Name.of(name) is none) { fail config.invalid("STATIONS", rule) }
+  tokens
+}
+
 fn listen(address: net.Address, tokens: config.Tokens, jobs: Path) {
   has_listened = listener.serve(
     address.host,
@@ -53,7 +68,7 @@ fn listen(address: net.Address, tokens: config.Tokens, jobs: Path) {
 fn main() {
   system.private_file_modes()  // so that this machine's other users can't read what it saves
   options = cli.read<Options>("release-station")
-  tokens = config.tokens_from_env("STATIONS")
+  tokens = read_stations()
   data: Path = options.data?.path() else "data"
   with saved_state.Store = database.open_in(data) {
     database.upkeep().run(() => listen(options.listen, tokens, options.jobs.path()))

@@ -19,6 +19,7 @@ import ./session { Session }
 import ./state { database, State }
 
 const max_line_size = 1_024
+const min_token_size = 16  // A shorter one could be guessed, so it isn't taken even if it's listed.
 
 pub const options: listener.Options = listener.Options {
   idle_timeout: 10m,
@@ -39,7 +40,7 @@ pub fn handle_connection(edit connection: listener.Connection, tokens: config.To
     else return connection.send(goodbye("bad-request", "begin with HELLO station token"))
 
   match auth_throttle.verify_token_text(connection.socket, hello.token, tokens) {
-    :valid(owner) if owner == hello.station => {}
+    :valid(owner) if owner == hello.station and hello.token.size >= min_token_size => {}
     :valid(_) | :invalid => return connection.send(goodbye("bad-token", "wrong station or token"))
     :try_later => return connection.send(goodbye("try-later", "too many wrong tokens"))
   }
