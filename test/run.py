@@ -39,11 +39,12 @@ class Station:
 
 
 def write_job(beam, steps):
-    """Odd steps are datum flips and even ones are cuts, all with the longest texts allowed."""
+    """Odd steps are datum flips and even ones are cuts, all with the longest texts and numbers allowed."""
     common = {"datum": "d" * 64, "instruction": "i" * 200}
     flip = {"op": "datum_flip", "expect_mm": 1000000, "tolerance_mm": 0.5, **common}
     cut = {"op": "cut", "at_mm": -1000000, **common}
     text = json.dumps({"datum": "start", "operations": [flip, cut] * (steps // 2)})
+    text = text.replace("1000000", "1000000.00049999999999999999")
     with open(f"jobs/{beam}.json", "w") as file:
         file.write(text.ljust(1 << 20))
 
@@ -57,7 +58,7 @@ def work_through(name, beam, steps):
         station.expect(f"ACK {beam} {step}", f"OK {beam} done={step} ")
         if step % 2 == 1:
             station.expect(f"NEXT {beam}", f"REFUSED {beam} unmeasured ticket={step} ")
-            station.expect(f"MEASURE {beam} {step} 999999.5", f"CONFIRMED {beam}\n")
+            station.expect(f"MEASURE {beam} {step} 999999.49950000000000000001", f"CONFIRMED {beam}\n")
     station.expect(f"NEXT {beam}", f"FINISHED {beam}\n")
 
 
