@@ -19,7 +19,7 @@ None.
 ## Other rules
 - A `NEXT` that's refused for something other than the file is answered at once, even while the jobs folder hangs.
 - An `OPEN` always reads the file first, so while the jobs folder hangs, its `ASK` comes after ten seconds.
-- A station that drops while its `OPEN` or `NEXT` waits for a job file keeps its beams until that wait ends, which is ten seconds at most.
+- A station that drops while its `OPEN` or `NEXT` waits for a job file keeps its beams until the read ends or times out.
 - To change the rest of the work after a beam's first release, or a wrong expected measurement, issue the remaining steps under a new name.
 - A beam's name can't be used for a second piece of timber. Its record is kept for good, even if its file is removed.
 - `NEXT` never sends an outstanding operation a second time, so a retry can't be taken for a new cut.

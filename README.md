@@ -89,7 +89,7 @@ A malformed argument gets `ERROR bad-arguments`. `BYE code` ends the connection,
 These hold whatever stations ask, and in any order.
 
 **One beam** (src/beam.stet, src/job.stet)
-- An operation is released exactly when the connection that has the beam asks, a step remains, nothing is outstanding or in doubt, the beam isn't spoiled, and every datum flip so far has a reading within tolerance.
+- As far as the beam's own record goes, an operation is released exactly when the connection that has the beam asks, a step remains, nothing is outstanding or in doubt, the beam isn't spoiled, and every datum flip so far has a reading within tolerance.
 - Only a measurement under a flip's own ticket gives it a reading. Acknowledging it, or reporting it done, never does.
 - What's released is the job's first operation that isn't done, under a new ticket. The count of those that are done never goes down.
 - A released cut is measured from the datum of the last datum flip that was done, or else from the one that the beam started on.
@@ -97,11 +97,11 @@ These hold whatever stations ask, and in any order.
 - If another connection takes over a beam that has an operation outstanding, that operation is in doubt until it's reported on.
 
 **Each request** (src/commands.stet, src/replies.stet)
-- It changes only the beam that it names, and only as it asks. One that's in turn is carried out, and a refused one changes nothing.
+- It changes only the beam that it names, and only as it asks. One that's in turn is carried out, unless it needs the job file and that's not in order, and a refused one changes nothing.
 - Given a valid job file, `OPEN` is refused as `busy` exactly when another connection has the beam and still counts as connected. A connection that was replaced can do nothing.
 - Whatever the job file holds, the command for `OPEN` answers `ASK`, from the saved job, if an operation was dropped and the beam isn't busy. Any other `OPEN` needs a valid file, with the same job if work has begun.
 - `OPENED`, `ASK`, `STEP`, `FINISHED`, `OK`, `CONFIRMED` and `HELD` say just what's in the record that's saved, as src/wording.stet spells them out. So an `OPEN` that isn't refused gets `ASK` exactly when an operation is in doubt, and that names the station that was sent it. A step has `begun=yes` from when it's reported `partial` until it's done.
-- `NEXT` gets `STEP` or `FINISHED` exactly when it's in turn and the job that was read from the file is the beam's. It's refused for the file only if nothing else is in its way.
+- The command for `NEXT` answers `STEP` or `FINISHED` exactly when it's in turn and the job that was read from the file is the beam's. It's refused for the file only if nothing else is in its way.
 - If only a flip is in the way of `NEXT`, it's refused for that flip, and the wording of that refusal gives what's expected and any reading so far.
 
 **The connection** (src/talk.stet, src/protocol.stet, src/main.stet)
@@ -124,7 +124,7 @@ They take the word of Stet's libraries, mainly that the store's tables work and 
 These are only tested:
 - Noticing that a station has dropped, even while the disk is failing or the job file is gone, and giving each connection a session of its own.
 - That what a station was told survives a crash, a power cut or a full disk, in the folder that `--data` names.
-- Reading a job file's JSON, splitting the input into lines, and that a valid line is accepted and answered.
+- That a read of a job file gives what the file holds at that moment, splitting the input into lines, and that a valid line is accepted and answered.
 - Rounding a length that has more than three decimal places, in a `MEASURE` or a job file.
 - How a length is written in a reply, the rest of the refusals' wording, and that a refusal which is sent is the one that its command gave.
 - Signing in, and that a station's token isn't logged and makes no difference to what others are told.
