@@ -1,7 +1,7 @@
 # Notes
 
 ## Open questions about the spec
-None.
+- The ticket that added `REVISE` says that a revision never changes the datum that the beam is on, but fixes the starting datum only once a step is fixed. Until then, `REVISE` takes a new starting datum, with `changed=0`, since nothing has been cut from the old one. Should it be refused once a step has been released and reported `untouched`?
 
 ## Rules that must always hold
 1. After a flip that changes the datum, nothing more is released unless that flip's latest reading, rounded, is within tolerance. Acknowledging the flip is never enough, and the refusal says what's missing.
@@ -12,15 +12,19 @@ None.
 6. Whatever the server has told a station still holds after a crash or a power cut.
 7. A released cut is measured from the datum that the beam is on.
 8. A request changes only the beam that it names. The server never reports, measures or acknowledges on a station's behalf.
-9. A job is fixed once work begins, and a spoiled beam stays spoiled.
+9. Once work has begun, only a station's `REVISE` changes a beam's job, and never while an operation is outstanding or in doubt. A spoiled beam stays spoiled.
 10. A connection that has ended keeps no beam from another station, whatever the disk was doing when it ended.
 11. A step is released only if the job file, read for that request, still describes the beam's job.
+12. A revision never changes which cuts and flips have been made or begun, or, once any has, the datum that the beam is on.
+13. A revision never lifts a hold. A flip is confirmed only by a reading taken under the figures that it now has.
 
 ## Other rules
-- A `NEXT` that's refused for something other than the file is answered at once, even while the jobs folder hangs.
+- A `NEXT` or `REVISE` that's refused for something other than the file is answered at once, even while the jobs folder hangs.
 - An `OPEN` always reads the file first, so while the jobs folder hangs, its `ASK` comes after ten seconds.
-- A station that drops while its `OPEN` or `NEXT` waits for a job file keeps its beams until the read ends or times out.
-- To change the rest of the work after a beam's first release, or a wrong expected measurement, issue the remaining steps under a new name.
+- A station that drops while its `OPEN`, `NEXT` or `REVISE` waits for a job file keeps its beams until the read ends or times out.
+- A step that was reported `partial` stays fixed, even if a later release of it is reported `untouched`.
+- `REVISED` has words for the operator only when a reading is discarded, so not when the flip that changed had none.
+- A revision is logged once it's saved. So a crash or a failing disk at that moment can leave one saved without its line.
 - A beam's name can't be used for a second piece of timber. Its record is kept for good, even if its file is removed.
 - `NEXT` never sends an outstanding operation a second time, so a retry can't be taken for a new cut.
 - The station asks for each step. None is pushed after an acknowledgment.
