@@ -102,6 +102,17 @@ pub spec fn cuts_from_its_datums(start: Name, operations: [Operation]) -> Bool {
   }
 }
 
+// Returns the number of the first step that differs, or that only one of the jobs has. The starting
+// datum counts as step 0.
+pub fn Job.first_difference(self, other: Job) -> Int? {
+  if @datum != other.datum { return 0 }
+  for index, operation in @operations {
+    if other.operations.get(index) != operation { return index + 1 }
+  }
+
+  if other.operations.size > @operations.size { @operations.size + 1 } else { none }
+}
+
 pub fn DatumFlip.accepts(self, reading: Length) -> Bool {
   (reading - @expect_mm).abs() <= @tolerance_mm
 }

@@ -41,6 +41,27 @@ test "a cut has to be measured from the datum that the beam is on" {
   expect problem_with([cut_from_a, turn_to_b, roll, cut_from_a.replace("end-a", "end-b")]) == "none"
 }
 
+test "two jobs first differ at a step that's changed, moved, added or removed" {
+  (operations, step) = each<(List<Str>, Int?)>(
+    ([cut_from_a, roll], none),
+    ([roll, cut_from_a], 1),
+    ([cut_from_a, turn_to_b], 2),
+    ([cut_from_a], 2),
+    ([cut_from_a, roll, roll], 3),
+  )
+  (job, other) = (parse(file_of([cut_from_a, roll])), parse(file_of(operations)))
+  expect job.first_difference(other) == step and other.first_difference(job) == step
+}
+
+test "a starting datum is step 0, and every field counts once it's rounded" {
+  file = file_of([cut_from_a])
+  job = parse(file)
+  expect job.first_difference(parse(file.replace("end-a", "end-b"))) == 0
+  expect job.first_difference(parse(file.replace("tenon", "Tenon"))) == 1
+  expect job.first_difference(parse(file.replace("150.5", "150.5005"))) == 1
+  expect job.first_difference(parse(file.replace("150.5", "150.5004"))) is none
+}
+
 test "a flip that changes the datum can't lose its measurement to a slip in the file" {
   expect problem_with([turn_to_b.replace("datum_flip", "flip")]).ends_with("isn't allowed here")
   expect problem_with([turn_to_b.replace(`"expect_mm":3600,`, "")]).ends_with("is needed")
