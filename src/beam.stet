@@ -47,12 +47,13 @@ pub type Beam {
     0 < done.ticket <= @last_ticket and (@phase is :idle or done.ticket != @last_ticket)
   }
 
-  // Work that's done is never forgotten, and once work starts, the job stays as it is.
+  // Work that's done is never forgotten.
   claim every method {
-    @done.size >= old @done.size
-      and @last_ticket >= old @last_ticket
-      and (old @last_ticket == 0 or @job == old @job)
+    @done.size >= old @done.size and @last_ticket >= old @last_ticket
   }
+
+  // Once work starts, only a revision changes the job.
+  claim every method except [revise] { old @last_ticket == 0 or @job == old @job }
 
   // Nothing but a report or an acknowledgment settles a release or advances the beam.
   claim every method except [acknowledge, report, settle] {
@@ -60,8 +61,16 @@ pub type Beam {
       and (old @phase is :idle or (@phase is not :idle and @last_ticket == old @last_ticket))
   }
 
-  // Nothing but a measurement changes the record of what's done, so nothing else confirms a flip.
-  claim every method except [measure] { @done[..old @done.size] == old @done }
+  // Nothing but a measurement or a revision changes the record of what's done.
+  claim every method except [measure, revise] { @done[..old @done.size] == old @done }
+
+  // A revision can only take a reading away, so nothing but a measurement confirms a flip.
+  claim every method except [measure] {
+    every index in 0..old @done.size {
+      @done[index].ticket == (old @done)[index].ticket
+        and (@done[index].reading is none or @done[index].reading == (old @done)[index].reading)
+    }
+  }
 
   // Only a report answers the question about a drop.
   claim every method except [report, settle] {
@@ -76,8 +85,8 @@ pub type Beam {
   // Only a report or an acknowledgment marks a step as begun, or takes the mark off.
   claim every method except [acknowledge, report, settle] { @is_next_begun == old @is_next_begun }
 
-  // Only opening or closing the beam changes who has it.
-  claim every method except [open, close] { @holder == old @holder }
+  // Only opening, revising or closing the beam changes who has it.
+  claim every method except [open, revise, close] { @holder == old @holder }
 
   // Only a takeover raises a doubt, and the doubt names the station that was sent the operation.
   claim every method {
@@ -104,6 +113,11 @@ pub spec fn Beam.is_all_cleared(self) -> Bool {
 // The datum that the flips which are done have left the beam on.
 pub spec fn Beam.datum(self) -> Name { datum_after(@job.datum, @job.operations[..@done.size]) }
 
+// How many of the job's first steps have been made or begun.
+pub spec fn Beam.fixed_steps(self) -> Int {
+  @done.size + if @is_next_begun { 1 } else { 0 }
+}
+
 // Whether `step` is the first operation that isn't done, under the latest ticket.
 pub spec fn Beam.is_latest(self, step: Step) -> Bool {
   step.ticket == @last_ticket
@@ -129,6 +143,9 @@ pub spec fn Beam.explains(self, refusal: Refusal, session: Session) -> Bool {
     :job_changed => @last_ticket > 0
     :outstanding(step) => @phase is :outstanding and @is_latest(step)
     :in_doubt(step) => @phase is :in_doubt(_) and @is_latest(step)
+    :unreported(step) => @is_latest(step)
+      and (@phase is :in_doubt(_) or (@phase is :outstanding and @holder != session))
+    :rewrites_work(step) => 0 <= step <= @fixed_steps() and @fixed_steps() > 0
     :spoiled => @phase is :spoiled
     :unconfirmed(made) => not @is_all_cleared() and @is_last_done(made)
     :wrong_flip | :already_done | :stale_ticket => @holder == session
@@ -145,6 +162,9 @@ pub data MadeFlip { ticket: Ticket, number: Int, flip: DatumFlip, reading: Lengt
 
 pub fn MadeFlip.is_confirmed(self) -> Bool { @reading is some(reading) and @flip.accepts(reading) }
 
+// `changed` is the first step that a revision changed, and `discarded` is a flip's lost reading.
+pub data Revision { changed: Int?, discarded: Length? }
+
 pub type Refusal =
   | not_open
   | busy(station: Name)
@@ -154,6 +174,8 @@ pub type Refusal =
   | job_changed
   | outstanding(Step)
   | in_doubt(Step)
+  | unreported(Step)  // It's in doubt, though this session may not have been asked yet.
+  | rewrites_work(step: Int)
   | spoiled
   | unconfirmed(MadeFlip)
   | wrong_flip
@@ -205,7 +227,8 @@ pub fn Beam.has_question(self, session: Session, is_holder_connected: Bool) -> B
 }
 
 // Takes the shop's latest version of the job. Once work has started, a different one is refused:
-// it may not match what's been cut, and carrying on would ignore the shop's correction.
+// it may not match what's been cut, and carrying on would ignore the shop's correction. It then
+// takes a revision.
 pub fn Beam.use_job(edit self, job: Job) fails Refusal {
   claim succeeds == (job == old @job or old @last_ticket == 0)
   claim if fails { identical(self, old self) } else { @job == job }
@@ -219,6 +242,52 @@ pub fn Beam.use_job(edit self, job: Job) fails Refusal {
 pub fn Beam.check_job(self, job: Job) fails Refusal {
   if job == @job { return }
   fail if @last_ticket == 0 { Refusal.job_corrected } else { Refusal.job_changed }
+}
+
+// Makes `job` the beam's job, and `session` the one that works on it.
+pub fn Beam.revise(edit self, session: Session, is_holder_connected: Bool, job: Job) -> Revision
+    fails Refusal {
+  @check_revisable(session, is_holder_connected)
+
+  var revision = Revision { changed: @job.first_difference(job), discarded: none }
+  if revision.changed is some(step) and @is_fixed(step) {
+    if not @is_flip_correction(step, job) { fail Refusal.rewrites_work(step) }
+
+    // Even a reading that would pass has to go, or figures could be chosen to fit it. This flip is
+    // the last fixed step, so there are no more to compare.
+    revision.discarded = @done[step - 1].reading.take()
+  }
+
+  @job = job
+  @holder = session
+  revision
+}
+
+// Refuses as `revise` would, whatever the job.
+pub fn Beam.check_revisable(self, session: Session, is_holder_connected: Bool) fails Refusal {
+  if @holder is some(holder) and holder != session and is_holder_connected {
+    fail Refusal.busy(holder.station)
+  }
+
+  match @phase {
+    :idle => {}
+    :spoiled => fail Refusal.spoiled
+    :outstanding if @holder == session => fail Refusal.outstanding(@current_step())
+    :outstanding | :in_doubt(_) => fail Refusal.unreported(@current_step())
+  }
+}
+
+// Whether this step has been made or begun. The starting datum, step 0, is fixed with step 1.
+fn Beam.is_fixed(self, step: Int) -> Bool {
+  max(step, 1) <= @done.size + if @is_next_begun { 1 } else { 0 }
+}
+
+// Whether this step is the flip that was just made, with nothing begun since, and `job` has a flip
+// to the same datum in its place.
+fn Beam.is_flip_correction(self, step: Int, job: Job) -> Bool {
+  made = @flip_just_made() else return false
+  some(:datum_flip(corrected)) = job.operations.get(made.number - 1) else return false
+  step == made.number and not @is_next_begun and corrected.datum == made.flip.datum
 }
 
 // Lets another station open the beam. One that can't answer the question may pass it on this way.

@@ -176,3 +176,129 @@ test "closing a beam passes its question on" {
   beam.open(first, false)
   expect beam.release(first) fails :in_doubt(_)
 }
+
+// ## Revisions
+
+const other_cut: Operation = :cut(Cut { datum: "end-a", at_mm: 510, instruction: "shoulder" })
+
+// These differ from `turn` in one field each, and would all accept a reading of 3600.
+const corrected_turns: List<Operation> = [
+  :datum_flip(DatumFlip {
+    datum: "end-a",
+    expect_mm: 3601,
+    tolerance_mm: 1.5,
+    instruction: "turn",
+  }),
+  :datum_flip(DatumFlip { datum: "end-a", expect_mm: 3600, tolerance_mm: 9, instruction: "turn" }),
+  :datum_flip(DatumFlip {
+    datum: "end-a",
+    expect_mm: 3600,
+    tolerance_mm: 1.5,
+    instruction: "spin",
+  }),
+]
+
+fn Beam.revise_to(edit self, operations: List<Operation>, datum: Name = "end-a") -> Revision {
+  @revise(first, true, Job(datum, operations))
+}
+
+test "steps that aren't done can be changed, added, removed or reordered" {
+  var beam = opened([cut, cut, roll])
+  beam.carry_out_next()
+  rest = each<List<Operation>>([other_cut, roll], [turn, cut, roll], [], [roll, cut])
+  expect beam.revise_to([cut] + rest) == Revision { changed: 2, discarded: none }
+  expect beam.revise_to([cut] + rest) == Revision { changed: none, discarded: none }
+  expect beam.release(first)?.operation == rest.first()
+}
+
+test "a step that's done or begun can't be changed, moved or removed" {
+  var beam = opened([cut, roll, cut])
+  beam.carry_out_next()
+  _ = beam.release(first)
+  beam.report(first, 2, each(Outcome.done, Outcome.partial))
+  before = copy beam
+  expect beam.revise_to(each([other_cut, roll], [roll, cut, roll])) fails :rewrites_work(1)
+  expect beam.revise_to(each([cut], [cut, cut, roll])) fails :rewrites_work(2)
+  expect beam == before
+}
+
+test "the first step and the starting datum are free until that step is begun, and then fixed" {
+  var beam = opened([cut])
+  _ = beam.release(first)
+  beam.report(first, 1, :untouched)
+  expect beam.revise_to([roll], "end-b").changed == 0
+
+  for outcome in [Outcome.partial, Outcome.untouched] {
+    step = beam.release(first) else panic("the beam is finished")
+    beam.report(first, step.ticket, outcome)
+    expect beam.revise_to([roll], "end-a") fails :rewrites_work(0)
+    expect beam.revise_to([turn], "end-b") fails :rewrites_work(1)
+  }
+}
+
+test "any correction to the flip that was just made discards its reading" {
+  var beam = opened([turn, cut])
+  beam.carry_out_next()
+  reading = each<Length?>(none, 3600, 3602)
+  if reading is some(length) { beam.measure(first, 1, length) }
+  expect beam.revise_to([each(corrected_turns), cut]) == Revision { changed: 1, discarded: reading }
+  expect beam.release(first) fails :unconfirmed(MadeFlip { ticket: 1, reading: none, .. })
+
+  beam.measure(first, 1, 3600)
+  expect beam.release(first) is some(Step { ticket: 2, number: 2, .. })
+}
+
+test "a revision that leaves a flip alone leaves its reading" {
+  var beam = opened([turn, cut])
+  beam.carry_out_next()
+  reading = each<Length>(3600, 3602)
+  beam.measure(first, 1, reading)
+  expect beam.revise_to(each([turn], [turn, other_cut])).discarded is none
+  expect beam.done == [Done { ticket: 1, reading }]
+}
+
+test "a flip that was made can't be given another datum, or lose its need for a measurement" {
+  var beam = opened([cut, turn])
+  for _ in 0..2 { beam.carry_out_next() }
+  elsewhere = DatumFlip { datum: "end-b", expect_mm: 3600, tolerance_mm: 1.5, instruction: "turn" }
+  operations = each<List<Operation>>([cut], [cut, roll], [cut, :datum_flip(elsewhere)])
+  expect beam.revise_to(operations) fails :rewrites_work(2)
+  expect beam.revise_to([other_cut, corrected_turns[0]]) fails :rewrites_work(1)
+}
+
+test "a flip can be corrected until a later step is done or begun" {
+  var beam = opened([turn, turn])
+  beam.carry_out_next()
+  beam.measure(first, 1, 3600)
+  _ = beam.release(first)
+  outcome = each(Outcome.untouched, Outcome.partial, Outcome.done)
+  beam.report(first, 2, outcome)
+
+  operations: List<Operation> = [each(corrected_turns), turn]
+  if outcome is :untouched {
+    expect beam.revise_to(operations).discarded == 3600
+  } else {
+    expect beam.revise_to(operations) fails :rewrites_work(1)
+  }
+}
+
+test "a revision takes the beam, but only between operations and from a station that's gone" {
+  var beam = opened([cut])
+  job = Job("end-a", [each(cut, other_cut)])
+  _ = beam.release(first)
+  expect beam.revise(first, true, job) fails :outstanding(Step { ticket: 1, .. })
+  expect beam.revise(second, true, job) fails :busy("saw-1")
+  expect beam.revise(second, false, job) fails :unreported(Step { ticket: 1, .. })
+
+  beam.open(second, false)
+  expect beam.revise(second, true, job) fails :unreported(Step { ticket: 1, .. })
+  if each(true, false) {
+    beam.report(second, 1, :spoiled)
+    expect beam.revise(first, true, job) fails :busy("saw-2")
+    expect beam.revise(first, false, job) fails :spoiled
+  } else {
+    beam.report(second, 1, :untouched)
+    _ = beam.revise(first, false, job)
+    expect beam.holder == first and beam.job == job
+  }
+}

@@ -48,6 +48,9 @@ pub fn refused(name: Name, refusal: Refusal) -> Text {
     :job_changed => "job-changed : the job file has changed since work on this beam began"
     :outstanding(step) => "outstanding {identify(step)} : that operation isn't acknowledged yet"
     :in_doubt(step) => "in-doubt {identify(step)} : REPORT what happened to that operation"
+    :unreported(step) =>
+      "in-doubt {identify(step)} : OPEN the beam, and REPORT what happened to that operation"
+    :rewrites_work(step) => "rewrites-work step={step} : the job file changes work already begun"
     :spoiled => "spoiled : this beam was reported spoiled"
     :unconfirmed(made) => describe_missing(made)
     :wrong_flip => "wrong-flip : that ticket isn't a datum flip that was just made"
