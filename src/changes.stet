@@ -6,7 +6,9 @@ pub type Fault =
   | forgotten
   | added_with_history
   | set_back
-  | job_swapped
+  | revised_out_of_turn
+  | work_rewritten
+  | wrong_revised_reading
   | revived
   | taken_from_holder
   | not_holders_work
@@ -22,13 +24,13 @@ pub fn find_fault(old_row: Beam?, new_row: Beam?, is_held: Bool) -> Fault? {
   now = new_row else return :forgotten
   was = old_row else return if is_unstarted(now) { none } else { :added_with_history }
   if not keeps_progress(was, now) { return :set_back }
-  if was.last_ticket > 0 and now.job != was.job { return :job_swapped }
   if was.phase is :spoiled and not (now.phase is :spoiled and is_same_work(was, now)) {
     return :revived
   }
 
   is_same_holder = now.holder == was.holder
   if is_held and not is_same_holder and now.holder is not none { return :taken_from_holder }
+  if was.last_ticket > 0 and now.job != was.job { return find_revision_fault(was, now) }
   if is_work(was, now) and not (is_held and is_same_holder) { return :not_holders_work }
   if not doubts_only_drops(was, now) { return :wrong_doubt }
   if not releases_in_turn(was, now) { return :released_out_of_turn }
@@ -36,6 +38,46 @@ pub fn find_fault(old_row: Beam?, new_row: Beam?, is_held: Bool) -> Fault? {
   if not measures_in_turn(was, now) { return :measured_out_of_turn }
   if not keeps_begun_mark(was, now) { return :wrong_begun_mark }
   none
+}
+
+// Once work has begun, a save that changes the job has to be a revision, and nothing more.
+fn find_revision_fault(was: Beam, now: Beam) -> Fault? {
+  if not revises_in_turn(was, now) { return :revised_out_of_turn }
+  if now.is_next_begun != was.is_next_begun { return :wrong_begun_mark }
+  if not keeps_fixed_steps(was, now) { return :work_rewritten }
+  if not discards_stale_readings(was, now) { return :wrong_revised_reading }
+  none
+}
+
+fn revises_in_turn(was: Beam, now: Beam) -> Bool {
+  was.phase is :idle
+    and now.phase is :idle
+    and now.last_ticket == was.last_ticket
+    and now.done.size == was.done.size
+    and now.holder is not none
+}
+
+fn keeps_fixed_steps(was: Beam, now: Beam) -> Bool {
+  fixed = was.done.size + if was.is_next_begun { 1 } else { 0 }
+  (fixed == 0 or now.job.datum == was.job.datum) and every index in 0..fixed {
+    now.job.operations.get(index) == was.job.operations.get(index)
+      or (index == was.done.size - 1 and not was.is_next_begun and is_same_turn(was, now, index))
+  }
+}
+
+// Whether both jobs have a flip to the same datum here.
+fn is_same_turn(was: Beam, now: Beam, index: Int) -> Bool {
+  was.job.operations.get(index) is some(:datum_flip(made))
+    and now.job.operations.get(index) is some(:datum_flip(corrected))
+    and corrected.datum == made.datum
+}
+
+// A reading stays if its flip is untouched, and goes if it isn't.
+fn discards_stale_readings(was: Beam, now: Beam) -> Bool {
+  every index, done in was.done {
+    is_untouched = now.job.operations.get(index) == was.job.operations.get(index)
+    now.done.get(index)?.reading == if is_untouched { done.reading } else { none }
+  }
 }
 
 fn is_unstarted(now: Beam) -> Bool { now.last_ticket == 0 and not now.is_next_begun }
@@ -76,7 +118,7 @@ fn advances_in_turn(was: Beam, now: Beam) -> Bool {
 }
 
 // Only the flip that was just made can get a reading, and only between operations. A reading is
-// never erased.
+// never erased while the job stays the same.
 fn measures_in_turn(was: Beam, now: Beam) -> Bool {
   is_between_operations = was.phase is :idle and now.phase is :idle
 

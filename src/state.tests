@@ -14,8 +14,12 @@ const turn: Operation =
 type Move = next | report(Outcome) | measure(Length) | open(Session) | close
 
 // Returns a beam that `east` opened, after these moves by whoever had it.
-fn beam_after(moves: [Move], operations: [Operation] = [turn, cut, cut]) -> Beam {
-  var beam = Beam(Job("a", operations))
+fn beam_after(
+  moves: [Move],
+  operations: [Operation] = [turn, cut, cut],
+  datum: Name = "a",
+) -> Beam {
+  var beam = Beam(Job(datum, operations))
   beam.open(east, false)
   for move in moves {
     holder = beam.holder else east
@@ -71,9 +75,59 @@ test "a beam can't be forgotten, set back, or added with a history" {
   expect fault_between(flipped, [:next, :report(:untouched)] + flipped) == :set_back
 }
 
-test "a job can be swapped only before its first release" {
+const wider_turn: Operation =
+  :datum_flip(DatumFlip { datum: "a", expect_mm: 3600, tolerance_mm: 5, instruction: "turn" })
+
+const turn_to_b: Operation =
+  :datum_flip(DatumFlip { datum: "b", expect_mm: 3600, tolerance_mm: 1, instruction: "turn" })
+
+const confirmed: List<Move> = flipped + [:measure(3600)]
+
+test "a job can be swapped before its first release, and then only for one that keeps its work" {
   expect fault_in(beam_after([]), beam_after([], [cut])) is none
-  expect fault_in(beam_after(flipped), beam_after(flipped, [cut, cut, cut])) == :job_swapped
+  expect fault_in(beam_after(flipped), beam_after(flipped, [turn])) is none
+  expect fault_in(beam_after(flipped), beam_after(flipped, [cut, cut, cut])) == :work_rewritten
+  expect fault_in(beam_after(flipped), beam_after(flipped, [turn_to_b])) == :work_rewritten
+  expect fault_in(beam_after(flipped), beam_after(flipped, [turn], "b")) == :work_rewritten
+
+  begun = confirmed + [:next, :report(each(Outcome.partial, Outcome.done))]
+  expect fault_in(beam_after(begun), beam_after(begun, [turn, cut])) is none
+  rewritten = each<List<Operation>>([turn, turn], [wider_turn, cut])
+  expect fault_in(beam_after(begun), beam_after(begun, rewritten)) == :work_rewritten
+}
+
+test "a job is revised only between operations, in a save that does nothing else" {
+  untouched: List<Move> = [:next, :report(:untouched)]
+  (from, to) = each<(List<Move>, List<Move>)>(
+    ([:next], [:next]),
+    (dropped, dropped),
+    ([:next], untouched),
+    ([:next, :report(:spoiled)], [:next, :report(:spoiled)]),
+    (confirmed, confirmed + [:next]),
+    (untouched, untouched + untouched),
+    (untouched, flipped),
+    (flipped, flipped + [:close]),
+  )
+  expect fault_in(beam_after(from), beam_after(to, [turn, cut])) == :revised_out_of_turn
+
+  begun = beam_after([:next, :report(:partial)])
+  expect fault_in(begun, beam_after(untouched, [turn])) == :wrong_begun_mark
+}
+
+test "a revision takes a beam only from a station that's gone" {
+  taken = beam_after(flipped + [:open(west)], [turn])
+  expect fault_in(beam_after(flipped), taken, [west]) is none
+  expect fault_in(beam_after(flipped), taken) == :taken_from_holder
+}
+
+test "a revision discards the reading of a flip that it changes, and touches no other" {
+  was = beam_after(confirmed)
+  expect fault_in(was, beam_after(flipped, [wider_turn])) is none
+  expect fault_in(was, beam_after(confirmed, [turn])) is none
+
+  expect fault_in(was, beam_after(confirmed, [wider_turn])) == :wrong_revised_reading
+  expect fault_in(was, beam_after(flipped, [turn])) == :wrong_revised_reading
+  expect fault_in(beam_after(flipped), beam_after(confirmed, [turn])) == :wrong_revised_reading
 }
 
 test "a spoiled beam can't be revived" {
