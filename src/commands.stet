@@ -136,6 +136,18 @@ pub fn next(edit state: State, session: Session, name: Name, file: Lookup) -> Te
   replies.released(name, step)
 }
 
+pub fn revise(edit state: State, session: Session, name: Name, file: Lookup) -> Text fails Refusal {
+  if not state.is_connected(session) { fail Refusal.not_open }
+
+  var beam = state.beams.get(name) else fail Refusal.not_open
+  is_holder_connected = beam.holder is some(holder) and state.is_connected(holder)
+  beam.check_revisable(session, is_holder_connected)  // These refusals come before the file's.
+  revision = beam.revise(session, is_holder_connected, job_in(file))
+  reply = replies.revised(name, beam, revision)
+  state.put_beam(name, beam)
+  reply
+}
+
 pub fn work(edit state: State, session: Session, name: Name, action: Action) -> Text fails Refusal {
   spec before = (old state).beams.row(name)
   claim state.changes_only(old state, name)

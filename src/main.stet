@@ -17,14 +17,22 @@ import ./state { database }
 import ./talk
 
 // The rule on saves can't see the request. These make sure that a beam changes only when a station
-// asks, so that the server never reports, measures or acknowledges on a station's behalf.
-claim never uses state.State.put_beam except [commands.open, commands.next, commands.work]
+// asks, so that the server never revises, reports, measures or acknowledges on a station's behalf.
+claim never uses state.State.put_beam except [
+  commands.open,
+  commands.next,
+  commands.revise,
+  commands.work,
+]
+
+claim never uses beam.Beam.revise except [commands.revise]
 claim never uses beam.Beam.release except [commands.next]
 claim never uses beam.Beam.acknowledge except [commands.work]
 claim never uses beam.Beam.measure except [commands.work]
 claim never uses beam.Beam.report except [commands.work]
 claim never uses commands.open except [talk.respond]
 claim never uses commands.next except [talk.respond]
+claim never uses commands.revise except [talk.respond]
 claim never uses commands.work except [talk.respond]
 claim never uses talk.respond except [talk.serve_session]
 claim never uses talk.serve_session except [talk.handle_connection]

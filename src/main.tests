@@ -358,7 +358,8 @@ test "the shop can correct a job until its first release, and after that an edit
     sign_in("b", "saw-2")
     write_file("jobs/brace.json", brace)
     expect send("b", "OPEN brace")
-      == "REFUSED brace job-changed : the job file has changed since work on this beam began"
+      == "REFUSED brace job-changed : the job file has changed since work on this beam began, "
+        + "so put it back or REVISE the beam"
     expect send("b", "NEXT brace") == "REFUSED brace not-open : send OPEN first"
 
     write_file("jobs/brace.json", corrected + "\n\n")
@@ -454,8 +455,8 @@ test "with DATA_THERE, the server refuses to start without its saved progress" {
 
 // Has saw-1 open a copy of post-1 on the connection "saw", and carry out this many of its steps. A
 // flip that's the last of them is left unmeasured.
-fn begin_post_1(beam: Str, steps: Int) {
-  write_file("jobs/{beam}.json", post_1)
+fn begin_post_1(beam: Str, steps: Int, file: Str = post_1) {
+  write_file("jobs/{beam}.json", file)
   sign_in("saw", "saw-1")
   expect send("saw", "OPEN {beam}") == "OPENED {beam} done=0 total=5"
   for step in 1..=steps {
@@ -817,6 +818,151 @@ test "when stations answer for a dropped cut at once, only one answer counts" {
     refused = "REFUSED brace not-open : send OPEN first"
     expect replies == ["STEP brace ticket=2 step=2 op=flip : roll it over", refused]
       or replies == [refused, "STEP brace ticket=2 {begun_brace_cut}"]
+  })
+}
+
+// ## Revisions
+
+test "a corrected cut is taken by REVISE, which can be repeated and survives a crash" {
+  with_server(() => {
+    begin_post_1("a", steps: 2)
+    expect ask("saw", "MEASURE a 2 3600") == "CONFIRMED a"
+    expect ask("saw", "CLOSE a") == "CLOSED a"
+    write_file("jobs/a.json", post_1.replace("450", "540"))
+    expect ask("saw", "OPEN a") == "REFUSED a job-changed"
+    expect send("saw", "REVISE a") == "REVISED a done=2 total=5 changed=3"
+    expect send("saw", "REVISE a") == "REVISED a done=2 total=5 changed=none"
+    expect ask("saw", "ACK a 2") == "REFUSED a already-done"
+    expect ask("saw", "NEXT a") == "STEP a ticket=3 step=3 op=cut datum=head at=540"
+
+    kill()
+    start([])
+    sign_in("again", "saw-1")
+    expect ask("again", "OPEN a") == "ASK a dropped=saw-1 ticket=3 step=3 op=cut datum=head at=540"
+  })
+}
+
+test "a mistyped flip can be corrected, and is then measured again under its own ticket" {
+  with_server(() => {
+    begin_post_1("b", steps: 2, file: post_1.replace("3600", "3060"))
+    expect ask("saw", "MEASURE b 2 3600").starts_with("HELD b ")
+    write_file("jobs/b.json", post_1)
+    expect send("saw", "REVISE b")
+      == "REVISED b done=2 total=5 changed=2 : the flip at step 2 has changed, so measure again"
+    expect ask("saw", "NEXT b") == "REFUSED b unmeasured {post_1_flip}"
+    expect ask("saw", "MEASURE b 2 3600.4") == "CONFIRMED b"
+    expect ask("saw", "NEXT b") == "STEP b ticket=3 step=3 op=cut datum=head at=450"
+  })
+}
+
+// Returns post-1 with only its first steps.
+fn post_1_up_to(steps: Int) -> Text {
+  post_1.split_text(",\n  \{").list().first_items(steps).join(",\n  \{") + "]}"
+}
+
+test "neither a shorter job nor a wider tolerance lifts a hold" {
+  with_server(() => {
+    begin_post_1("c", steps: 2)
+    expect ask("saw", "MEASURE c 2 3602").starts_with("HELD c ")
+    write_file("jobs/c.json", post_1_up_to(2))
+    expect ask("saw", "REVISE c") == "REVISED c done=2 total=2 changed=3"
+    expect ask("saw", "NEXT c") == "REFUSED c out-of-tolerance {post_1_flip} measured=3602"
+
+    write_file("jobs/c.json", post_1_up_to(2).replace("1.5", "3"))
+    expect ask("saw", "REVISE c") == "REVISED c done=2 total=2 changed=2"
+    expect ask("saw", "NEXT c")
+      == "REFUSED c unmeasured ticket=2 step=2 datum=head expect=3600 tolerance=3"
+    expect ask("saw", "MEASURE c 2 3602") == "CONFIRMED c"
+    expect ask("saw", "NEXT c") == "FINISHED c"
+  })
+}
+
+test "a finished beam's steps are all fixed, but it can be given more" {
+  with_server(() => {
+    begin_post_1("d", steps: 5)
+    for (file, step) in [
+      (post_1.replace("100", "110"), 1),
+      (post_1.replace("1.5", "3"), 2),
+      (post_1_up_to(4), 5),
+      (post_1.replace("foot", "butt"), 0),
+    ] {
+      write_file("jobs/d.json", file)
+      expect ask("saw", "REVISE d") == "REFUSED d rewrites-work step={step}"
+    }
+
+    sixth = `{"op": "cut", "datum": "head", "at_mm": 900, "instruction": "housing"}`
+    write_file("jobs/d.json", post_1.replace("]", ", {sixth}]"))
+    expect ask("saw", "REVISE d") == "REVISED d done=5 total=6 changed=6"
+    expect ask("saw", "NEXT d") == "STEP d ticket=6 step=6 op=cut datum=head at=900"
+  })
+}
+
+test "a partial cut is fixed, and so is the flip before it" {
+  with_server(() => {
+    begin_post_1("e", steps: 2)
+    for line in ["MEASURE e 2 3600", "NEXT e"] { _ = send("saw", line) }
+    expect ask("saw", "REPORT e 3 partial") == "OK e done=2 total=5"
+    write_file("jobs/e.json", post_1.replace("450", "540"))
+    expect ask("saw", "REVISE e") == "REFUSED e rewrites-work step=3"
+    write_file("jobs/e.json", post_1.replace("1.5", "3"))
+    expect ask("saw", "REVISE e") == "REFUSED e rewrites-work step=2"
+    write_file("jobs/e.json", post_1.replace("487.5", "490"))
+    expect ask("saw", "REVISE e") == "REVISED e done=2 total=5 changed=5"
+    expect ask("saw", "NEXT e") == "STEP e ticket=4 step=3 begun=yes op=cut datum=head at=450"
+  })
+}
+
+test "a cut that's out or was dropped has to be settled before its job is revised" {
+  with_server(() => {
+    begin_post_1("f", steps: 0)
+    expect ask("saw", "NEXT f") == "STEP f {post_1_cut}"
+    write_file("jobs/f.json", post_1.replace("100", "110"))
+    sign_in("other", "saw-2")
+    expect ask("saw", "REVISE f") == "REFUSED f outstanding ticket=1 step=1"
+    expect ask("other", "REVISE f") == "REFUSED f busy station=saw-1"
+
+    close("saw")
+    wait(1s)
+    in_doubt = "REFUSED f in-doubt ticket=1 step=1 : "
+      + "OPEN the beam, and REPORT what happened to that operation"
+    expect send("other", "REVISE f") == in_doubt
+    expect ask("other", "REPORT f 1 untouched") == "REFUSED f not-open"
+    expect ask("other", "OPEN f") == "ASK f dropped=saw-1 {post_1_cut}"
+    expect send("other", "REVISE f") == in_doubt
+    expect ask("other", "REPORT f 1 untouched") == "OK f done=0 total=5"
+    expect ask("other", "REVISE f") == "REVISED f done=0 total=5 changed=1"
+    expect ask("other", "ACK f 1") == "REFUSED f stale-ticket"
+    expect ask("other", "NEXT f") == "STEP f ticket=2 step=1 op=cut datum=foot at=110"
+  })
+}
+
+test "a REVISE that's refused doesn't take the beam" {
+  with_server(() => {
+    begin_post_1("g", steps: 2)
+    expect ask("saw", "CLOSE g") == "CLOSED g"
+    sign_in("other", "saw-2")
+    write_file("jobs/g.json", post_1.replace("head", "top"))
+    expect ask("other", "REVISE g") == "REFUSED g rewrites-work step=2"
+    expect ask("other", "NEXT g") == "REFUSED g not-open"
+    remove_file("jobs/g.json")
+    expect ask("other", "REVISE g") == "REFUSED g no-job"
+    write_file("jobs/g.json", "\{")
+    expect ask("other", "REVISE g") == "REFUSED g bad-job"
+    write_file("jobs/g.json", post_1)
+    expect ask("saw", "OPEN g") == "OPENED g done=2 total=5"
+  })
+}
+
+test "a beam that was never opened, or is spoiled, can't be revised" {
+  with_server(() => {
+    write_file("jobs/h.json", post_1)
+    sign_in("saw", "saw-1")
+    expect ask("saw", "REVISE h") == "REFUSED h not-open"
+    for line in ["OPEN h", "NEXT h", "REPORT h 1 spoiled"] { _ = send("saw", line) }
+    expect ask("saw", "REVISE h") == "REFUSED h spoiled"
+    remove_file("jobs/h.json")
+    expect ask("saw", "REVISE h") == "REFUSED h spoiled"
+    for line in ["REVISE", "REVISE h 1"] { expect ask("saw", line) == "ERROR bad-arguments" }
   })
 }
 

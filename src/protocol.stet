@@ -6,7 +6,12 @@ import ./rounding { read_millimeters }
 
 pub data Hello { station: Name, token: Text }
 
-pub type Request = ping | open(beam: Name) | next(beam: Name) | work(beam: Name, Action)
+pub type Request =
+  | ping
+  | open(beam: Name)
+  | next(beam: Name)
+  | revise(beam: Name)
+  | work(beam: Name, Action)
 
 // What a station can do with a beam that it has open, whatever has become of the job file.
 pub type Action = close | acknowledge(Ticket) | measure(Ticket, Length) | report(Ticket, Outcome)
@@ -28,6 +33,10 @@ pub fn parse(line: [u8]) -> Request fails BadLine {
     line.word_list().get(0) == "NEXT".bytes and line.word_list().get(1) == name.bytes
   }
 
+  claim if succeeds and result is :revise(name) {
+    line.word_list().get(0) == "REVISE".bytes and line.word_list().get(1) == name.bytes
+  }
+
   // An action is what its line says, so only MEASURE gives a reading, and only REPORT an outcome.
   claim if succeeds and result is :work(name, action) {
     words = line.word_list()
@@ -47,6 +56,7 @@ pub fn parse(line: [u8]) -> Request fails BadLine {
     ["PING"] => :ping
     ["OPEN", beam] => :open(parse_name(beam))
     ["NEXT", beam] => :next(parse_name(beam))
+    ["REVISE", beam] => :revise(parse_name(beam))
     ["CLOSE", beam] => :work(parse_name(beam), :close)
     ["ACK", beam, ticket] => :work(parse_name(beam), :acknowledge(parse_ticket(ticket)))
     ["MEASURE", beam, ticket, reading] =>
@@ -61,7 +71,7 @@ pub fn parse(line: [u8]) -> Request fails BadLine {
 spec fn is_ticket(word: [u8], ticket: Ticket) -> Bool { value_of_digits(word, 10) == Int(ticket) }
 
 fn is_request(word: Str) -> Bool {
-  word is "PING" | "OPEN" | "CLOSE" | "NEXT" | "ACK" | "MEASURE" | "REPORT"
+  word is "PING" | "OPEN" | "CLOSE" | "NEXT" | "REVISE" | "ACK" | "MEASURE" | "REPORT"
 }
 
 fn parse_name(word: Str) -> Name { Name.of(word) else fail BadLine.bad_arguments }

@@ -1,6 +1,6 @@
 // Words the lines that the server sends about a beam. Each has a keyword, the beam's name and some
 // `key=value` fields for the station, and may end with " : " and words for its operator.
-import ./beam { Beam, MadeFlip, Refusal, Step }
+import ./beam { Beam, MadeFlip, Refusal, Revision, Step }
 import ./job { DatumFlip, Millimeters }
 import ./name { Name }
 import ./wording
@@ -26,6 +26,13 @@ pub fn finished(name: Name) -> Text { "FINISHED {name}" }
 
 pub fn released(name: Name, step: Step) -> Text { "STEP {name} {describe_step(step)}" }
 
+pub fn revised(name: Name, beam: Beam, revision: Revision) -> Text {
+  step = revision.changed else return "REVISED {name} {progress(beam)} changed=none"
+  line = "REVISED {name} {progress(beam)} changed={step}"
+  if revision.discarded is none { return line }
+  "{line} : the flip at step {step} has changed, so measure again"
+}
+
 pub fn refused(name: Name, refusal: Refusal) -> Text {
   claim result.starts_with("REFUSED {name} ")
   claim if refusal is :busy(station) {
@@ -45,7 +52,8 @@ pub fn refused(name: Name, refusal: Refusal) -> Text {
     :no_job => "no-job : the shop has no {name}.json"
     :bad_job(problem) => "bad-job : {problem}"
     :job_corrected => "job-changed : the job file has changed, so OPEN again to take the correction"
-    :job_changed => "job-changed : the job file has changed since work on this beam began"
+    :job_changed => "job-changed : the job file has changed since work on this beam began, "
+      + "so put it back or REVISE the beam"
     :outstanding(step) => "outstanding {identify(step)} : that operation isn't acknowledged yet"
     :in_doubt(step) => "in-doubt {identify(step)} : REPORT what happened to that operation"
     :unreported(step) =>

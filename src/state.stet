@@ -8,8 +8,8 @@ import ./session { Session }
 
 pub type State {
   pub readonly beams: store.Table<Name, Beam> = store.Table(),
-  // Each station's current session. One that has dropped stays until an OPEN finds that it's gone.
-  // A restart ends them all, so they aren't saved.
+  // Each station's current session. One that has dropped stays until an OPEN or a REVISE finds that
+  // it's gone. A restart ends them all, so they aren't saved.
   sessions: store.Table<Name, Session, store.Unsaved> = store.Table(),
 }
 

@@ -113,6 +113,10 @@ fn respond(request: protocol.Request, session: Session, jobs: Path) -> Text {
     sender == session and request == :next(name) and job.load(jobs, name) returned file
   }
 
+  claim before commands.revise(_, sender, name, file) {
+    sender == session and request == :revise(name) and job.load(jobs, name) returned file
+  }
+
   // A step is released, or a beam called finished, only by the job that its file has just given.
   claim before Beam.release(beam, _) {
     request is :next(name) and job.load(jobs, name) returned :found(beam.job)
@@ -120,6 +124,7 @@ fn respond(request: protocol.Request, session: Session, jobs: Path) -> Text {
 
   // A beam is never refused as busy without a look at whether its holder has dropped.
   claim before commands.open(_, _, name, _) { disconnect_if_dropped(name) returned _ }
+  claim before commands.revise(_, _, name, _) { disconnect_if_dropped(name) returned _ }
 
   claim if succeeds and request is :ping { result == "PONG" }
 
@@ -128,6 +133,7 @@ fn respond(request: protocol.Request, session: Session, jobs: Path) -> Text {
     saved_state.Database<State>.change<Text> returned result
       and (commands.open returned result
         or commands.next returned result
+        or commands.revise returned result
         or commands.work returned result)
   }
 
@@ -153,6 +159,14 @@ fn respond(request: protocol.Request, session: Session, jobs: Path) -> Text {
       file = job.load(jobs, name)
       change_beam(name, state => commands.next(edit state, session, name, file))
     }
+    :revise(name) => {
+      // As for NEXT, the command checks again.
+      check_revisable(name, session) catch refusal { return replies.refused(name, refusal) }
+
+      file = job.load(jobs, name)
+      disconnect_if_dropped(name)
+      change_beam(name, state => commands.revise(edit state, session, name, file))
+    }
     :work(name, action) =>
       change_beam(name, state => commands.work(edit state, session, name, action))
   }
@@ -162,13 +176,22 @@ fn respond(request: protocol.Request, session: Session, jobs: Path) -> Text {
 fn has_question(name: Name, session: Session) -> Bool {
   state = database.state()
   beam = state.beams.get(name) else return false
-  is_holder_connected =
-    beam.holder is some(holder) and state.is_connected(holder) and Present.has(holder)
-  beam.has_question(session, is_holder_connected)
+  beam.has_question(session, is_holder_present(state, beam))
+}
+
+// Refuses a REVISE that's out of turn, even after a drop that the store doesn't know of yet.
+fn check_revisable(name: Name, session: Session) fails Refusal {
+  state = database.state()
+  beam = state.beams.get(name) else fail Refusal.not_open
+  beam.check_revisable(session, is_holder_present(state, beam))
+}
+
+fn is_holder_present(state: State, beam: Beam) -> Bool {
+  beam.holder is some(holder) and state.is_connected(holder) and Present.has(holder)
 }
 
 // Ends the session that has this beam, if its connection is gone. A session never comes back, so
-// that's still so when the change runs. If the change fails, the next OPEN tries again.
+// that's still so when the change runs. If the change fails, the next request tries again.
 fn disconnect_if_dropped(name: Name) {
   claim before State.disconnect(_, ended) { Present.has(ended) returned false }
 
