@@ -1,6 +1,7 @@
 // The requests that change a beam. Each edits a draft of the State and returns its reply, which is
 // sent only once that draft is on disk.
-import ./beam { Beam, Done, job_in, Outcome, Refusal }
+import server/saved_state
+import ./beam { Beam, Done, job_in, Outcome, Refusal, Revision }
 import ./job { Lookup }
 import ./name { Name }
 import ./protocol { Action }
@@ -136,7 +137,13 @@ pub fn next(edit state: State, session: Session, name: Name, file: Lookup) -> Te
   replies.released(name, step)
 }
 
-pub fn revise(edit state: State, session: Session, name: Name, file: Lookup) -> Text fails Refusal {
+pub fn revise(
+  edit state: State,
+  edit tx: saved_state.Tx,
+  session: Session,
+  name: Name,
+  file: Lookup,
+) -> Text fails Refusal {
   if not state.is_connected(session) { fail Refusal.not_open }
 
   var beam = state.beams.get(name) else fail Refusal.not_open
@@ -145,7 +152,14 @@ pub fn revise(edit state: State, session: Session, name: Name, file: Lookup) -> 
   revision = beam.revise(session, is_holder_connected, job_in(file))
   reply = replies.revised(name, beam, revision)
   state.put_beam(name, beam)
+  log_revision(edit tx, name, session.station, revision)
   reply
+}
+
+fn log_revision(edit tx: saved_state.Tx, name: Name, station: Name, revision: Revision) {
+  step = revision.changed else return
+  discarded = revision.discarded.map(reading => replies.millimeters(reading)) else "none"
+  tx.log_after_commit("revised beam={name} station={station} step={step} discarded={discarded}")
 }
 
 pub fn work(edit state: State, session: Session, name: Name, action: Action) -> Text fails Refusal {

@@ -847,8 +847,10 @@ test "a mistyped flip can be corrected, and is then measured again under its own
     begin_post_1("b", steps: 2, file: post_1.replace("3600", "3060"))
     expect ask("saw", "MEASURE b 2 3600").starts_with("HELD b ")
     write_file("jobs/b.json", post_1)
+    since = checkpoint()
     expect send("saw", "REVISE b")
       == "REVISED b done=2 total=5 changed=2 : the flip at step 2 has changed, so measure again"
+    expect since.log_lines() == ["revised beam=b station=saw-1 step=2 discarded=3600"]
     expect ask("saw", "NEXT b") == "REFUSED b unmeasured {post_1_flip}"
     expect ask("saw", "MEASURE b 2 3600.4") == "CONFIRMED b"
     expect ask("saw", "NEXT b") == "STEP b ticket=3 step=3 op=cut datum=head at=450"
@@ -963,6 +965,29 @@ test "a beam that was never opened, or is spoiled, can't be revised" {
     remove_file("jobs/h.json")
     expect ask("saw", "REVISE h") == "REFUSED h spoiled"
     for line in ["REVISE", "REVISE h 1"] { expect ask("saw", line) == "ERROR bad-arguments" }
+  })
+}
+
+test "a revision is logged only if it changes the job and is saved" {
+  with_server(() => {
+    begin_post_1("i", steps: 2)
+    since = checkpoint()
+    expect send("saw", "REVISE i") == "REVISED i done=2 total=5 changed=none"
+    write_file("jobs/i.json", post_1.replace("100", "110"))
+    expect ask("saw", "REVISE i") == "REFUSED i rewrites-work step=1"
+    write_file("jobs/i.json", post_1.replace("1.5", "3"))
+    set_disk_fault(:full)
+    expect ask("saw", "REVISE i") == "BYE save-failed"
+    expect not since.was_logged("revised")
+
+    set_disk_fault(:ok)
+    sign_in("other", "saw-2")
+    for changed in ["2", "none"] {
+      expect send("other", "REVISE i") == "REVISED i done=2 total=5 changed={changed}"
+    }
+
+    expect since.log_lines().filter(line => line.contains("revised"))
+      == ["revised beam=i station=saw-2 step=2 discarded=none"]
   })
 }
 

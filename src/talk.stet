@@ -113,7 +113,7 @@ fn respond(request: protocol.Request, session: Session, jobs: Path) -> Text {
     sender == session and request == :next(name) and job.load(jobs, name) returned file
   }
 
-  claim before commands.revise(_, sender, name, file) {
+  claim before commands.revise(_, _, sender, name, file) {
     sender == session and request == :revise(name) and job.load(jobs, name) returned file
   }
 
@@ -124,7 +124,7 @@ fn respond(request: protocol.Request, session: Session, jobs: Path) -> Text {
 
   // A beam is never refused as busy without a look at whether its holder has dropped.
   claim before commands.open(_, _, name, _) { disconnect_if_dropped(name) returned _ }
-  claim before commands.revise(_, _, name, _) { disconnect_if_dropped(name) returned _ }
+  claim before commands.revise(_, _, _, name, _) { disconnect_if_dropped(name) returned _ }
 
   claim if succeeds and request is :ping { result == "PONG" }
 
@@ -148,7 +148,7 @@ fn respond(request: protocol.Request, session: Session, jobs: Path) -> Text {
       }
 
       disconnect_if_dropped(name)
-      change_beam(name, state => commands.open(edit state, session, name, file))
+      change_beam(name, (state, _) => commands.open(edit state, session, name, file))
     }
     :next(name) => {
       // This spares one that's out of turn the wait for the folder. The command checks again.
@@ -157,7 +157,7 @@ fn respond(request: protocol.Request, session: Session, jobs: Path) -> Text {
       }
 
       file = job.load(jobs, name)
-      change_beam(name, state => commands.next(edit state, session, name, file))
+      change_beam(name, (state, _) => commands.next(edit state, session, name, file))
     }
     :revise(name) => {
       // As for NEXT, the command checks again.
@@ -165,10 +165,10 @@ fn respond(request: protocol.Request, session: Session, jobs: Path) -> Text {
 
       file = job.load(jobs, name)
       disconnect_if_dropped(name)
-      change_beam(name, state => commands.revise(edit state, session, name, file))
+      change_beam(name, (state, tx) => commands.revise(edit state, edit tx, session, name, file))
     }
     :work(name, action) =>
-      change_beam(name, state => commands.work(edit state, session, name, action))
+      change_beam(name, (state, _) => commands.work(edit state, session, name, action))
   }
 }
 
@@ -203,9 +203,12 @@ fn disconnect_if_dropped(name: Name) {
 // Returns the command's reply once its edits are on disk. If it's refused, they're discarded.
 fn change_beam(
   name: Name,
-  command: pure fn(edit State) -> Text fails Refusal uses nothing,
+  command: pure fn(edit State, edit saved_state.Tx) -> Text fails Refusal,
 ) -> Text {
-  database.change(rules.no_caller(), (state, _) => command(edit state)) catch Refusal(refusal) {
+  database.change(
+    rules.no_caller(),
+    (state, tx) => command(edit state, edit tx),
+  ) catch Refusal(refusal) {
     replies.refused(name, refusal)
   }
 }
