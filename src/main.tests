@@ -991,6 +991,23 @@ test "a revision is logged only if it changes the job and is saved" {
   })
 }
 
+test "when stations revise a dropped station's beam at once, only one does" {
+  with_server(() => {
+    begin_post_1("l", steps: 1)
+    close("saw")
+    write_file("jobs/l.json", post_1.replace("450", "540"))
+    stations = ["saw-2", "saw-3"]
+    for station in stations { sign_in(station, station) }
+    since = checkpoint()
+    replies = simulate(only: [], () => tasks.map(stations, station => ask(station, "REVISE l")))
+
+    revised = "REVISED l done=1 total=5 changed=3"
+    winner = if replies[0] == revised { "saw-2" } else { "saw-3" }
+    expect replies.sorted() == ["REFUSED l busy station={winner}", revised]
+    expect since.log_lines() == ["revised beam=l station={winner} step=3 discarded=none"]
+  })
+}
+
 // ## Faults
 
 // This runs many times, each with a different fault inside `simulate`: a crash, a power cut, a full
@@ -1171,6 +1188,70 @@ test "a jobs folder that hangs doesn't hold up a shutdown" {
     since = checkpoint()
     send_sigterm()
     expect since.exit_codes() == [0]
+  })
+}
+
+test "whatever fails, a revision is saved whole or not at all, and one that was answered holds" {
+  with_server(() => {
+    begin_post_1("j", steps: 2)
+    expect ask("saw", "MEASURE j 2 3600") == "CONFIRMED j"
+    write_file("jobs/j.json", post_1.replace("3600", "3601").replace("450", "540"))
+    was_revised = simulate(() => send("saw", "REVISE j").starts_with("REVISED"))
+
+    power_loss()
+    start([])
+    sign_in("other", "saw-2")
+    if ask("other", "OPEN j") == "OPENED j done=2 total=5" {
+      expect ask("other", "NEXT j")
+        == "REFUSED j unmeasured ticket=2 step=2 datum=head expect=3601 tolerance=1.5"
+    } else {
+      expect not was_revised
+      write_file("jobs/j.json", post_1)
+      expect ask("other", "OPEN j") == "OPENED j done=2 total=5"
+      expect ask("other", "NEXT j") == "STEP j ticket=3 step=3 op=cut datum=head at=450"
+    }
+  })
+}
+
+test "a jobs folder that hangs holds up only a REVISE that's in turn, and not for long" {
+  with_server(() => {
+    start_cutting("a")
+    sign_in("b", "saw-2")
+    expect send("b", "OPEN post") == "OPENED post done=0 total=2"
+    set_disk_fault(:stalled("jobs"))
+    at_once("b", "REVISE sill", "REFUSED sill not-open")
+    at_once("b", "REVISE brace", "REFUSED brace busy station=saw-1")
+    at_once("a", "REVISE brace", "REFUSED brace outstanding ticket=1 step=1")
+    if each(true, false) {
+      close("a")
+      wait(1s)
+      at_once("b", "REVISE brace", "REFUSED brace in-doubt ticket=1 step=1")
+    } else {
+      expect send("a", "REPORT brace 1 spoiled") == "OK brace done=0 total=3"
+      at_once("a", "REVISE brace", "REFUSED brace spoiled")
+    }
+
+    expect write_bytes("b", "REVISE post\n", 1s).bytes().is_empty()
+    wait(10s)
+    expect receive("b") == "REFUSED post bad-job : the file can't be read (it's taking too long)"
+  })
+}
+
+fn at_once(connection: Str, request: Str, reply: Str) {
+  expect write_bytes(connection, "{request}\n", 1s).bytes().starts_with("{reply} : ")
+}
+
+test "a REVISE that's still reading its file changes nothing once its connection is replaced" {
+  with_server(() => {
+    begin_post_1("k", steps: 1)
+    write_file("jobs/k.json", post_1.replace("450", "540"))
+    set_disk_fault(:stalled("jobs"))
+    expect write_bytes("saw", "REVISE k\n", 1s).bytes().is_empty()
+    sign_in("new", "saw-1")
+
+    set_disk_fault(:ok)
+    expect receive("saw").starts_with("REFUSED k not-open ")
+    expect send("new", "REVISE k") == "REVISED k done=1 total=5 changed=3"
   })
 }
 
