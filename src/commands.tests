@@ -1,31 +1,34 @@
-// Compares the commands with a plain model, over any mix of requests, reconnections and drops.
+// Compares the commands with a plain model, over any mix of requests, edits and drops.
 import ./beam { Ticket }
-import ./job { Cut, DatumFlip, Flip, Job, Operation }
-import ./model { Kind, Model, Say, Station }
+import ./job { Job }
+import ./model { Edition, Edits, File, Kind, Model, Reading, Say, Station }
 
 type Event =
   | connect(Station)
   | drop(Station)
   | say(Station, Say)
   | say_on_old_connection(Station, Say)
-  | work_properly(Station)  // Without this, few runs would get far into a job.
+  | work_properly(Station)                    // Without this, few runs would get far into a job.
+  | revise_properly(Station, Edits, Reading)  // Nor would many revise one.
+  | edit_file(Edition)
 
-fn operation_of(kind: Kind) -> Operation {
-  match kind {
-    :cut => :cut(Cut { datum: "a", at_mm: 10, instruction: "cut" })
-    :flip => :flip(Flip { instruction: "roll" })
-    :datum_flip =>
-      :datum_flip(DatumFlip { datum: "a", expect_mm: 1000, tolerance_mm: 1, instruction: "turn" })
+fn lookup_of(file: File) -> Lookup {
+  match file {
+    :valid(plan) => :found(Job(plan.datum, plan.operations()))
+    :missing => :missing
+    :invalid => :invalid("it's broken")
   }
 }
 
 // Returns the reply. As in the store, a refused command's edits are discarded.
-fn run(edit state: State, session: Session, job: Job, say: Say) -> Text {
+fn run(edit state: State, session: Session, file: File, say: Say) -> Text {
   latest = state.beams.get("beam")?.last_ticket else 0
-  var draft = copy state
+  lookup = lookup_of(file)
+  var draft = copy state, tx = saved_state.fake_tx("", Moment.epoch())
   reply = match say {
-    :open => open(edit draft, session, "beam", :found(job))
-    :next => next(edit draft, session, "beam", :found(job))
+    :open => open(edit draft, session, "beam", lookup)
+    :next => next(edit draft, session, "beam", lookup)
+    :revise => revise(edit draft, edit tx, session, "beam", lookup)
     :close => work(edit draft, session, "beam", :close)
     :acknowledge(age) => work(edit draft, session, "beam", :acknowledge(latest - Ticket(age)))
     :measure(age, reading) =>
@@ -47,7 +50,6 @@ fn session_of(station: Station, number: Int) -> Session {
 
 test "the commands agree with the model" (first: Kind, rest: List<Kind>, events: List<Event>) {
   kinds = [first] + rest
-  job = Job("a", kinds.map(kind => operation_of(kind)))
   var model = Model("beam", kinds), state = State.new(), numbers = [1, 1], is_up = [true, true]
   for station in Station.all { state.connect(session_of(station, 1)) }
 
@@ -69,18 +71,26 @@ test "the commands agree with the model" (first: Kind, rest: List<Kind>, events:
       }
       :say_on_old_connection(station, say) => {
         session = session_of(station, numbers[Int(station)] - 1)
-        expect run(edit state, session, job, say).starts_with("REFUSED")
+        expect run(edit state, session, model.file, say).starts_with("REFUSED")
       }
-      :say(station, _) | :work_properly(station) => {
+      :edit_file(edition) => model.edit_file(edition)
+      :say(station, _) | :work_properly(station) | :revise_properly(station, _, _) => {
         if not is_up[Int(station)] { continue }
         says: List<Say> = if event is :say(_, say) {
           [say]
+        } else if event is :revise_properly(_, _, reading) {
+          [:acknowledge(0), :measure(0, reading), :revise, :next]
         } else {
+          model.edit_file(:edited([]))
           [:open, :acknowledge(0), :measure(0, :longest), :next]
         }
 
         for say in says {
-          reply = run(edit state, session_of(station, numbers[Int(station)]), job, say)
+          if say is :revise and event is :revise_properly(_, edits, _) {
+            model.edit_file(:edited(edits))
+          }
+
+          reply = run(edit state, session_of(station, numbers[Int(station)]), model.file, say)
           expect reply.starts_with(model.answer(station, say))
         }
       }

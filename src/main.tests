@@ -6,7 +6,7 @@ import server/scenarios {
   checkpoint, close, kill, power_loss, remove_file, send_sigterm, set_disk_fault, start, wait,
   write_bytes, write_bytes_until, write_file,
 }
-import ./model { Edition, Model, Say, Station }
+import ./model { Edition, Edits, Model, Reading, Say, Station }
 
 with scenarios
 
@@ -1328,6 +1328,7 @@ type BeamName = brace | post
 type Event =
   | say(Station, BeamName, Say)
   | work_properly(Station, BeamName)  // Without this, few runs would get far into a job.
+  | revise_properly(Station, BeamName, Edits, Reading)  // Nor would many revise one.
   | edit_file(BeamName, Edition)
   | put_file_back(BeamName)
   | hang_up(Station)
@@ -1339,14 +1340,14 @@ type Events = List<Event> where it.size <= 24
 
 fn saw(station: Station) -> Text { "saw-{Int(station) + 1}" }
 
-// The first cut of each job is at 100, or at 110 once it's corrected.
-fn write_edition(beam: BeamName, edition: Edition) {
+// Edits the model's file, and writes the real one to match.
+fn write_edition(beam: BeamName, edit model: Model, edition: Edition) {
+  model.edit_file(edition)
   path = "jobs/{beam.name}.json"
-  original = if beam is :brace { brace } else { post.replace("3600", "1000").replace("1.5", "1") }
-  write_file(path, match edition {
-    :original | :missing => original
-    :corrected => original.replace(`"at_mm": 100`, `"at_mm": 110`)
-    :invalid => "\{"
+  write_file(path, match model.file {
+    :valid(plan) =>
+      `{"datum":"` + plan.datum + `","operations":` + json.encode(plan.operations()) + "}"
+    :missing | :invalid => "\{"
   })
 
   if edition is :missing { remove_file(path) }
@@ -1364,6 +1365,7 @@ fn line_for(say: Say, beam: Str, model: Model) -> Text {
     :open => "OPEN {beam}"
     :close => "CLOSE {beam}"
     :next => "NEXT {beam}"
+    :revise => "REVISE {beam}"
     :acknowledge(_) => "ACK {beam} {ticket}"
     :measure(_, reading) => "MEASURE {beam} {ticket} {reading.written}"
     :report(_, outcome) => "REPORT {beam} {ticket} {outcome.name}"
@@ -1376,8 +1378,8 @@ test "two stations on two beams agree with the model, through edits, drops and r
   events: Events,
 ) {
   with_server(() => {
-    write_edition(:post, :original)
     var models = [Model("brace", [:cut, :flip, :cut]), Model("post", [:datum_flip, :cut])]
+    for beam in BeamName.all { write_edition(beam, edit models[Int(beam)], :edited([])) }
     var connections: List<Text?> = [none, none]
 
     // Each run ends with a power cut and a look at both beams, before and after their files are
@@ -1388,9 +1390,13 @@ test "two stations on two beams agree with the model, through edits, drops and r
     for index, event in events + ending {
       var dropped = List<Station>()
       match event {
-        :say(station, beam, _) | :work_properly(station, beam) => {
+        :say(station, beam, _)
+            | :work_properly(station, beam)
+            | :revise_properly(station, beam, _, _) => {
           says: List<Say> = if event is :say(_, _, say) {
             [say]
+          } else if event is :revise_properly(_, _, _, reading) {
+            [:acknowledge(0), :measure(0, reading), :revise, :next]
           } else {
             [:open, :acknowledge(0), :measure(0, :longest), :next]
           }
@@ -1401,20 +1407,24 @@ test "two stations on two beams agree with the model, through edits, drops and r
 
           edit model = models[Int(beam)]
           for say in says {
+            if say is :revise and event is :revise_properly(_, _, edits, _) {
+              write_edition(beam, edit model, :edited(edits))
+            }
+
             reply = send(connection, line_for(say, beam.name, model))
             expect reply.starts_with(model.answer(station, say))
 
             // No saw is sent a cut that the file no longer has.
-            if reply.starts_with("STEP ") and reply.ends_with(" : shoulder") {
-              expect reply.contains(if model.file is :corrected { " at=110 " } else { " at=100 " })
+            if reply.starts_with("STEP ") and reply.contains(" op=cut ") {
+              expect model.next_in_file() is some(:cut(cut))
+                and reply.contains(
+                  " datum={cut.datum} at={cut.at_mm.text().without_trailing_zeros()} "
+                )
             }
           }
         }
-        :edit_file(beam, _) | :put_file_back(beam) => {
-          edit model = models[Int(beam)]
-          model.file = if event is :edit_file(_, edition) { edition } else { model.job }
-          write_edition(beam, model.file)
-        }
+        :edit_file(beam, edition) => write_edition(beam, edit models[Int(beam)], edition)
+        :put_file_back(beam) => write_edition(beam, edit models[Int(beam)], :edited([]))
         :hang_up(station) => {
           if connections[Int(station)].take() is some(connection) { close(connection) }
           wait(1s)

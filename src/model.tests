@@ -1,13 +1,13 @@
 // A plain model of one beam, written from the spec's words. It keeps a list of what each station
 // was told and said, and calls nothing of the real code.
 import ./beam { Outcome }
-import ./job { Length }
+import ./job { Cut, DatumFlip, Flip, Length, Operation }
 
 pub type Kind = cut | flip | datum_flip
 pub type Station = east | west
 pub type Age = Int where -1 <= it <= 2  // How far a ticket is behind the latest one.
 
-// `length` is what `written` rounds to.
+// `length` is what `written` rounds to. A corrected flip is just wide enough to pass them all.
 pub table Reading | written: Str                | length: Length | is_good: Bool {
   too_short       | "998.99949999999999999999"  | 998.999        | false
   shortest        | "998.9995"                  | 999            | true
@@ -15,10 +15,58 @@ pub table Reading | written: Str                | length: Length | is_good: Bool
   too_long        | "1001.0005"                 | 1001.001       | false
 }
 
-pub type Say = open | close | next | acknowledge(Age) | measure(Age, Reading) | report(Age, Outcome)
+pub type Say =
+  | open
+  | close
+  | next
+  | revise
+  | acknowledge(Age)
+  | measure(Age, Reading)
+  | report(Age, Outcome)
 
-// What a beam's job file holds. `corrected` is a valid job that differs from `original` in one cut.
-pub type Edition = original | corrected | missing | invalid
+// One step of a job. Correcting it changes one of its fields.
+data Step { kind: Kind, is_corrected: Bool = false }
+
+// A valid job. Every datum flip is to "end-b".
+pub type Plan { pub readonly datum: Text = "end-a", steps: List<Step> }
+
+pub fn Plan.operations(self) -> List<Operation> {
+  var datum = @datum, operations = List<Operation>()
+  for step in @steps {
+    if step.kind is :datum_flip { datum = "end-b" }
+    operations.push(match step.kind {
+      :cut => :cut(Cut { datum, at_mm: step.at(), instruction: "cut" })
+      :flip => :flip(Flip { instruction: if step.is_corrected { "spin" } else { "roll" } })
+      :datum_flip => :datum_flip(DatumFlip {
+        datum,
+        expect_mm: 1000,
+        tolerance_mm: if step.is_corrected { 1.001 } else { 1 },
+        instruction: "turn",
+      })
+    })
+  }
+
+  operations
+}
+
+fn Step.at(self) -> Length {
+  if @is_corrected { 110 } else { 100 }
+}
+
+// The starting datum counts as step 0.
+fn Plan.differs_at(self, other: Plan, number: Int) -> Bool {
+  if number == 0 { return @datum != other.datum }
+  @steps.get(number - 1) != other.steps.get(number - 1)
+}
+
+pub type Place = Int where -2 <= it <= 2  // How far a step is past the first that isn't done.
+pub type Edit = correct(Place) | insert(Place, Kind) | remove(Place) | rename_datum
+pub type Edits = List<Edit> where it.size <= 3
+
+// What the shop does to a job file. Edits are made to the job that the beam has.
+pub type Edition = edited(Edits) | missing | invalid
+
+pub type File = valid(Plan) | missing | invalid
 
 data Release {
   step: Int,
@@ -29,14 +77,53 @@ data Release {
 
 pub type Model {
   name: Text,
-  kinds: List<Kind>,
   releases: List<Release> = [],  // Ticket n is releases[n - 1].
   holder: Station? = none,
-  pub file: Edition = :original,
-  pub readonly job: Edition = :original,  // The one that the beam has.
+  was_opened: Bool = false,
+  pub readonly file: File,
+  job: Plan,  // The one that the beam has.
 }
 
-pub fn Model.new(take name: Text, take kinds: List<Kind>) -> Model { Model { name, kinds } }
+pub fn Model.new(take name: Text, kinds: [Kind]) -> Model {
+  job = Plan { steps: kinds.map(kind => Step { kind }) }
+  Model { name, file: :valid(job), job }
+}
+
+pub fn Model.edit_file(edit self, edition: Edition) {
+  @file = match edition {
+    :edited(edits) => :valid(@job_after(edits))
+    :missing => :missing
+    :invalid => :invalid
+  }
+}
+
+fn Model.job_after(self, edits: Edits) -> Plan {
+  var plan = @job
+  for change in edits {
+    last = plan.steps.size - 1
+    match change {
+      :correct(place) => {
+        edit step = plan.steps[(@steps_done() + place).clamp(0, last)]
+        step.is_corrected = not step.is_corrected
+      }
+      :insert(place, kind) =>
+        plan.steps.insert((@steps_done() + place).clamp(0, last + 1), Step { kind })
+      :remove(place) => if last > 0 {
+        _ = plan.steps.remove((@steps_done() + place).clamp(0, last))
+      }
+      :rename_datum => plan.datum = if plan.datum == "end-a" { "end-c" } else { "end-a" }
+    }
+  }
+
+  plan
+}
+
+// Returns what the file has as the first step that isn't done.
+pub fn Model.next_in_file(self) -> Operation? {
+  :valid(plan) = @file else return none
+  operations = plan.operations()
+  operations.get(@steps_done())
+}
 
 pub fn Model.ticket(self, age: Age) -> Int { @releases.size - age }
 
@@ -47,7 +134,7 @@ fn Model.unsettled(self) -> read Release? {
 fn Model.steps_done(self) -> Int { @releases.count(release => release.outcome == :done) }
 
 fn Model.is_made_flip(self, release: Release) -> Bool {
-  release.outcome == :done and @kinds[release.step - 1] is :datum_flip
+  release.outcome == :done and @job.steps[release.step - 1].kind is :datum_flip
 }
 
 fn Model.is_stopped(self) -> Bool {
@@ -68,7 +155,7 @@ fn Model.file_refusal(self) -> Text? {
   match @file {
     :missing => "no-job"
     :invalid => "bad-job"
-    :original | :corrected => if @file == @job { none } else { "job-changed" }
+    :valid(plan) => if plan == @job { none } else { "job-changed" }
   }
 }
 
@@ -90,22 +177,72 @@ fn Model.open(edit self, station: Station) -> Text {
     return "ASK"
   }
 
-  if @file is :original | :corrected {
+  if @file is :valid(plan) {
     if is_busy { return "REFUSED {@name} busy" }
-    if @releases.is_empty() { @job = @file }
+    if @releases.is_empty() { @job = plan }
   }
 
   if @file_refusal() is some(code) { return "REFUSED {@name} {code}" }
   @holder = station
+  @was_opened = true
   "OPENED"
+}
+
+fn Model.is_fixed(self, number: Int) -> Bool {
+  @releases.any(release => {
+    release.outcome is some(:done | :partial) and (number == 0 or release.step == number)
+  })
+}
+
+fn Model.may_change(self, number: Int, plan: Plan) -> Bool {
+  if not @is_fixed(number) { return true }
+  number == @steps_done()
+    and @job.steps.get(number - 1)?.kind == :datum_flip
+    and plan.steps.get(number - 1)?.kind == :datum_flip
+    and not @is_fixed(number + 1)
+}
+
+fn Model.revise(edit self, station: Station) -> Text {
+  refused = "REFUSED {@name}"
+  if not @was_opened { return "{refused} not-open" }
+  if @holder is some(holder) and holder != station { return "{refused} busy" }
+  if @releases.any(release => release.outcome == :spoiled) { return "{refused} spoiled" }
+  if @unsettled() is some(release) {
+    code = if release.was_dropped { "in-doubt" } else { "outstanding" }
+    return "{refused} {code} ticket={@releases.size} step={release.step} "
+  }
+
+  plan = match @file {
+    :valid(valid) => valid
+    :missing => return "{refused} no-job"
+    :invalid => return "{refused} bad-job"
+  }
+
+  var changed = List<Int>()
+  for number in 0..=max(@job.steps.size, plan.steps.size) {
+    if not @job.differs_at(plan, number) { continue }
+    if not @may_change(number, plan) { return "{refused} rewrites-work step={number} " }
+    changed.push(number)
+  }
+
+  var words = ""
+  for edit release in @releases {
+    if changed.has(release.step) and release.is_good.take() is not none { words = " : " }
+  }
+
+  @job = plan
+  @holder = station
+  first = changed.first().map(number => "{number}") else "none"
+  "REVISED {@name} done={@steps_done()} total={plan.steps.size} changed={first}{words}"
 }
 
 // Returns how the reply should begin.
 pub fn Model.answer(edit self, station: Station, say: Say) -> Text {
-  if say is not :open and @holder != station { return "REFUSED {@name} not-open" }
+  if say is not :open | :revise and @holder != station { return "REFUSED {@name} not-open" }
 
   match say {
     :open => @open(station)
+    :revise => @revise(station)
     :close => {
       if @unsettled()?.was_dropped == false { return "REFUSED" }
       @holder = none
@@ -113,12 +250,12 @@ pub fn Model.answer(edit self, station: Station, say: Say) -> Text {
     }
     :next => {
       if (@next_refusal() else @file_refusal()) is some(code) { return "REFUSED {@name} {code}" }
-      if @steps_done() == @kinds.size { return "FINISHED" }
+      if @steps_done() == @job.steps.size { return "FINISHED" }
       step = @steps_done() + 1
       is_begun = @releases.any(release => release.step == step and release.outcome == :partial)
       @releases.push(Release { step })
       begun = if is_begun { "begun=yes " } else { "" }
-      "STEP {@name} ticket={@releases.size} step={step} {begun}op={@kinds[step - 1].name}"
+      "STEP {@name} ticket={@releases.size} step={step} {begun}op={@job.steps[step - 1].kind.name}"
     }
     :acknowledge(age) => if @unsettled()?.was_dropped == true {
       "REFUSED"
@@ -133,8 +270,9 @@ pub fn Model.answer(edit self, station: Station, say: Say) -> Text {
         return "REFUSED"
       }
 
-      @releases[index].is_good = reading.is_good
-      if reading.is_good { "CONFIRMED" } else { "HELD" }
+      is_good = reading.is_good or @job.steps[release.step - 1].is_corrected
+      @releases[index].is_good = is_good
+      if is_good { "CONFIRMED" } else { "HELD" }
     }
   }
 }
