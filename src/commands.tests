@@ -1,15 +1,15 @@
 // Compares the commands with a plain model, over any mix of requests, edits and drops.
 import ./beam { Ticket }
 import ./job { Job }
-import ./model { Edition, Edits, File, Kind, Model, Reading, Say, Station }
+import ./model { Edition, Edits, File, Kind, Model, Pause, Say, Station }
 
 type Event =
   | connect(Station)
   | drop(Station)
   | say(Station, Say)
   | say_on_old_connection(Station, Say)
-  | work_properly(Station)                    // Without this, few runs would get far into a job.
-  | revise_properly(Station, Edits, Reading)  // Nor would many revise one.
+  | work_properly(Station)                  // Without this, few runs would get far into a job.
+  | revise_properly(Station, Edits, Pause)  // Nor would many revise one.
   | edit_file(Edition)
 
 fn lookup_of(file: File) -> Lookup {
@@ -78,8 +78,8 @@ test "the commands agree with the model" (first: Kind, rest: List<Kind>, events:
         if not is_up[Int(station)] { continue }
         says: List<Say> = if event is :say(_, say) {
           [say]
-        } else if event is :revise_properly(_, _, reading) {
-          [:acknowledge(0), :measure(0, reading), :revise, :next]
+        } else if event is :revise_properly(_, _, pause) {
+          pause.says()
         } else {
           model.edit_file(:edited([]))
           [:open, :acknowledge(0), :measure(0, :longest), :next]

@@ -6,7 +6,7 @@ import server/scenarios {
   checkpoint, close, kill, power_loss, remove_file, send_sigterm, set_disk_fault, start, wait,
   write_bytes, write_bytes_until, write_file,
 }
-import ./model { Edition, Edits, Model, Reading, Say, Station }
+import ./model { Edition, Edits, Model, Pause, Say, Station }
 
 with scenarios
 
@@ -1328,7 +1328,7 @@ type BeamName = brace | post
 type Event =
   | say(Station, BeamName, Say)
   | work_properly(Station, BeamName)  // Without this, few runs would get far into a job.
-  | revise_properly(Station, BeamName, Edits, Reading)  // Nor would many revise one.
+  | revise_properly(Station, BeamName, Edits, Pause)  // Nor would many revise one.
   | edit_file(BeamName, Edition)
   | put_file_back(BeamName)
   | hang_up(Station)
@@ -1395,8 +1395,8 @@ test "two stations on two beams agree with the model, through edits, drops and r
             | :revise_properly(station, beam, _, _) => {
           says: List<Say> = if event is :say(_, _, say) {
             [say]
-          } else if event is :revise_properly(_, _, _, reading) {
-            [:acknowledge(0), :measure(0, reading), :revise, :next]
+          } else if event is :revise_properly(_, _, _, pause) {
+            pause.says()
           } else {
             [:open, :acknowledge(0), :measure(0, :longest), :next]
           }

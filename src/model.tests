@@ -24,6 +24,16 @@ pub type Say =
   | measure(Age, Reading)
   | report(Age, Outcome)
 
+// How a station leaves the operation that's out, before it revises the job.
+pub type Pause = after(Reading) | partway
+
+pub fn Pause.says(self) -> List<Say> {
+  match self {
+    :after(reading) => [:acknowledge(0), :measure(0, reading), :revise, :next]
+    :partway => [:report(0, :partial), :revise, :next]
+  }
+}
+
 // One step of a job. Correcting it changes one of its fields.
 data Step { kind: Kind, is_corrected: Bool = false }
 
