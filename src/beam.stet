@@ -118,6 +118,41 @@ pub spec fn Beam.fixed_steps(self) -> Int {
   @done.size + if @is_next_begun { 1 } else { 0 }
 }
 
+// Whether this step is fixed, and `job` changes or lacks it without being allowed to.
+pub spec fn Beam.is_rewritten_at(self, job: Job, step: Int) -> Bool {
+  is_correctable = step == @done.size
+    and not @is_next_begun
+    and @job.operations.get(step - 1) is some(:datum_flip(made))
+    and job.operations.get(step - 1) is some(:datum_flip(corrected))
+    and corrected.datum == made.datum
+
+  @fixed_steps() > 0
+    and 0 <= step <= @fixed_steps()
+    and @job.differs_at(job, step)
+    and not is_correctable
+}
+
+pub spec fn Beam.is_first_rewritten_at(self, job: Job, step: Int) -> Bool {
+  @is_rewritten_at(job, step) and every earlier in 0..step { not @is_rewritten_at(job, earlier) }
+}
+
+pub spec fn Beam.is_work_kept_by(self, job: Job) -> Bool {
+  every step in 0..=@fixed_steps() { not @is_rewritten_at(job, step) }
+}
+
+// Whether this has the record that `was` has, less the reading of any flip that has changed.
+pub spec fn Beam.is_revision_of(self, was: Beam) -> Bool {
+  @phase == was.phase
+    and @last_ticket == was.last_ticket
+    and @is_next_begun == was.is_next_begun
+    and @done.size == was.done.size
+    and every index in 0..@done.size {
+      is_changed = was.job.differs_at(@job, index + 1)
+      @done[index].ticket == was.done[index].ticket
+        and @done[index].reading == if is_changed { none } else { was.done[index].reading }
+    }
+}
+
 // Whether `step` is the first operation that isn't done, under the latest ticket.
 pub spec fn Beam.is_latest(self, step: Step) -> Bool {
   step.ticket == @last_ticket
@@ -247,6 +282,40 @@ pub fn Beam.check_job(self, job: Job) fails Refusal {
 // Makes `job` the beam's job, and `session` the one that works on it.
 pub fn Beam.revise(edit self, session: Session, is_holder_connected: Bool, job: Job) -> Revision
     fails Refusal {
+  // It goes ahead exactly when the beam is free and between operations, and no work is rewritten.
+  spec was = old self
+  spec is_busy = was.holder is not none and was.holder != session and is_holder_connected
+  spec is_in_turn = not is_busy and was.phase is :idle
+  claim succeeds == (is_in_turn and was.is_work_kept_by(job))
+  claim if fails refusal { identical(self, was) and @explains(refusal, session) }
+  claim if fails refusal and is_in_turn {
+    refusal is :rewrites_work(step) and was.is_first_rewritten_at(job, step)
+  }
+
+  claim if succeeds { @job == job and @holder == session and @is_revision_of(was) }
+  claim if succeeds {
+    result.changed == was.job.first_difference(job)
+      and result.discarded == (if @done == was.done { none } else { was.done.last()?.reading })
+      and (result.discarded is none) == (@done == was.done)
+  }
+
+  // The record still says what was done to the timber, and which datum that left it on.
+  claim every index in 0..was.fixed_steps() {
+    if was.job.operations.get(index) is some(:datum_flip(made)) {
+      @job.operations.get(index) is some(:datum_flip(flip)) and flip.datum == made.datum
+    } else {
+      @job.operations.get(index) == was.job.operations.get(index)
+    }
+  }
+
+  claim if was.fixed_steps() > 0 { @datum() == was.datum() }
+
+  // No hold is lifted, and a flip keeps a reading only if it keeps the figures that it was read by.
+  claim if not was.is_all_cleared() { not @is_all_cleared() }
+  claim every index in 0..@done.size {
+    @done[index].reading is none or @job.operations[index] == was.job.operations[index]
+  }
+
   @check_revisable(session, is_holder_connected)
 
   var revision = Revision { changed: @job.first_difference(job), discarded: none }

@@ -102,9 +102,19 @@ pub spec fn cuts_from_its_datums(start: Name, operations: [Operation]) -> Bool {
   }
 }
 
-// Returns the number of the first step that differs, or that only one of the jobs has. The starting
-// datum counts as step 0.
+// Whether this step differs, or only one of the jobs has it. The starting datum counts as step 0.
+pub spec fn Job.differs_at(self, other: Job, step: Int) -> Bool {
+  if step == 0 { return @datum != other.datum }
+  @operations.get(step - 1) != other.operations.get(step - 1)
+}
+
+// Returns the number of the first step at which the jobs differ.
 pub fn Job.first_difference(self, other: Job) -> Int? {
+  claim (result is none) == (self == other)
+  claim if result is some(step) {
+    @differs_at(other, step) and every earlier in 0..step { not @differs_at(other, earlier) }
+  }
+
   if @datum != other.datum { return 0 }
   for index, operation in @operations {
     if other.operations.get(index) != operation { return index + 1 }
