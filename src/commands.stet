@@ -144,6 +144,40 @@ pub fn revise(
   name: Name,
   file: Lookup,
 ) -> Text fails Refusal {
+  spec before = (old state).beams.row(name)
+  claim state.changes_only(old state, name)
+  claim if fails { state.beams.row(name) == before }
+
+  // It goes ahead exactly when it's in turn, and the file has a job that keeps the fixed steps.
+  spec is_known = (old state).is_live(session) and before is not none
+  spec is_busy =
+    before?.holder is some(holder) and holder != session and (old state).is_live(holder)
+  spec is_ready = is_known and not is_busy and before?.phase == :idle
+  claim succeeds
+    == (is_ready and before is some(was) and file is :found(job) and was.is_work_kept_by(job))
+
+  // The refusal is the first that applies.
+  claim if not is_known { fails :not_open }
+  claim if fails refusal and is_known and before is some(was) {
+    was.explains(refusal, session)
+      and if is_busy { refusal is :busy(_) } else { stops_revision(was, session, file, refusal) }
+  }
+
+  // The file's job replaces the beam's, and the reply describes the change that's saved.
+  claim if succeeds {
+    before is some(was)
+      and state.beams.row(name) is some(now)
+      and file == :found(now.job)
+      and now.holder == session
+      and now.is_revision_of(was)
+      and result.bytes == wording.revised_line(name, was, now)
+  }
+
+  // No job changes under an operation that may be at a saw, and no beam that was held is let go.
+  claim if succeeds and state.beams.row(name) is some(now) and before is some(was) {
+    was.phase is :idle and (was.is_all_cleared() or not now.is_all_cleared())
+  }
+
   if not state.is_connected(session) { fail Refusal.not_open }
 
   var beam = state.beams.get(name) else fail Refusal.not_open
@@ -245,6 +279,18 @@ spec fn is_fault_of(file: Lookup, refusal: Refusal) -> Bool {
     :found(_) => refusal is :job_corrected | :job_changed
     :missing => refusal is :no_job
     :invalid(problem) => refusal == :bad_job(problem)
+  }
+}
+
+// Whether this is the refusal for a REVISE of a beam that isn't busy.
+spec fn stops_revision(beam: Beam, session: Session, file: Lookup, refusal: Refusal) -> Bool {
+  match beam.phase {
+    :spoiled => refusal is :spoiled
+    :outstanding if beam.holder == session => refusal is :outstanding(_)
+    :outstanding | :in_doubt(_) => refusal is :unreported(_)
+    :idle if file is :found(job) =>
+      refusal is :rewrites_work(step) and beam.is_first_rewritten_at(job, step)
+    :idle => is_fault_of(file, refusal)
   }
 }
 

@@ -17,6 +17,14 @@ pub spec fn next_line(name: Name, beam: Beam) -> [u8] {
   "STEP {name} " + latest_step(beam)
 }
 
+// The answer to a REVISE that turned `was` into `now`.
+pub spec fn revised_line(name: Name, was: Beam, now: Beam) -> [u8] {
+  fields = "REVISED {name} done={now.done.size} total={now.job.operations.size}"
+  step = was.job.first_difference(now.job) else return fields + " changed=none"
+  if now.done == was.done { return fields + " changed={step}" }
+  fields + " changed={step} : the flip at step {now.done.size} has changed, so measure again"
+}
+
 // The answer to ACK or REPORT.
 pub spec fn ok_line(name: Name, beam: Beam) -> [u8] {
   "OK {name} done={beam.done.size} total={beam.job.operations.size}"
