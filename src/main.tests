@@ -968,6 +968,23 @@ test "a beam that was never opened, or is spoiled, can't be revised" {
   })
 }
 
+test "a fixed step's lengths are compared after rounding, and the revised job is the one to match" {
+  with_server(() => {
+    begin_post_1("m", steps: 2)
+    expect ask("saw", "MEASURE m 2 3600") == "CONFIRMED m"
+    write_file("jobs/m.json", post_1.replace("100", "100.0005"))
+    expect ask("saw", "REVISE m") == "REFUSED m rewrites-work step=1"
+
+    revised = post_1.replace("100", "100.0004").replace("3600", "3599.9995").replace("450", "540")
+    write_file("jobs/m.json", revised)
+    expect send("saw", "REVISE m") == "REVISED m done=2 total=5 changed=3"
+    write_file("jobs/m.json", post_1)
+    for line in ["OPEN m", "NEXT m"] { expect ask("saw", line) == "REFUSED m job-changed" }
+    write_file("jobs/m.json", revised)
+    expect ask("saw", "NEXT m") == "STEP m ticket=3 step=3 op=cut datum=head at=540"
+  })
+}
+
 test "a revision is logged only if it changes the job and is saved" {
   with_server(() => {
     begin_post_1("i", steps: 2)

@@ -38,15 +38,27 @@ class Station:
         assert reply.startswith(start_of_reply), f"{request} got {reply!r}"
 
 
-def write_job(beam, steps):
+def write_job(beam, steps, last_tolerance=0.5):
     """Odd steps are datum flips and even ones are cuts, all with the longest texts and numbers allowed."""
     common = {"datum": "d" * 64, "instruction": "i" * 200}
     flip = {"op": "datum_flip", "expect_mm": 1000000, "tolerance_mm": 0.5, **common}
     cut = {"op": "cut", "at_mm": -1000000, **common}
-    text = json.dumps({"datum": "start", "operations": [flip, cut] * (steps // 2)})
+    operations = [flip, cut] * (steps // 2)
+    operations[-2] = {**flip, "tolerance_mm": last_tolerance}
+    text = json.dumps({"datum": "start", "operations": operations})
     text = text.replace("1000000", "1000000.00049999999999999999")
     with open(f"jobs/{beam}.json", "w") as file:
         file.write(text.ljust(1 << 20))
+
+
+def correct_last_flip(station, beam, steps):
+    flip = steps - 1
+    write_job(beam, steps, last_tolerance=1)
+    station.expect(f"NEXT {beam}", f"REFUSED {beam} job-changed ")
+    station.expect(f"REVISE {beam}", f"REVISED {beam} done={flip} total={steps} changed={flip} : ")
+    station.expect(f"REVISE {beam}", f"REVISED {beam} done={flip} total={steps} changed=none\n")
+    station.expect(f"NEXT {beam}", f"REFUSED {beam} unmeasured ticket={flip} ")
+    station.expect(f"MEASURE {beam} {flip} 999999", f"CONFIRMED {beam}\n")
 
 
 def work_through(name, beam, steps):
@@ -54,6 +66,8 @@ def work_through(name, beam, steps):
     station = Station(name)
     station.expect(f"OPEN {beam}", f"OPENED {beam} done=0 total={steps}\n")
     for step in range(1, steps + 1):
+        if step == steps:
+            correct_last_flip(station, beam, steps)
         station.expect(f"NEXT {beam}", f"STEP {beam} ticket={step} step={step} ")
         station.expect(f"ACK {beam} {step}", f"OK {beam} done={step} ")
         if step % 2 == 1:
