@@ -1,6 +1,6 @@
 # Joint Cut Release Station
 
-A TCP server that feeds each timber beam's operations to saw stations, one at a time. After a flip that changes the datum, it holds the beam until the flip is confirmed by measurement. If a station drops mid-cut, it asks what happened before it releases anything more.
+A TCP server that feeds each timber beam's operations to saw stations, one at a time. After a flip that changes the datum, it holds the beam until the flip is confirmed by measurement. If a station drops mid-cut, it asks what happened before it releases anything more. A job can be corrected partway, so long as that keeps the work that's been begun.
 
 ## Running it
     stet build
@@ -41,6 +41,21 @@ Now hang up in the middle of that cut, and connect again:
     OK post-1 done=2 total=5
     > NEXT post-1
     STEP post-1 ticket=4 step=3 begun=yes op=cut datum=head at=450 : brace mortise, 38 wide
+    > ACK post-1 4
+    OK post-1 done=3 total=5
+
+Now the drawing changes. In jobs/post-1.json, move the peg hole from 487.5 to 490:
+
+    > NEXT post-1
+    REFUSED post-1 job-changed : the job file has changed since work on this beam began, so put it back or REVISE the beam
+    > REVISE post-1
+    REVISED post-1 done=3 total=5 changed=5
+    > NEXT post-1
+    STEP post-1 ticket=5 step=4 op=flip : roll a quarter turn
+    > ACK post-1 5
+    OK post-1 done=4 total=5
+    > NEXT post-1
+    STEP post-1 ticket=6 step=5 op=cut datum=head at=490 : peg hole
 
 ## Job files
 The shop puts a file named `BEAM.json` in the jobs folder for each piece of timber, at any time. [jobs/post-1.json](jobs/post-1.json) is an example. It has the `datum` that the beam starts on, and 1 to 1,000 `operations`. Each of those has an `op`, and an `instruction` of up to 200 bytes for the operator.
@@ -53,7 +68,7 @@ The shop puts a file named `BEAM.json` in the jobs folder for each piece of timb
 
 Every field is required, and an unknown one is refused. Lengths are in millimeters, with up to 20 decimal places, and within 1,000,000 of zero. Each is rounded once, from its digits, to the nearest thousandth, with halves away from zero. Every limit, comparison and reply uses the rounded value. The names of beams, datums and stations are 1 to 64 of `a-z`, `0-9`, `-` and `_`. A file may be up to 1 MiB.
 
-The file is read for each `OPEN` and `NEXT`, and a step is released, or a beam called finished, only while it describes the job that the beam has. Spacing makes no difference. Until the first release, a correction is taken by the next `OPEN`. After that, the file has to be put back. A file that can't be read within ten seconds gets `bad-job`, and no other connection waits for it. `ACK`, `REPORT`, `MEASURE` and `CLOSE` never depend on the file, and a dropped operation is asked about from the saved job, whatever has become of the file.
+The file is read for each `OPEN`, `NEXT` and `REVISE`, and a step is released, or a beam called finished, only while it describes the job that the beam has. Spacing makes no difference. Until the first release, a correction is taken by the next `OPEN`. After that, only `REVISE` takes one. A file that can't be read within ten seconds gets `bad-job`, and no other connection waits for it. `ACK`, `REPORT`, `MEASURE` and `CLOSE` never depend on the file, and a dropped operation is asked about from the saved job, whatever has become of the file.
 
 ## The protocol
 Each request is a line, and gets one line back. In a reply, what follows the first ` : ` is for the operator. Each release of an operation has a new *ticket*, which the station quotes when it speaks of that release.
@@ -66,6 +81,7 @@ Each request is a line, and gets one line back. In a reply, what follows the fir
 | `ACK beam ticket` | `OK` | Says that it has been carried out. |
 | `MEASURE beam ticket mm` | `CONFIRMED` or `HELD` | Measures the datum flip that was just made under that ticket. The reading is rounded as a job's lengths are. A reading at the edge of the tolerance is within it. |
 | `REPORT beam ticket outcome` | `OK` | Says what became of an operation, after `ASK` or in place of `ACK`. |
+| `REVISE beam` | `REVISED` | Makes the job in the file the beam's job, and takes the beam for this connection, which needn't `OPEN` it first. See [Revising a job](#revising-a-job). |
 | `CLOSE beam` | `CLOSED` | Lets another station open the beam, as disconnecting also does. |
 | `PING` | `PONG` | Send it during a long cut, since ten silent minutes count as a drop. |
 
@@ -79,11 +95,26 @@ Any request about a beam may get `REFUSED beam code`, which changes nothing:
 | `outstanding` | An operation hasn't been acknowledged. |
 | `in-doubt` | The question about a drop hasn't been answered. |
 | `already-done`, `stale-ticket`, `wrong-flip` | The ticket is a repeat, is out of date, or isn't the flip that can be measured. |
-| `not-open`, `busy` | This connection doesn't have the beam, or another one does. |
+| `not-open`, `busy` | This connection doesn't have the beam, or another one does. `REVISE` gets `not-open` for a beam that has never been opened. |
 | `no-job`, `bad-job`, `job-changed` | The job file is missing, is invalid or unreadable, or no longer describes the beam's job. `NEXT` gets these only if nothing else is in its way, and the station keeps the beam. |
+| `rewrites-work` | The file given to `REVISE` changes or lacks a fixed step. The reply gives the first. |
 | `spoiled` | The beam was reported spoiled. |
 
-A malformed argument gets `ERROR bad-arguments`. `BYE code` ends the connection, and its code is `bad-request`, `bad-token`, `try-later`, `replaced`, `idle`, `full`, `stopping` or `save-failed`. After `BYE` or a lost reply, connect again and `OPEN` the beam, which says how many steps are done, or asks about the one that was out. It doesn't show a reading, so send an unanswered `MEASURE` again before `NEXT`.
+A malformed argument gets `ERROR bad-arguments`. `BYE code` ends the connection, and its code is `bad-request`, `bad-token`, `try-later`, `replaced`, `idle`, `full`, `stopping` or `save-failed`. After `BYE` or a lost reply, connect again and `OPEN` the beam, which says how many steps are done, or asks about the one that was out. It doesn't show a reading, so send an unanswered `MEASURE` again before `NEXT`, unless the flip has been revised since, when it needs a new reading.
+
+### Revising a job
+The file still gives the whole job, from step 1. Steps may be changed, added, removed or reordered, even on a finished beam, except for those that are *fixed*:
+- every step that's done
+- a step that has been reported `partial` and isn't done
+- the starting datum, which counts as step 0, once any step is fixed
+
+A fixed step keeps its number and every field, with lengths compared after rounding. There's one exception. If the last step done is a datum flip, and no later step is fixed, its `expect_mm`, `tolerance_mm` and `instruction` may change. That discards its reading, even one that would pass, and the reply tells the operator to measure again. The flip isn't released again, and is measured under the ticket that it was made with. A flip that's left alone keeps its reading, good or bad.
+
+In the reply, `changed` is the first step that differs, or that only one of the jobs has. It's `none` if they're the same, so a retry is harmless. Tickets go on counting. Each revision that changes the job writes a line to the server's log, which may put a long name in quotes:
+
+    revised beam=post-1 station=saw-1 step=5 discarded=none
+
+`REVISE` gets the first of these refusals that applies: `not-open`, `busy`, `spoiled`, `outstanding` or `in-doubt`, `no-job` or `bad-job`, and `rewrites-work`. It gets `in-doubt` for a dropped operation even if nobody has been asked yet, so `OPEN` the beam and `REPORT` first.
 
 ## What's proved
 These hold whatever stations ask, and in any order.
@@ -95,31 +126,36 @@ These hold whatever stations ask, and in any order.
 - A released cut is measured from the datum of the last datum flip that was done, or else from the one that the beam started on.
 - An acknowledgment advances the beam by one step, and only if it's for the outstanding ticket and comes from the connection that has the beam. Any other changes nothing.
 - If another connection takes over a beam that has an operation outstanding, that operation is in doubt until it's reported on.
+- After the first release, only a revision changes the job, and never while an operation is outstanding or in doubt.
+- A revision keeps every cut and flip that's been made or begun, apart from the figures and instruction of the flip that was just made. Once there is such a step, it also keeps the datum that the beam is on.
+- A revision never lifts a hold. A flip that it changes loses its reading, and every other keeps its own.
 
 **Each request** (src/commands.stet, src/replies.stet)
 - It changes only the beam that it names, and only as it asks. One that's in turn is carried out, unless it needs the job file and that's not in order, and a refused one changes nothing.
 - Given a valid job file, `OPEN` is refused as `busy` exactly when another connection has the beam and still counts as connected. A connection that was replaced can do nothing.
 - Whatever the job file holds, the command for `OPEN` answers `ASK`, from the saved job, if an operation was dropped and the beam isn't busy. Any other `OPEN` needs a valid file, with the same job if work has begun.
-- `OPENED`, `ASK`, `STEP`, `FINISHED`, `OK`, `CONFIRMED` and `HELD` say just what's in the record that's saved, as src/wording.stet spells them out. So an `OPEN` that isn't refused gets `ASK` exactly when an operation is in doubt, and that names the station that was sent it. A step has `begun=yes` from when it's reported `partial` until it's done.
+- `OPENED`, `ASK`, `STEP`, `FINISHED`, `REVISED`, `OK`, `CONFIRMED` and `HELD` say just what's in the record that's saved, as src/wording.stet spells them out. So an `OPEN` that isn't refused gets `ASK` exactly when an operation is in doubt, and that names the station that was sent it. A step has `begun=yes` from when it's reported `partial` until it's done.
 - The command for `NEXT` answers `STEP` or `FINISHED` exactly when it's in turn and the job that was read from the file is the beam's. It's refused for the file only if nothing else is in its way.
 - If only a flip is in the way of `NEXT`, it's refused for that flip, and the wording of that refusal gives what's expected and any reading so far.
+- The command for `REVISE` goes ahead exactly when none of its refusals applies, and otherwise gives the first that does. `rewrites-work` is for the first step that's wrongly changed, and `changed` is the first that differs. The operator is told to measure again exactly when a reading was discarded.
 
 **The connection** (src/talk.stet, src/protocol.stet, src/main.stet)
 - Requests are served only in the name of the station that the token check returned, and never for a token under 16 bytes.
 - A request about a beam is parsed to what its words say, and reaches its own command with those arguments. Any reply about a beam, other than a refusal, is that command's, and is sent at most once, and only after the store has reported the change saved.
-- A step is released only by a `NEXT` that has itself read the beam's file, and found the beam's job there.
+- A step is released only by a `NEXT` that has itself read the beam's file, and found the beam's job there. A job is revised only by a `REVISE`, to the job that it has itself read from that file.
 - Outside src/state.stet, and apart from a sign-in, a session is ended only if src/presence.stet says that its connection is gone. That a dropped station's beam is then freed is only tested.
 - Outside src/state.stet, only those commands can write a beam's row. So only a station's `REPORT` clears a doubt, and only its `MEASURE` gives a reading.
 
 **Every save** (src/state.stet, src/changes.stet). These are proved for every change that the program makes, and are checked again as it runs.
-- No beam is removed or set back, no job is swapped once work has begun, and no spoiled beam is revived.
+- No beam is removed or set back, and no spoiled beam is revived.
+- After the first release, a save that changes the job comes between operations, keeps the fixed steps as a revision has to, and releases, settles and measures nothing. It discards a reading exactly when it changes that flip.
 - A beam isn't handed to another connection while the one that has it counts as connected. An operation is released, settled or measured, or a doubt cleared, only while one connected station has the beam before and after.
 - An outstanding operation that changes hands is put in doubt. Only the flip that was just made gets a reading, and only between operations.
 
-This check can't see the request, so by itself it can't tell a station's report or measurement from one that the server made up in its name. The claims about the connection rule that out.
+This check can't see the request, so by itself it can't tell a station's report, measurement or revision from one that the server made up in its name. The claims about the connection rule that out.
 
 ### Where the proofs stop
-They take the word of Stet's libraries, mainly that the store's tables work and that a change which succeeds is saved. They also take as given which sessions count as connected. Nothing can show that a station's report or measurement is true.
+They take the word of Stet's libraries, mainly that the store's tables work and that a change which succeeds is saved. They also take as given which sessions count as connected. Nothing can show that a station's report or measurement is true, or that a reading which it sends after a revision was taken after it.
 
 These are only tested:
 - Noticing that a station has dropped, even while the disk is failing or the job file is gone, and giving each connection a session of its own.
@@ -127,6 +163,7 @@ These are only tested:
 - That a read of a job file gives what the file holds at that moment, splitting the input into lines, and that a valid line is accepted and answered.
 - Rounding a length that has more than three decimal places, in a `MEASURE` or a job file.
 - How a length is written in a reply, the rest of the refusals' wording, and that a refusal which is sent is the one that its command gave.
+- That a revision is logged, and the early look at a `REVISE` that refuses one which is out of turn without waiting for the file.
 - Signing in, and that a station's token isn't logged and makes no difference to what others are told.
 - That a bad name in `STATIONS` stops the server, with a message that quotes nothing from it.
 - That guessing from a public address gets `BYE try-later`, and that clients which never sign in get `BYE full` and don't crowd out the stations.
