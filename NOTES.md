@@ -1,7 +1,7 @@
 # Notes
 
 ## Open questions about the spec
-- The ticket that added `REVISE` says that a revision never changes the datum that the beam is on, but fixes the starting datum only once a step is fixed. Until then, `REVISE` takes a new starting datum, with `changed=0`, since nothing has been cut from the old one. Should it be refused once a step has been released and reported `untouched`?
+- The ticket that added `ACK beam ticket next` doesn't say what it gets when the acknowledgment is good but rule 1 or 11 forbids the next step, as after every datum flip. The acknowledgment counts, and the reply is the refusal that `NEXT` would get, since that says what's missing. So it's the one request that can change a beam and get `REFUSED`. Would stations rather get `OK` there?
 
 ## Rules that must always hold
 1. After a flip that changes the datum, nothing more is released unless that flip's latest reading, rounded, is within tolerance. Acknowledging the flip is never enough, and the refusal says what's missing.
@@ -17,17 +17,19 @@
 11. A step is released only if the job file, read for that request, still describes the beam's job.
 12. A revision never changes which cuts and flips have been made or begun, or, once any has, the datum that the beam is on.
 13. A revision never lifts a hold. A flip is confirmed only by a reading taken under the figures that it now has.
+14. `ACK beam ticket next` is a plain `ACK` and then, only if that counted, a `NEXT`. So the acknowledgment never depends on the job file, and the step is outstanding like any other, also after a crash.
 
 ## Other rules
-- A `NEXT` or `REVISE` that's refused for something other than the file is answered at once, even while the jobs folder hangs.
+- A `NEXT`, `ACK … next` or `REVISE` that's refused for something other than the file is answered at once, even while the jobs folder hangs.
 - An `OPEN` always reads the file first, so while the jobs folder hangs, its `ASK` comes after ten seconds.
-- A station that drops while its `OPEN`, `NEXT` or `REVISE` waits for a job file keeps its beams until the read ends or times out.
+- A station that drops while its `OPEN`, `NEXT`, `ACK … next` or `REVISE` waits for a job file keeps its beams until the read ends or times out.
+- `REVISE` may change the starting datum until a step is done or reported `partial`, even if one was released and reported `untouched`.
 - A step that was reported `partial` stays fixed, even if a later release of it is reported `untouched`.
 - `REVISED` has words for the operator only when a reading is discarded, so not when the flip that changed had none.
 - A revision is logged once it's saved. So a crash or a failing disk at that moment can leave one saved without its line.
 - A beam's name can't be used for a second piece of timber. Its record is kept for good, even if its file is removed.
 - `NEXT` never sends an outstanding operation a second time, so a retry can't be taken for a new cut.
-- The station asks for each step. None is pushed after an acknowledgment.
+- The station asks for each step. None is pushed after a plain `ACK` or a `REPORT`.
 - An unmeasured flip holds later flips as well as later cuts, and a beam that ends with one isn't finished until it's measured.
 - A flip can be measured only after it's acknowledged or reported done, and then any number of times. The latest reading counts, so a bad one after a good one holds the beam again.
 - A reading still counts once the beam moves to another station, which may measure again if no later step is done or outstanding.
