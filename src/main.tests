@@ -938,6 +938,21 @@ test "a cut that's out or was dropped has to be settled before its job is revise
   })
 }
 
+test "the starting datum can be revised after a release that was reported untouched" {
+  with_server(() => {
+    begin_post_1("f", steps: 0)
+    expect ask("saw", "NEXT f") == "STEP f {post_1_cut}"
+    expect ask("saw", "REPORT f 1 untouched") == "OK f done=0 total=5"
+    write_file("jobs/f.json", post_1.replace("foot", "butt"))
+    expect ask("saw", "REVISE f") == "REVISED f done=0 total=5 changed=0"
+    expect ask("saw", "NEXT f") == "STEP f ticket=2 step=1 op=cut datum=butt at=100"
+
+    expect ask("saw", "REPORT f 2 {each("partial", "done")}").starts_with("OK f ")
+    write_file("jobs/f.json", post_1)
+    expect ask("saw", "REVISE f") == "REFUSED f rewrites-work step=0"
+  })
+}
+
 test "a REVISE that's refused doesn't take the beam" {
   with_server(() => {
     begin_post_1("g", steps: 2)
