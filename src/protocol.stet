@@ -10,6 +10,7 @@ pub type Request =
   | ping
   | open(beam: Name)
   | next(beam: Name)
+  | acknowledge_then_next(beam: Name, Ticket)
   | revise(beam: Name)
   | work(beam: Name, Action)
 
@@ -59,6 +60,7 @@ pub fn parse(line: [u8]) -> Request fails BadLine {
     ["REVISE", beam] => :revise(parse_name(beam))
     ["CLOSE", beam] => :work(parse_name(beam), :close)
     ["ACK", beam, ticket] => :work(parse_name(beam), :acknowledge(parse_ticket(ticket)))
+    ["ACK", beam, ticket, "next"] => :acknowledge_then_next(parse_name(beam), parse_ticket(ticket))
     ["MEASURE", beam, ticket, reading] =>
       :work(parse_name(beam), :measure(parse_ticket(ticket), parse_length(reading)))
     ["REPORT", beam, ticket, outcome] =>

@@ -150,14 +150,17 @@ fn respond(request: protocol.Request, session: Session, jobs: Path) -> Text {
       disconnect_if_dropped(name)
       change_beam(name, (state, _) => commands.open(edit state, session, name, file))
     }
-    :next(name) => {
-      // This spares one that's out of turn the wait for the folder. The command checks again.
-      commands.check_next(database.state(), session, name) catch refusal {
+    :next(name) => release_next(name, session, jobs)
+    :acknowledge_then_next(name, ticket) => {
+      // This is saved by itself, so it counts whatever becomes of the file or the next step.
+      _ = database.change(
+        rules.no_caller(),
+        (state, _) => commands.work(edit state, session, name, :acknowledge(ticket)),
+      ) catch Refusal(refusal) {
         return replies.refused(name, refusal)
       }
 
-      file = job.load(jobs, name)
-      change_beam(name, (state, _) => commands.next(edit state, session, name, file))
+      release_next(name, session, jobs)
     }
     :revise(name) => {
       // As for NEXT, the command checks again.
@@ -170,6 +173,16 @@ fn respond(request: protocol.Request, session: Session, jobs: Path) -> Text {
     :work(name, action) =>
       change_beam(name, (state, _) => commands.work(edit state, session, name, action))
   }
+}
+
+fn release_next(name: Name, session: Session, jobs: Path) -> Text {
+  // This spares one that's out of turn the wait for the folder. The command checks again.
+  commands.check_next(database.state(), session, name) catch refusal {
+    return replies.refused(name, refusal)
+  }
+
+  file = job.load(jobs, name)
+  change_beam(name, (state, _) => commands.next(edit state, session, name, file))
 }
 
 // Whether this session would be asked about a drop, even one that the store doesn't know of yet.
