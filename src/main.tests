@@ -1416,6 +1416,86 @@ test "a REVISE that's still reading its file changes nothing once its connection
   })
 }
 
+test "whatever fails, ACK with next saves both parts before it sends a step, and skips none" {
+  with_server(() => {
+    release_post_1("n", step: 3)
+    was_sent = simulate(() => send("saw", "ACK n 3 next").starts_with("STEP"))
+
+    power_loss()
+    start([])
+    sign_in("other", "saw-2")
+    reply = ask("other", "OPEN n")
+    is_released = reply == "ASK n dropped=saw-1 ticket=4 step=4 op=flip"
+    is_only_recorded = reply == "OPENED n done=3 total=5"
+    is_lost = reply == "ASK n dropped=saw-1 ticket=3 step=3 op=cut datum=head at=450"
+    expect is_released or (not was_sent and (is_only_recorded or is_lost))
+  })
+}
+
+test "an ACK with next that can't be saved releases nothing" {
+  with_server(() => {
+    start_cutting("a")
+    set_disk_fault(:full)
+    expect ask("a", "ACK brace 1 next") == "BYE save-failed"
+
+    set_disk_fault(:ok)
+    sign_in("b", "saw-2")
+    expect send("b", "OPEN brace") == "ASK brace dropped=saw-1 ticket=1 {brace_cut}"
+  })
+}
+
+test "a jobs folder that hangs holds up the step that ACK with next asks for, but not its record" {
+  with_server(() => {
+    release_post_1("o", step: 2)
+    for line in ["OPEN brace", "NEXT brace"] { _ = send("saw", line) }
+    set_disk_fault(:stalled("jobs"))
+    at_once("saw", "ACK o 1 next", "REFUSED o already-done")
+    at_once("saw", "ACK o 2 next", "REFUSED o unmeasured {post_1_flip}")
+    expect write_bytes("saw", "ACK brace 1 next\n", 1s).bytes().is_empty()
+
+    ending = each("timeout", "power cut", "replacement")
+    if ending == "timeout" {
+      wait(10s)
+      expect receive("saw")
+        == "REFUSED brace bad-job : the file can't be read (it's taking too long)"
+    }
+
+    if ending == "power cut" {
+      power_loss()
+      start([])
+    }
+
+    sign_in("new", "saw-1")
+    set_disk_fault(:ok)
+    if ending == "replacement" { expect receive("saw").starts_with("REFUSED brace not-open ") }
+    expect send("new", "OPEN brace") == "OPENED brace done=1 total=3"
+    expect ask("new", "NEXT brace") == "STEP brace ticket=2 step=2 op=flip"
+  })
+}
+
+test "when ACK with next races a reconnection, any step that it releases is asked about" {
+  with_server(() => {
+    start_cutting("old")
+    (reply, opened) = simulate(
+      only: [],
+      () => tasks.all(
+        () => ask("old", "ACK brace 1 next"),
+        () => {
+          sign_in("new", "saw-1")
+          ask("new", "OPEN brace")
+        },
+      ),
+    )
+
+    if reply == "STEP brace ticket=2 step=2 op=flip" {
+      expect opened == "ASK brace dropped=saw-1 ticket=2 step=2 op=flip"
+    } else {
+      expect opened == "OPENED brace done=1 total=3"
+        or opened == "ASK brace dropped=saw-1 ticket=1 step=1 op=cut datum=end-a at=100"
+    }
+  })
+}
+
 type Move = work(Station, BeamName) | hang_up(Station) | bad_line(Station) | silence
 
 table DiskState | fault: scenarios.DiskFault {
