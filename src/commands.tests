@@ -1,14 +1,14 @@
 // Compares the commands with a plain model, over any mix of requests, edits and drops.
 import ./beam { Ticket }
 import ./job { Job }
-import ./model { Edition, Edits, File, Kind, Model, Pause, Say, Station }
+import ./model { Edition, Edits, File, Form, Kind, Model, Pause, Say, Station }
 
 type Event =
   | connect(Station)
   | drop(Station)
   | say(Station, Say)
   | say_on_old_connection(Station, Say)
-  | work_properly(Station)                  // Without this, few runs would get far into a job.
+  | work_properly(Station, Form)            // Without this, few runs would get far into a job.
   | revise_properly(Station, Edits, Pause)  // Nor would many revise one.
   | edit_file(Edition)
 
@@ -31,11 +31,16 @@ fn run(edit state: State, session: Session, file: File, say: Say) -> Text {
     :revise => revise(edit draft, edit tx, session, "beam", lookup)
     :close => work(edit draft, session, "beam", :close)
     :acknowledge(age) => work(edit draft, session, "beam", :acknowledge(latest - Ticket(age)))
+    :acknowledge_then_next(age) => {
+      // These are two changes, so the first stands even if the second is refused.
+      first = run(edit state, session, file, :acknowledge(age))
+      return if first.starts_with("OK") { run(edit state, session, file, :next) } else { first }
+    }
     :measure(age, reading) =>
       work(edit draft, session, "beam", :measure(latest - Ticket(age), reading.length))
     :report(age, outcome) =>
       work(edit draft, session, "beam", :report(latest - Ticket(age), outcome))
-  } catch refusal {
+  } catch Refusal(refusal) {
     return replies.refused("beam", refusal)
   }
 
@@ -74,15 +79,14 @@ test "the commands agree with the model" (first: Kind, rest: List<Kind>, events:
         expect run(edit state, session, model.file, say).starts_with("REFUSED")
       }
       :edit_file(edition) => model.edit_file(edition)
-      :say(station, _) | :work_properly(station) | :revise_properly(station, _, _) => {
+      :say(station, _) | :work_properly(station, _) | :revise_properly(station, _, _) => {
         if not is_up[Int(station)] { continue }
-        says: List<Say> = if event is :say(_, say) {
-          [say]
-        } else if event is :revise_properly(_, _, pause) {
-          pause.says()
-        } else {
-          model.edit_file(:edited([]))
-          [:open, :acknowledge(0), :measure(0, :longest), :next]
+        if event is :work_properly(_, _) { model.edit_file(:edited([])) }
+        says: List<Say> = match event {
+          :say(_, say) => [say]
+          :work_properly(_, form) => form.says()
+          :revise_properly(_, _, pause) => pause.says()
+          else => []
         }
 
         for say in says {

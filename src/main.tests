@@ -6,7 +6,7 @@ import server/scenarios {
   checkpoint, close, kill, power_loss, remove_file, send_sigterm, set_disk_fault, start, wait,
   write_bytes, write_bytes_until, write_file,
 }
-import ./model { Edition, Edits, Model, Pause, Say, Station }
+import ./model { Edition, Edits, Form, Model, Pause, Say, Station }
 
 with scenarios
 
@@ -1568,7 +1568,7 @@ type BeamName = brace | post
 
 type Event =
   | say(Station, BeamName, Say)
-  | work_properly(Station, BeamName)  // Without this, few runs would get far into a job.
+  | work_properly(Station, BeamName, Form)  // Without this, few runs would get far into a job.
   | revise_properly(Station, BeamName, Edits, Pause)  // Nor would many revise one.
   | edit_file(BeamName, Edition)
   | put_file_back(BeamName)
@@ -1595,11 +1595,11 @@ fn write_edition(beam: BeamName, edit model: Model, edition: Edition) {
 }
 
 fn line_for(say: Say, beam: Str, model: Model) -> Text {
-  ticket = if say is :acknowledge(age) | :measure(age, _) | :report(age, _) {
+  ticket = match say {
     // A line can't hold a negative ticket, and 0 was never issued either.
-    max(model.ticket(age), 0)
-  } else {
-    0
+    :acknowledge(age) | :acknowledge_then_next(age) | :measure(age, _) | :report(age, _) =>
+      max(model.ticket(age), 0)
+    else => 0
   }
 
   match say {
@@ -1608,6 +1608,7 @@ fn line_for(say: Say, beam: Str, model: Model) -> Text {
     :next => "NEXT {beam}"
     :revise => "REVISE {beam}"
     :acknowledge(_) => "ACK {beam} {ticket}"
+    :acknowledge_then_next(_) => "ACK {beam} {ticket} next"
     :measure(_, reading) => "MEASURE {beam} {ticket} {reading.written}"
     :report(_, outcome) => "REPORT {beam} {ticket} {outcome.name}"
   }
@@ -1627,19 +1628,18 @@ test "two stations on two beams agree with the model, through edits, drops and r
     // put back.
     ending: List<Event> = [:power_cut, :say(:east, :brace, :open), :say(:west, :post, :open)]
       + [:put_file_back(:brace), :put_file_back(:post)]
-      + [:work_properly(:east, :brace), :work_properly(:west, :post)]
+      + [:work_properly(:east, :brace, :plain), :work_properly(:west, :post, :plain)]
     for index, event in events + ending {
       var dropped = List<Station>()
       match event {
         :say(station, beam, _)
-            | :work_properly(station, beam)
+            | :work_properly(station, beam, _)
             | :revise_properly(station, beam, _, _) => {
-          says: List<Say> = if event is :say(_, _, say) {
-            [say]
-          } else if event is :revise_properly(_, _, _, pause) {
-            pause.says()
-          } else {
-            [:open, :acknowledge(0), :measure(0, :longest), :next]
+          says: List<Say> = match event {
+            :say(_, _, say) => [say]
+            :work_properly(_, _, form) => form.says()
+            :revise_properly(_, _, _, pause) => pause.says()
+            else => []
           }
 
           connection = connections[Int(station)] else "connection {index}"

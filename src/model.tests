@@ -21,8 +21,17 @@ pub type Say =
   | next
   | revise
   | acknowledge(Age)
+  | acknowledge_then_next(Age)
   | measure(Age, Reading)
   | report(Age, Outcome)
+
+// Which form of ACK a station uses, as it finishes the operation that's out and gets another.
+pub type Form = plain | with_next
+
+pub fn Form.says(self) -> List<Say> {
+  acknowledgment: Say = if self is :plain { :acknowledge(0) } else { :acknowledge_then_next(0) }
+  [:open, acknowledgment, :measure(0, :longest), :next]
+}
 
 // How a station leaves the operation that's out, before it revises the job.
 pub type Pause = after(Reading) | partway
@@ -271,6 +280,10 @@ pub fn Model.answer(edit self, station: Station, say: Say) -> Text {
       "REFUSED"
     } else {
       @settle(age, :done)
+    }
+    :acknowledge_then_next(age) => {
+      reply = @answer(station, :acknowledge(age))
+      if reply.starts_with("OK") { @answer(station, :next) } else { reply }
     }
     :report(age, outcome) => @settle(age, outcome)
     :measure(age, reading) => {
