@@ -38,12 +38,22 @@ pub fn parse(line: [u8]) -> Request fails BadLine {
     line.word_list().get(0) == "REVISE".bytes and line.word_list().get(1) == name.bytes
   }
 
+  // Only the word `next` makes an ACK ask for a step, and it's never ignored.
+  claim if succeeds and result is :acknowledge_then_next(name, ticket) {
+    words = line.word_list()
+    words.size == 4
+      and words[0] == "ACK"
+      and words[1] == name.bytes
+      and is_ticket(words[2], ticket)
+      and words[3] == "next"
+  }
+
   // An action is what its line says, so only MEASURE gives a reading, and only REPORT an outcome.
   claim if succeeds and result is :work(name, action) {
     words = line.word_list()
     words.get(1) == name.bytes and match action {
       :close => words[0] == "CLOSE"
-      :acknowledge(ticket) => words[0] == "ACK" and is_ticket(words[2], ticket)
+      :acknowledge(ticket) => words.size == 3 and words[0] == "ACK" and is_ticket(words[2], ticket)
       :measure(ticket, reading) => words[0] == "MEASURE"
         and is_ticket(words[2], ticket)
         and ((read_millimeters(words[3]) == reading) catch _ { false })

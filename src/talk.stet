@@ -102,7 +102,9 @@ fn serve_session(edit connection: listener.Connection, session: Session, jobs: P
 fn respond(request: protocol.Request, session: Session, jobs: Path) -> Text {
   // A request reaches only its own command, with its own arguments.
   claim before commands.work(_, sender, name, action) {
-    sender == session and request == :work(name, action)
+    sender == session
+      and (request == :work(name, action)
+        or (action is :acknowledge(ticket) and request == :acknowledge_then_next(name, ticket)))
   }
 
   claim before commands.open(_, sender, name, file) {
@@ -110,7 +112,7 @@ fn respond(request: protocol.Request, session: Session, jobs: Path) -> Text {
   }
 
   claim before commands.next(_, sender, name, file) {
-    sender == session and request == :next(name) and job.load(jobs, name) returned file
+    sender == session and asks_for_step(request, name) and job.load(jobs, name) returned file
   }
 
   claim before commands.revise(_, _, sender, name, file) {
@@ -119,7 +121,19 @@ fn respond(request: protocol.Request, session: Session, jobs: Path) -> Text {
 
   // A step is released, or a beam called finished, only by the job that its file has just given.
   claim before Beam.release(beam, _) {
-    request is :next(name) and job.load(jobs, name) returned :found(beam.job)
+    request is :next(name) | :acknowledge_then_next(name, _)
+      and job.load(jobs, name) returned :found(beam.job)
+  }
+
+  // An ACK with `next` is saved before the file is read, so a step never comes without it, and the
+  // file can't keep it from counting.
+  claim before job.load(_, _) {
+    if request is :acknowledge_then_next(_, _) { is_work_saved() }
+  }
+
+  // It's never answered with OK, or with anything but a refusal or what NEXT's command says.
+  claim if succeeds and request is :acknowledge_then_next(_, _) {
+    result.starts_with("REFUSED ") or commands.next returned result
   }
 
   // A beam is never refused as busy without a look at whether its holder has dropped.
@@ -173,6 +187,15 @@ fn respond(request: protocol.Request, session: Session, jobs: Path) -> Text {
     :work(name, action) =>
       change_beam(name, (state, _) => commands.work(edit state, session, name, action))
   }
+}
+
+spec fn asks_for_step(request: protocol.Request, name: Name) -> Bool {
+  request is :next(beam) | :acknowledge_then_next(beam, _) and beam == name
+}
+
+// Whether `commands.work` has gone ahead, and the store has saved its change.
+spec fn is_work_saved() -> Bool {
+  any commands.work returned reply { saved_state.Database<State>.change<Text> returned reply }
 }
 
 fn release_next(name: Name, session: Session, jobs: Path) -> Text {
