@@ -52,10 +52,13 @@ Now the drawing changes. In jobs/post-1.json, move the peg hole from 487.5 to 49
     REVISED post-1 done=3 total=5 changed=5
     > NEXT post-1
     STEP post-1 ticket=5 step=4 op=flip : roll a quarter turn
-    > ACK post-1 5
-    OK post-1 done=4 total=5
-    > NEXT post-1
+
+With the word `next`, one line acknowledges a step and gets the following one:
+
+    > ACK post-1 5 next
     STEP post-1 ticket=6 step=5 op=cut datum=head at=490 : peg hole
+    > ACK post-1 6 next
+    FINISHED post-1
 
 ## Job files
 The shop puts a file named `BEAM.json` in the jobs folder for each piece of timber, at any time. [jobs/post-1.json](jobs/post-1.json) is an example. It has the `datum` that the beam starts on, and 1 to 1,000 `operations`. Each of those has an `op`, and an `instruction` of up to 200 bytes for the operator.
@@ -68,7 +71,7 @@ The shop puts a file named `BEAM.json` in the jobs folder for each piece of timb
 
 Every field is required, and an unknown one is refused. Lengths are in millimeters, with up to 20 decimal places, and within 1,000,000 of zero. Each is rounded once, from its digits, to the nearest thousandth, with halves away from zero. Every limit, comparison and reply uses the rounded value. The names of beams, datums and stations are 1 to 64 of `a-z`, `0-9`, `-` and `_`. A file may be up to 1 MiB.
 
-The file is read for each `OPEN`, `NEXT` and `REVISE`, and a step is released, or a beam called finished, only while it describes the job that the beam has. Spacing makes no difference. Until the first release, a correction is taken by the next `OPEN`. After that, only `REVISE` takes one. A file that can't be read within ten seconds gets `bad-job`, and no other connection waits for it. `ACK`, `REPORT`, `MEASURE` and `CLOSE` never depend on the file, and a dropped operation is asked about from the saved job, whatever has become of the file.
+The file is read for each `OPEN`, `NEXT`, `ACK … next` and `REVISE`, and a step is released, or a beam called finished, only while it describes the job that the beam has. Spacing makes no difference. Until the first release, a correction is taken by the next `OPEN`. After that, only `REVISE` takes one. A file that can't be read within ten seconds gets `bad-job`, and no other connection waits for it. An acknowledgment, `REPORT`, `MEASURE` and `CLOSE` never depend on the file, and a dropped operation is asked about from the saved job, whatever has become of the file.
 
 ## The protocol
 Each request is a line, and gets one line back. In a reply, what follows the first ` : ` is for the operator. Each release of an operation has a new *ticket*, which the station quotes when it speaks of that release.
@@ -79,6 +82,7 @@ Each request is a line, and gets one line back. In a reply, what follows the fir
 | `OPEN beam` | `OPENED` or `ASK` | Takes the beam for this connection. `ASK` gives the operation that a station dropped with, and needs a `REPORT`. |
 | `NEXT beam` | `STEP` or `FINISHED` | Releases the next operation. |
 | `ACK beam ticket` | `OK` | Says that it has been carried out. |
+| `ACK beam ticket next` | `STEP` or `FINISHED` | Does what `ACK` and then `NEXT` would. See [Acknowledging and going on](#acknowledging-and-going-on). |
 | `MEASURE beam ticket mm` | `CONFIRMED` or `HELD` | Measures the datum flip that was just made under that ticket. The reading is rounded as a job's lengths are. A reading at the edge of the tolerance is within it. |
 | `REPORT beam ticket outcome` | `OK` | Says what became of an operation, after `ASK` or in place of `ACK`. |
 | `REVISE beam` | `REVISED` | Makes the job in the file the beam's job, and takes the beam for this connection, which needn't `OPEN` it first. See [Revising a job](#revising-a-job). |
@@ -87,7 +91,7 @@ Each request is a line, and gets one line back. In a reply, what follows the fir
 
 The outcome `done` counts as an acknowledgment. After `untouched` or `partial`, the same step is released again, and after `partial` it's marked `begun=yes`. `spoiled` stops the beam for good.
 
-Any request about a beam may get `REFUSED beam code`, which changes nothing:
+Any request about a beam may get `REFUSED beam code`, which changes nothing, except that the acknowledgment in an `ACK … next` may have counted:
 
 | Code | Why |
 |-|-|
@@ -102,11 +106,18 @@ Any request about a beam may get `REFUSED beam code`, which changes nothing:
 
 A malformed argument gets `ERROR bad-arguments`. `BYE code` ends the connection, and its code is `bad-request`, `bad-token`, `try-later`, `replaced`, `idle`, `full`, `stopping` or `save-failed`. After `BYE` or a lost reply, connect again and `OPEN` the beam, which says how many steps are done, or asks about the one that was out. It doesn't show a reading, so send an unanswered `MEASURE` again before `NEXT`, unless the flip has been revised since, when it needs a new reading.
 
+### Acknowledging and going on
+`ACK beam ticket next` is a plain `ACK` and then a `NEXT`, with one reply. The word is in lower case, and a station may mix the two forms. Where a plain `ACK` would be refused, this gets the same refusal, and nothing changes. So a repeat gets `already-done`, and releases nothing.
+
+Otherwise the acknowledgment is saved, and the reply is whatever `NEXT` gets. That's `REFUSED beam unmeasured` after a datum flip, and `no-job`, `bad-job` or `job-changed` if the file isn't in order. **After those four, the acknowledgment has counted.** Measure the flip or see to the file, and then send `NEXT`.
+
+A crash can come between the two parts, and so can a new sign-in by the same station, which leaves the old connection with `not-open`. `OPEN` then says whether the step is done.
+
 ### Revising a job
 The file still gives the whole job, from step 1. Steps may be changed, added, removed or reordered, even on a finished beam, except for those that are *fixed*:
 - every step that's done
 - a step that has been reported `partial` and isn't done
-- the starting datum, which counts as step 0, once any step is fixed
+- the starting datum, which counts as step 0, once any step is fixed. A step that was released and reported `untouched` isn't.
 
 A fixed step keeps its number and every field, with lengths compared after rounding. There's one exception. If the last step done is a datum flip, and no later step is fixed, its `expect_mm`, `tolerance_mm` and `instruction` may change. That discards its reading, even one that would pass, and the reply tells the operator to measure again. The flip isn't released again, and is measured under the ticket that it was made with. A flip that's left alone keeps its reading, good or bad.
 
@@ -130,7 +141,7 @@ These hold whatever stations ask, and in any order.
 - A revision keeps every cut and flip that's been made or begun, apart from the figures and instruction of the flip that was just made. Once there is such a step, it also keeps the datum that the beam is on.
 - A revision never lifts a hold. A flip that it changes loses its reading, and every other keeps its own.
 
-**Each request** (src/commands.stet, src/replies.stet)
+**Each request** (src/commands.stet, src/replies.stet). Here an `ACK … next` counts as two, an `ACK` and a `NEXT`.
 - It changes only the beam that it names, and only as it asks. One that's in turn is carried out, unless it needs the job file and that's not in order, and a refused one changes nothing.
 - Given a valid job file, `OPEN` is refused as `busy` exactly when another connection has the beam and still counts as connected. A connection that was replaced can do nothing.
 - Whatever the job file holds, the command for `OPEN` answers `ASK`, from the saved job, if an operation was dropped and the beam isn't busy. Any other `OPEN` needs a valid file, with the same job if work has begun.
@@ -142,7 +153,8 @@ These hold whatever stations ask, and in any order.
 **The connection** (src/talk.stet, src/protocol.stet, src/main.stet)
 - Requests are served only in the name of the station that the token check returned, and never for a token under 16 bytes.
 - A request about a beam is parsed to what its words say, and reaches its own command with those arguments. Any reply about a beam, other than a refusal, is that command's, and is sent at most once, and only after the store has reported the change saved.
-- A step is released only by a `NEXT` that has itself read the beam's file, and found the beam's job there. A job is revised only by a `REVISE`, to the job that it has itself read from that file.
+- An `ACK … next` reaches only the commands for `ACK` and `NEXT`. It reads the file, or releases a step, only once the store has reported its acknowledgment saved. Its reply is a refusal, or else that of the command for `NEXT`.
+- A step is released only by a `NEXT` or an `ACK … next` that has itself read the beam's file, and found the beam's job there. A job is revised only by a `REVISE`, to the job that it has itself read from that file.
 - Outside src/state.stet, and apart from a sign-in, a session is ended only if src/presence.stet says that its connection is gone. That a dropped station's beam is then freed is only tested.
 - Outside src/state.stet, only those commands can write a beam's row. So only a station's `REPORT` clears a doubt, and only its `MEASURE` gives a reading.
 
@@ -163,6 +175,7 @@ These are only tested:
 - That a read of a job file gives what the file holds at that moment, splitting the input into lines, and that a valid line is accepted and answered.
 - Rounding a length that has more than three decimal places, in a `MEASURE` or a job file.
 - How a length is written in a reply, the rest of the refusals' wording, and that a refusal which is sent is the one that its command gave.
+- That an `ACK … next` always goes on to its `NEXT` once the acknowledgment has counted.
 - That a revision is logged, and the early look at a `REVISE` that refuses one which is out of turn without waiting for the file.
 - Signing in, and that a station's token isn't logged and makes no difference to what others are told.
 - That a bad name in `STATIONS` stops the server, with a message that quotes nothing from it.
