@@ -1476,11 +1476,13 @@ test "a jobs folder that hangs holds up the step that ACK with next asks for, bu
 test "when ACK with next races a reconnection, any step that it releases is asked about" {
   with_server(() => {
     start_cutting("old")
+    head_start = each(0ms, 1ms, 1s)  // Without one, the reconnection always comes before the step.
     (reply, opened) = simulate(
       only: [],
       () => tasks.all(
         () => ask("old", "ACK brace 1 next"),
         () => {
+          _ = tasks.sleep(head_start)
           sign_in("new", "saw-1")
           ask("new", "OPEN brace")
         },
