@@ -141,22 +141,24 @@ These hold whatever stations ask, and in any order.
 - A revision keeps every cut and flip that's been made or begun, apart from the figures and instruction of the flip that was just made. Once there is such a step, it also keeps the datum that the beam is on.
 - A revision never lifts a hold. A flip that it changes loses its reading, and every other keeps its own.
 
-**Each request** (src/commands.stet, src/replies.stet). Here an `ACK … next` counts as two, an `ACK` and a `NEXT`.
-- It changes only the beam that it names, and only as it asks. One that's in turn is carried out, unless it needs the job file and that's not in order, and a refused one changes nothing.
-- Given a valid job file, `OPEN` is refused as `busy` exactly when another connection has the beam and still counts as connected. A connection that was replaced can do nothing.
-- Whatever the job file holds, the command for `OPEN` answers `ASK`, from the saved job, if an operation was dropped and the beam isn't busy. Any other `OPEN` needs a valid file, with the same job if work has begun.
-- `OPENED`, `ASK`, `STEP`, `FINISHED`, `REVISED`, `OK`, `CONFIRMED` and `HELD` say just what's in the record that's saved, as src/wording.stet spells them out. So an `OPEN` that isn't refused gets `ASK` exactly when an operation is in doubt, and that names the station that was sent it. A step has `begun=yes` from when it's reported `partial` until it's done.
-- The command for `NEXT` answers `STEP` or `FINISHED` exactly when it's in turn and the job that was read from the file is the beam's. It's refused for the file only if nothing else is in its way.
-- If only a flip is in the way of `NEXT`, it's refused for that flip, and the wording of that refusal gives what's expected and any reading so far.
-- The command for `REVISE` goes ahead exactly when none of its refusals applies, and otherwise gives the first that does. `rewrites-work` is for the first step that's wrongly changed, and `changed` is the first that differs. The operator is told to measure again exactly when a reading was discarded.
+**Each request** (src/commands.stet, src/replies.stet). These are about the *command* that decides a request and words its reply. That a request gets as far as its command, and isn't wrongly refused on the way, is only tested. An `ACK … next` runs two commands, so its `ACK` stands even if its `NEXT` is refused.
+- A command changes only the beam that it names, and only as asked. It goes ahead whenever the beam's record and any job file that it needs allow. If it refuses, it changes nothing.
+- A connection that was replaced can change no beam.
+- Given a valid job file, `OPEN` is refused as `busy` exactly when another connection has the beam and still counts as connected.
+- If an operation was dropped and the beam isn't busy, `OPEN` answers `ASK` from the saved job, whatever the job file holds, and names the station that dropped. Any other `OPEN` needs a valid file, with the same job if work has begun, and never gets `ASK`.
+- `OPENED`, `ASK`, `STEP`, `FINISHED`, `REVISED`, `OK`, `CONFIRMED` and `HELD` say just what's in the record that's saved, as src/wording.stet spells them out. A step has `begun=yes` from when it's reported `partial` until it's done.
+- `NEXT` answers `STEP` or `FINISHED` exactly when the beam's record allows it and the job that was read from the file is the beam's. It's refused for the file only if nothing else is in its way.
+- If only a flip is in the way of `NEXT`, the refusal gives that flip, what's expected and any reading so far.
+- `REVISE` goes ahead exactly when none of its refusals applies, and otherwise gives the first that does. `rewrites-work` is for the first step that's wrongly changed, and `changed` is the first that differs. The operator is told to measure again exactly when a reading was discarded.
 
 **The connection** (src/talk.stet, src/protocol.stet, src/main.stet)
 - Requests are served only in the name of the station that the token check returned, and never for a token under 16 bytes.
-- A request about a beam is parsed to what its words say, and reaches its own command with those arguments. Any reply about a beam, other than a refusal, is that command's, and is sent at most once, and only after the store has reported the change saved.
-- An `ACK … next` reaches only the commands for `ACK` and `NEXT`. It reads the file, or releases a step, only once the store has reported its acknowledgment saved. Its reply is a refusal, or else that of the command for `NEXT`.
+- A line is never taken for a different request. It can reach only its own command, with the beam, ticket, reading or outcome that it gives.
+- Any reply about a beam, other than a refusal, is that command's. It's sent at most once, and only after the change is saved.
+- An `ACK … next` can do only what `ACK` and `NEXT` do. It reads the file, or releases a step, only once its acknowledgment is saved. Its reply is `NEXT`'s or a refusal, and never `OK`.
 - A step is released only by a `NEXT` or an `ACK … next` that has itself read the beam's file, and found the beam's job there. A job is revised only by a `REVISE`, to the job that it has itself read from that file.
-- Outside src/state.stet, and apart from a sign-in, a session is ended only if src/presence.stet says that its connection is gone. That a dropped station's beam is then freed is only tested.
-- Outside src/state.stet, only those commands can write a beam's row. So only a station's `REPORT` clears a doubt, and only its `MEASURE` gives a reading.
+- A station stops counting as connected only if it signs in again, or the server finds that its connection is gone.
+- Only the commands change a beam's record. So only a station's `REPORT` clears a doubt, and only its `MEASURE` gives a reading.
 
 **Every save** (src/state.stet, src/changes.stet). These are proved for every change that the program makes, and are checked again as it runs.
 - No beam is removed or set back, and no spoiled beam is revived.
@@ -167,16 +169,17 @@ These hold whatever stations ask, and in any order.
 This check can't see the request, so by itself it can't tell a station's report, measurement or revision from one that the server made up in its name. The claims about the connection rule that out.
 
 ### Where the proofs stop
-They take the word of Stet's libraries, mainly that the store's tables work and that a change which succeeds is saved. They also take as given which sessions count as connected. Nothing can show that a station's report or measurement is true, or that a reading which it sends after a revision was taken after it.
+They take the word of Stet's libraries, mainly that the store's tables work and that a change which succeeds is saved. They also take as given which connections are still there. The last two rules about the connection cover all code except src/state.stet, which holds the records. Nothing can show that a station's report or measurement is true, or that a reading which it sends after a revision was taken after it.
 
 These are only tested:
-- Noticing that a station has dropped, even while the disk is failing or the job file is gone, and giving each connection a session of its own.
+- That a job file is read correctly, so that the beam's job has the operations and lengths that the file holds at that moment. The proofs begin with the job as it was read.
+- That input is split into lines, and that each valid line reaches its command and is answered. That includes an `ACK … next` going on to its `NEXT`.
+- That the refusal which a station is sent is the right one. `OPEN`, `NEXT` and `REVISE` can be refused before their commands run, so this includes never refusing an `OPEN` that should get `ASK`.
+- Telling connections apart, noticing that a station has dropped, and freeing its beams, even while the disk is failing or the job file is gone.
 - That what a station was told survives a crash, a power cut or a full disk, in the folder that `--data` names.
-- That a read of a job file gives what the file holds at that moment, splitting the input into lines, and that a valid line is accepted and answered.
 - Rounding a length that has more than three decimal places, in a `MEASURE` or a job file.
-- How a length is written in a reply, the rest of the refusals' wording, and that a refusal which is sent is the one that its command gave.
-- That an `ACK … next` always goes on to its `NEXT` once the acknowledgment has counted.
-- That a revision is logged, and the early look at a `REVISE` that refuses one which is out of turn without waiting for the file.
+- How a length is written in a reply, and the wording of refusals other than those for a flip.
+- That a revision is logged.
 - Signing in, and that a station's token isn't logged and makes no difference to what others are told.
 - That a bad name in `STATIONS` stops the server, with a message that quotes nothing from it.
 - That guessing from a public address gets `BYE try-later`, and that clients which never sign in get `BYE full` and don't crowd out the stations.
