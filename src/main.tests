@@ -1169,6 +1169,100 @@ test "ACK with next counts whatever became of the job file, but goes on only if 
   })
 }
 
+// ## Measuring a flip again
+
+// As `begin_post_1`, with two steps done and the flip confirmed.
+fn confirm_post_1(beam: Str, file: Str = post_1) {
+  begin_post_1(beam, steps: 2, file)
+  expect send("saw", "MEASURE {beam} 2 3600") == "CONFIRMED {beam}"
+}
+
+const post_1_needs = "the flip at step 2 needs a measurement within 1.5 mm of 3600"
+const post_1_is_short = "out-of-tolerance {post_1_flip} measured=3590"
+
+test "a bad reading counts while a cut is in doubt, and doesn't answer the question" {
+  with_server(() => {
+    release_post_1("a", step: 3)
+    close("saw")
+    sign_in("other", "saw-2")
+    expect ask("other", "OPEN a") == "ASK a dropped=saw-1 ticket=3 step=3 op=cut datum=head at=450"
+    expect send("other", "MEASURE a 2 3590")
+      == "HELD a {post_1_is_short} : {post_1_needs}, so stop work on step 3"
+    expect ask("other", "NEXT a") == "REFUSED a in-doubt ticket=3 step=3"
+    expect ask("other", "REPORT a 3 untouched") == "OK a done=2 total=5"
+    expect ask("other", "NEXT a") == "REFUSED a {post_1_is_short}"
+    expect ask("other", "MEASURE a 2 3601") == "CONFIRMED a"
+    expect ask("other", "NEXT a") == "STEP a ticket=4 step=3 op=cut datum=head at=450"
+  })
+}
+
+test "a bad reading counts while a cut is out, and holds the beam once that cut is done" {
+  with_server(() => {
+    release_post_1("b", step: 3)
+    expect ask("saw", "MEASURE b 3 3590") == "REFUSED b outstanding ticket=3 step=3"
+    expect send("saw", "MEASURE b 2 3590")
+      == "HELD b {post_1_is_short} : {post_1_needs}, so stop work on step 3"
+    expect ask("saw", "NEXT b") == "REFUSED b outstanding ticket=3 step=3"
+    expect ask("saw", "ACK b 3 next") == "REFUSED b {post_1_is_short}"
+    expect ask("saw", "OPEN b") == "OPENED b done=3 total=5"
+
+    write_file("jobs/b.json", post_1.replace("1.5", "20"))
+    expect ask("saw", "REVISE b") == "REFUSED b rewrites-work step=2"
+    write_file("jobs/b.json", post_1)
+    expect ask("saw", "MEASURE b 2 3600") == "CONFIRMED b"
+    expect ask("saw", "NEXT b") == "STEP b ticket=4 step=4 op=flip"
+  })
+}
+
+test "a bad reading counts after a quarter turn, through a crash, and on a finished beam" {
+  with_server(() => {
+    var lines = post_1.lines()
+    lines.swap(4, 5)  // These are steps 3 and 4.
+    confirm_post_1("c", lines.join("\n"))
+    expect ask("saw", "NEXT c") == "STEP c ticket=3 step=3 op=flip"
+    expect ask("saw", "ACK c 3") == "OK c done=3 total=5"
+    expect ask("saw", "MEASURE c 3 3590") == "REFUSED c wrong-flip"
+    expect send("saw", "MEASURE c 2 3590") == "HELD c {post_1_is_short} : {post_1_needs}"
+
+    kill()
+    start([])
+    sign_in("again", "saw-1")
+    expect ask("again", "OPEN c") == "OPENED c done=3 total=5"
+    expect ask("again", "NEXT c") == "REFUSED c {post_1_is_short}"
+    expect ask("again", "MEASURE c 2 3598.5") == "CONFIRMED c"
+    expect ask("again", "NEXT c") == "STEP c ticket=4 step=4 op=cut datum=head at=450"
+
+    expect ask("again", "ACK c 4 next").starts_with("STEP c ticket=5 ")
+    expect ask("again", "ACK c 5 next") == "FINISHED c"
+    expect ask("again", "MEASURE c 2 3602") == "HELD c out-of-tolerance {post_1_flip} measured=3602"
+    expect ask("again", "NEXT c") == "REFUSED c out-of-tolerance {post_1_flip} measured=3602"
+    expect ask("again", "MEASURE c 2 3600") == "CONFIRMED c"
+    expect ask("again", "NEXT c") == "FINISHED c"
+  })
+}
+
+test "a flip can't be measured once a later datum flip is out or done" {
+  with_server(() => {
+    sixth = `{"op": "datum_flip", "datum": "foot", "expect_mm": 100, "tolerance_mm": 1, `
+      + `"instruction": "turn it back"}`
+    write_file("jobs/d.json", post_1.replace("]", ", {sixth}]"))
+    sign_in("saw", "saw-1")
+    expect ask("saw", "OPEN d") == "OPENED d done=0 total=6"
+    for step in 1..=5 {
+      for line in ["NEXT d", "ACK d {step}"] { _ = send("saw", line) }
+      if step == 2 { expect ask("saw", "MEASURE d 2 3600") == "CONFIRMED d" }
+    }
+
+    expect ask("saw", "NEXT d").starts_with("STEP d ticket=6 step=6 op=datum_flip ")
+    expect ask("saw", "MEASURE d 2 3590") == "REFUSED d outstanding ticket=6 step=6"
+    expect ask("saw", "MEASURE d 2 x") == "ERROR bad-arguments"
+    expect ask("saw", "ACK d 6") == "OK d done=6 total=6"
+    expect ask("saw", "MEASURE d 2 3590") == "REFUSED d wrong-flip"
+    expect ask("saw", "MEASURE d 6 100") == "CONFIRMED d"
+    expect ask("saw", "NEXT d") == "FINISHED d"
+  })
+}
+
 // ## Faults
 
 // This runs many times, each with a different fault inside `simulate`: a crash, a power cut, a full
