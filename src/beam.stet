@@ -1,7 +1,7 @@
 // One beam's progress through its job, and the rules for releasing its operations. Other modules
 // can't write its fields, and a method that refuses changes nothing.
 import server/store
-import ./job { datum_after, DatumFlip, Job, Length, Lookup, Operation }
+import ./job { datum_after, DatumFlip, Job, last_flip_in, Length, Lookup, Operation }
 import ./name { Name }
 import ./session { Session }
 
@@ -112,6 +112,21 @@ pub spec fn Beam.is_all_cleared(self) -> Bool {
 
 // The datum that the flips which are done have left the beam on.
 pub spec fn Beam.datum(self) -> Name { datum_after(@job.datum, @job.operations[..@done.size]) }
+
+// The number of the last datum flip that's done, or 0 if there's none.
+pub spec fn Beam.flip_step(self) -> Int { last_flip_in(@job.operations[..@done.size]) }
+
+// Whether a datum flip is outstanding or in doubt, so that the timber may be on either datum.
+spec fn Beam.is_changing_datum(self) -> Bool {
+  @phase is :outstanding | :in_doubt(_) and @job.operations.get(@done.size) is some(:datum_flip(_))
+}
+
+// Whether the connection that has the beam may measure under this ticket.
+pub spec fn Beam.is_measurable(self, ticket: Ticket) -> Bool {
+  @done.get(@flip_step() - 1)?.ticket == ticket
+    and @phase is not :spoiled
+    and not @is_changing_datum()
+}
 
 // How many of the job's first steps have been made or begun.
 pub spec fn Beam.fixed_steps(self) -> Int {
@@ -490,20 +505,27 @@ fn Beam.settle(edit self, outcome: Outcome) {
 // Records a reading for the flip that was made under `ticket`. It replaces any earlier one, so a
 // beam that has slipped since it was confirmed is held again.
 pub fn Beam.measure(edit self, session: Session, ticket: Ticket, reading: Length) fails Refusal {
-  claim succeeds
-    == (old @holder == session
-      and old @phase is :idle
-      and (old @done).last()?.ticket == ticket
-      and @job.operations[@done.size - 1] is :datum_flip(_))
+  claim succeeds == (old @holder == session and (old self).is_measurable(ticket))
   claim if fails refusal { identical(self, old self) and @explains(refusal, session) }
 
   // The reading goes to the operation that was done under that ticket, and to no other.
-  claim if succeeds { @done.last() == Done { ticket, reading } }
+  claim if succeeds { @done[@flip_step() - 1] == Done { ticket, reading } }
 
   claim every index in 0..@done.size {
     @done[index] == (old @done)[index]
-      or (index == @done.size - 1 and (old @done)[index].ticket == ticket)
+      or (index == @flip_step() - 1 and (old @done)[index].ticket == ticket)
   }
+
+  // A station that finds its beam off the datum that it's on is never left free to cut from it.
+  claim if @holder == session and @done.get(@flip_step() - 1)?.ticket == ticket {
+    is_cleared(@job.operations[@flip_step() - 1], Done { ticket, reading })
+      or not @is_all_cleared()
+      or @phase is :spoiled
+      or @is_changing_datum()
+  }
+
+  // It neither advances the beam nor answers the question about a drop.
+  claim @phase == old @phase and @done.size == old @done.size and @last_ticket == old @last_ticket
 
   @check_holder(session)
   @check_idle()

@@ -312,9 +312,7 @@ spec fn is_in_turn(beam: Beam, action: Action) -> Bool {
     :close => beam.phase is not :outstanding
     :acknowledge(ticket) => beam.phase is :outstanding and ticket == beam.last_ticket
     :report(ticket, _) => beam.phase is :outstanding | :in_doubt(_) and ticket == beam.last_ticket
-    :measure(ticket, _) => beam.phase is :idle
-      and beam.done.last()?.ticket == ticket
-      and beam.job.operations.get(beam.done.size - 1) is some(:datum_flip(_))
+    :measure(ticket, _) => beam.is_measurable(ticket)
   }
 }
 

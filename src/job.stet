@@ -96,6 +96,17 @@ pub spec fn datum_after(start: Name, operations: [Operation]) -> Name {
   datum_after(start, operations[..operations.size - 1])
 }
 
+// The number of the last datum flip among these operations, or 0 if they have none.
+pub spec fn last_flip_in(operations: [Operation]) -> Int {
+  claim 0 <= result <= operations.size
+  claim result == 0 or operations[result - 1] is :datum_flip(_)
+  claim every index in result..operations.size { operations[index] is not :datum_flip(_) }
+
+  last = operations.last() else return 0
+  if last is :datum_flip(_) { return operations.size }
+  last_flip_in(operations[..operations.size - 1])
+}
+
 pub spec fn cuts_from_its_datums(start: Name, operations: [Operation]) -> Bool {
   every index in 0..operations.size {
     if operations[index] is :cut(cut) { cut.datum == datum_after(start, operations[..index]) }

@@ -6,7 +6,8 @@ import server/scenarios {
   checkpoint, close, kill, power_loss, remove_file, send_sigterm, set_disk_fault, start, wait,
   write_bytes, write_bytes_until, write_file,
 }
-import ./model { Edition, Edits, Form, Model, Pause, Say, Station }
+import ./beam { Outcome }
+import ./model { ages, Edition, Edits, Form, Kind, Model, Pause, Reading, Say, Station }
 
 with scenarios
 
@@ -1710,13 +1711,10 @@ fn line_for(say: Say, beam: Str, model: Model) -> Text {
   }
 }
 
-// This covers what the proofs take as given: that drops are noticed, that no two connections share
-// a session, that a job file is read afresh, and that a restart brings back every beam as saved.
-test "two stations on two beams agree with the model, through edits, drops and restarts" (
-  events: Events,
-) {
+// Plays these events on the server and on the model, and compares each reply.
+fn compare_with_model(events: [Event], post_kinds: [Kind] = [:datum_flip, :cut]) {
   with_server(() => {
-    var models = [Model("brace", [:cut, :flip, :cut]), Model("post", [:datum_flip, :cut])]
+    var models = [Model("brace", [:cut, :flip, :cut]), Model("post", post_kinds)]
     for beam in BeamName.all { write_edition(beam, edit models[Int(beam)], :edited([])) }
     var connections: List<Text?> = [none, none]
 
@@ -1785,4 +1783,49 @@ test "two stations on two beams agree with the model, through edits, drops and r
       }
     }
   })
+}
+
+// This covers what the proofs take as given: that drops are noticed, that no two connections share
+// a session, that a job file is read afresh, and that a restart brings back every beam as saved.
+test "two stations on two beams agree with the model, through edits, drops and restarts" (
+  events: Events,
+) {
+  compare_with_model(events)
+}
+
+// A point in a job that begins with a datum flip. Each step in `since` has been released, every
+// flip before the last of them is confirmed, and `left` is what became of that last one.
+data Stage { since: Kinds, left: Left, following: Kind? }
+
+type Kinds = List<Kind> where it.size <= 2  // So that an Age reaches every ticket.
+type Left = outstanding | in_doubt | acknowledged | reported(Outcome)
+
+// Has a station say these things at this stage, and then try to go on, perhaps after a crash.
+fn compare_at(stage: Stage, says: [Say], is_crash: Bool) {
+  var events = List<Event>()
+  for _ in 0..=stage.since.size { events.push(:work_properly(:east, :post, :plain)) }
+  events += match stage.left {
+    :outstanding => []
+    :in_doubt => [:hang_up(:east)] + about_post([:open])
+    :acknowledged => about_post([:acknowledge(0), :measure(0, :longest)])
+    :reported(outcome) => about_post([:report(0, outcome)])
+  }
+
+  events += about_post(says)
+  if is_crash { events.push(:crash) }
+  events += about_post([:open, :next, :report(0, :done), :next])
+
+  var kinds = [Kind.datum_flip] + stage.since
+  if stage.following is some(kind) { kinds.push(kind) }
+  compare_with_model(events, kinds)
+}
+
+fn about_post(says: [Say]) -> List<Event> { says.map(say => Event.say(:east, :post, say)) }
+
+test "at any stage of a job, a reading under each ticket does what the model says" (
+  stage: Stage,
+  reading: Reading,
+  is_crash: Bool,
+) {
+  compare_at(stage, ages.map(age => Say.measure(age, reading)), is_crash)
 }

@@ -7,6 +7,8 @@ pub type Kind = cut | flip | datum_flip
 pub type Station = east | west
 pub type Age = Int where -1 <= it <= 2  // How far a ticket is behind the latest one.
 
+pub const ages: List<Age> = [-1, 0, 1, 2]
+
 // `length` is what `written` rounds to. A corrected flip is just wide enough to pass them all.
 pub table Reading | written: Str                | length: Length | is_good: Bool {
   too_short       | "998.99949999999999999999"  | 998.999        | false
@@ -156,8 +158,13 @@ fn Model.is_made_flip(self, release: Release) -> Bool {
   release.outcome == :done and @job.steps[release.step - 1].kind is :datum_flip
 }
 
-fn Model.is_stopped(self) -> Bool {
-  @releases.any(release => release.outcome is none | some(:spoiled))
+// Returns the code of the refusal, if an operation is unsettled or the beam is spoiled.
+fn Model.stoppage(self) -> Text? {
+  if @unsettled() is some(release) {
+    return if release.was_dropped { "in-doubt" } else { "outstanding" }
+  }
+
+  if @releases.any(release => release.outcome == :spoiled) { "spoiled" } else { none }
 }
 
 // The model marks a drop as it happens, where the real code finds it later.
@@ -180,11 +187,7 @@ fn Model.file_refusal(self) -> Text? {
 
 // Returns the code of the refusal, if something other than the file is in the way of NEXT.
 fn Model.next_refusal(self) -> Text? {
-  if @unsettled() is some(release) {
-    return if release.was_dropped { "in-doubt" } else { "outstanding" }
-  }
-
-  if @is_stopped() { return "spoiled" }
+  if @stoppage() is some(code) { return code }
   flip = try @releases.first_where(release => @is_made_flip(release) and release.is_good != true)
   if flip.is_good is none { "unmeasured" } else { "out-of-tolerance" }
 }
@@ -286,18 +289,25 @@ pub fn Model.answer(edit self, station: Station, say: Say) -> Text {
       if reply.starts_with("OK") { @answer(station, :next) } else { reply }
     }
     :report(age, outcome) => @settle(age, outcome)
-    :measure(age, reading) => {
-      index = @releases.size - 1 - age
-      release = @releases.get(index) else return "REFUSED"
-      if @is_stopped() or not @is_made_flip(release) or release.step != @steps_done() {
-        return "REFUSED"
-      }
-
-      is_good = reading.is_good or @job.steps[release.step - 1].is_corrected
-      @releases[index].is_good = is_good
-      if is_good { "CONFIRMED" } else { "HELD" }
-    }
+    :measure(age, reading) => @measure(age, reading)
   }
+}
+
+// Returns where the release under this ticket is, if it's the flip that can be measured.
+fn Model.find_measurable(self, age: Age) -> Int? {
+  if @stoppage() == "spoiled" { return none }
+  if @unsettled() is some(out) and @job.steps[out.step - 1].kind is :datum_flip { return none }
+  index = try @releases.find_last_where(release => @is_made_flip(release))
+  if index + 1 == @ticket(age) { index } else { none }
+}
+
+fn Model.measure(edit self, age: Age, reading: Reading) -> Text {
+  index = @find_measurable(age) else return "REFUSED {@name} {@stoppage() else "wrong-flip"} "
+  step = @releases[index].step
+  is_good = reading.is_good or @job.steps[step - 1].is_corrected
+  @releases[index].is_good = is_good
+  if is_good { return "CONFIRMED" }
+  "HELD {@name} out-of-tolerance ticket={index + 1} step={step} "
 }
 
 fn Model.settle(edit self, age: Age, outcome: Outcome) -> Text {
