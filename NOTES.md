@@ -4,7 +4,7 @@
 - The ticket that added `ACK beam ticket next` doesn't say what it gets when the acknowledgment is good but rule 1 or 11 forbids the next step, as after every datum flip. The acknowledgment counts, and the reply is the refusal that `NEXT` would get, since that says what's missing. So it's the one request that can change a beam and get `REFUSED`. Would stations rather get `OK` there?
 
 ## Rules that must always hold
-1. After a flip that changes the datum, nothing more is released unless that flip's latest reading, rounded, is within tolerance. Acknowledging the flip is never enough, and the refusal says what's missing.
+1. Nothing is released, and no beam is called finished, unless the latest reading of its last datum flip that's done, rounded, is within tolerance. That also holds after a crash. Acknowledging the flip is never enough, and the refusal says what's missing.
 2. A beam's operations are released in the job's order. None is skipped, and one that's done is never released again.
 3. A beam has at most one operation outstanding, and only one station works on it at a time.
 4. A repeated or late acknowledgment never advances a beam.
@@ -18,6 +18,7 @@
 12. A revision never changes which cuts and flips have been made or begun, or, once any has, the datum that the beam is on.
 13. A revision never lifts a hold. A flip is confirmed only by a reading taken under the figures that it now has.
 14. `ACK beam ticket next` is a plain `ACK` and then, only if that counted, a `NEXT`. So the acknowledgment never depends on the job file, and the step is outstanding like any other, also after a crash.
+15. A `MEASURE`, valid or not, never advances a beam or answers the question about a drop. Only a valid reading within tolerance lifts a hold.
 
 ## Other rules
 - A `NEXT`, `ACK … next` or `REVISE` that's refused for something other than the file is answered at once, even while the jobs folder hangs.
@@ -31,8 +32,8 @@
 - `NEXT` never sends an outstanding operation a second time, so a retry can't be taken for a new cut.
 - The station asks for each step. None is pushed after a plain `ACK` or a `REPORT`.
 - An unmeasured flip holds later flips as well as later cuts, and a beam that ends with one isn't finished until it's measured.
-- A flip can be measured only after it's acknowledged or reported done, and then any number of times. The latest reading counts, so a bad one after a good one holds the beam again.
-- A reading still counts once the beam moves to another station, which may measure again if no later step is done or outstanding.
+- A flip can be measured any number of times, even after a later datum flip was released and reported `untouched` or `partial`.
+- A reading still counts once the beam moves to another station, which may measure again. A drop or a restart doesn't cancel it.
 - A length's decimal places are counted once any exponent is applied, and without zeros at the end. So `1.5e3` is a length, and `5.551115123125783e-17`, which has 32 places, isn't.
 - A `MEASURE` that gets `ERROR` isn't a reading, so an earlier good one still stands.
 - A station may have several beams open at once.

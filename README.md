@@ -83,7 +83,7 @@ Each request is a line, and gets one line back. In a reply, what follows the fir
 | `NEXT beam` | `STEP` or `FINISHED` | Releases the next operation. |
 | `ACK beam ticket` | `OK` | Says that it has been carried out. |
 | `ACK beam ticket next` | `STEP` or `FINISHED` | Does what `ACK` and then `NEXT` would. See [Acknowledging and going on](#acknowledging-and-going-on). |
-| `MEASURE beam ticket mm` | `CONFIRMED` or `HELD` | Measures the datum flip that was just made under that ticket. The reading is rounded as a job's lengths are. A reading at the edge of the tolerance is within it. |
+| `MEASURE beam ticket mm` | `CONFIRMED` or `HELD` | Measures the last datum flip that's done, under its ticket. See [Measuring](#measuring). |
 | `REPORT beam ticket outcome` | `OK` | Says what became of an operation, after `ASK` or in place of `ACK`. |
 | `REVISE beam` | `REVISED` | Makes the job in the file the beam's job, and takes the beam for this connection, which needn't `OPEN` it first. See [Revising a job](#revising-a-job). |
 | `CLOSE beam` | `CLOSED` | Lets another station open the beam, as disconnecting also does. |
@@ -106,10 +106,17 @@ Any request about a beam may get `REFUSED beam code`, which changes nothing, exc
 
 A malformed argument gets `ERROR bad-arguments`. `BYE code` ends the connection, and its code is `bad-request`, `bad-token`, `try-later`, `replaced`, `idle`, `full`, `stopping` or `save-failed`. After `BYE` or a lost reply, connect again and `OPEN` the beam, which says how many steps are done, or asks about the one that was out. It doesn't show a reading, so send an unanswered `MEASURE` again before `NEXT`, unless the flip has been revised since, when it needs a new reading.
 
+### Measuring
+The last datum flip that's done can be measured whatever cuts and plain flips are done, outstanding or in doubt, even on a finished beam. `MEASURE` is refused for any other ticket, for a beam that's spoiled or isn't open, and while a later datum flip is outstanding or in doubt. The reading is rounded as a job's lengths are, and one at the edge of the tolerance is within it. The latest counts, so a bad one after a good one holds the beam again.
+
+A reading settles no operation. If one is outstanding or in doubt, `HELD` also tells the operator to stop. Its `ACK` or `REPORT` counts as usual, and `NEXT` gets `outstanding` or `in-doubt` until then. After that, the flip holds the beam.
+
+**A later cut may have removed what was measured.** Check that it's still there before you measure again. Only a reading within tolerance lifts a hold, and once a later step is done or begun, `REVISE` can't change the flip's figures.
+
 ### Acknowledging and going on
 `ACK beam ticket next` is a plain `ACK` and then a `NEXT`, with one reply. The word is in lower case, and a station may mix the two forms. Where a plain `ACK` would be refused, this gets the same refusal, and nothing changes. So a repeat gets `already-done`, and releases nothing.
 
-Otherwise the acknowledgment is saved, and the reply is whatever `NEXT` gets. That's `REFUSED beam unmeasured` after a datum flip, and `no-job`, `bad-job` or `job-changed` if the file isn't in order. **After those four, the acknowledgment has counted.** Measure the flip or see to the file, and then send `NEXT`.
+Otherwise the acknowledgment is saved, and the reply is whatever `NEXT` gets. That's `REFUSED beam unmeasured` or `out-of-tolerance` if a datum flip holds the beam, and `no-job`, `bad-job` or `job-changed` if the file isn't in order. **After those five, the acknowledgment has counted.** Measure the flip or see to the file, and then send `NEXT`.
 
 A crash can come between the two parts, and so can a new sign-in by the same station, which leaves the old connection with `not-open`. `OPEN` then says whether the step is done.
 
@@ -133,6 +140,7 @@ These hold whatever stations ask, and in any order.
 **One beam** (src/beam.stet, src/job.stet)
 - As far as the beam's own record goes, an operation is released exactly when the connection that has the beam asks, a step remains, nothing is outstanding or in doubt, the beam isn't spoiled, and every datum flip so far has a reading within tolerance.
 - Only a measurement under a flip's own ticket gives it a reading. Acknowledging it, or reporting it done, never does.
+- A reading is taken exactly when it's for the last datum flip that's done, it comes from the connection that has the beam, the beam isn't spoiled, and no later datum flip is outstanding or in doubt. It replaces that flip's earlier reading, and neither advances the beam nor settles an operation.
 - What's released is the job's first operation that isn't done, under a new ticket. The count of those that are done never goes down.
 - A released cut is measured from the datum of the last datum flip that was done, or else from the one that the beam started on.
 - An acknowledgment advances the beam by one step, and only if it's for the outstanding ticket and comes from the connection that has the beam. Any other changes nothing.
@@ -164,7 +172,7 @@ These hold whatever stations ask, and in any order.
 - No beam is removed or set back, and no spoiled beam is revived.
 - After the first release, a save that changes the job comes between operations, keeps the fixed steps as a revision has to, and releases, settles and measures nothing. It discards a reading exactly when it changes that flip.
 - A beam isn't handed to another connection while the one that has it counts as connected. An operation is released, settled or measured, or a doubt cleared, only while one connected station has the beam before and after.
-- An outstanding operation that changes hands is put in doubt. Only the flip that was just made gets a reading, and only between operations.
+- An outstanding operation that changes hands is put in doubt. Only the last datum flip that's done gets a reading, in a save that settles nothing, and never while a later one is outstanding or in doubt.
 
 This check can't see the request, so by itself it can't tell a station's report, measurement or revision from one that the server made up in its name. The claims about the connection rule that out.
 

@@ -32,10 +32,11 @@ pub type Beam {
   claim @done.size <= @job.operations.size and @last_ticket >= 0
   claim if @phase is not :idle { @done.size < @job.operations.size and @last_ticket > 0 }
 
-  // Each datum flip was confirmed before anything after it was done or is out at a saw.
+  // Each datum flip was confirmed before a later one was done or is out at a saw.
   claim every index in 0..@done.size {
-    if index < @done.size - 1 or @phase is not :idle {
-      is_cleared(@job.operations[index], @done[index])
+    is_cleared(@job.operations[index], @done[index]) or {
+      released = @done.size + if @phase is :outstanding | :in_doubt(_) { 1 } else { 0 }
+      every later in index + 1..released { @job.operations[later] is not :datum_flip(_) }
     }
   }
 
@@ -176,11 +177,11 @@ pub spec fn Beam.is_latest(self, step: Step) -> Bool {
     and step.is_begun == @is_next_begun
 }
 
-// Whether `made` is the last operation that was done, with its reading.
-pub spec fn Beam.is_last_done(self, made: MadeFlip) -> Bool {
-  made.number == @done.size
-    and @job.operations.get(@done.size - 1) == :datum_flip(made.flip)
-    and @done.last() == Done { ticket: made.ticket, reading: made.reading }
+// Whether `made` is the last datum flip that's done, with its reading.
+pub spec fn Beam.is_last_flip(self, made: MadeFlip) -> Bool {
+  made.number == @flip_step()
+    and @job.operations.get(made.number - 1) == :datum_flip(made.flip)
+    and @done.get(made.number - 1) == Done { ticket: made.ticket, reading: made.reading }
 }
 
 // Whether a refusal tells `session` the truth about this beam.
@@ -197,7 +198,7 @@ pub spec fn Beam.explains(self, refusal: Refusal, session: Session) -> Bool {
       and (@phase is :in_doubt(_) or (@phase is :outstanding and @holder != session))
     :rewrites_work(step) => 0 <= step <= @fixed_steps() and @fixed_steps() > 0
     :spoiled => @phase is :spoiled
-    :unconfirmed(made) => not @is_all_cleared() and @is_last_done(made)
+    :unconfirmed(made) => not @is_all_cleared() and @is_last_flip(made)
     :wrong_flip | :already_done | :stale_ticket => @holder == session
   }
 }
@@ -369,9 +370,12 @@ fn Beam.is_fixed(self, step: Int) -> Bool {
 // Whether this step is the flip that was just made, with nothing begun since, and `job` has a flip
 // to the same datum in its place.
 fn Beam.is_flip_correction(self, step: Int, job: Job) -> Bool {
-  made = @flip_just_made() else return false
+  made = @last_flip() else return false
   some(:datum_flip(corrected)) = job.operations.get(made.number - 1) else return false
-  step == made.number and not @is_next_begun and corrected.datum == made.flip.datum
+  step == made.number
+    and step == @done.size
+    and not @is_next_begun
+    and corrected.datum == made.flip.datum
 }
 
 // Lets another station open the beam. One that can't answer the question may pass it on this way.
@@ -394,7 +398,7 @@ pub fn Beam.release(edit self, session: Session) -> Step? fails Refusal {
 
   // If a flip is all that holds it, the refusal gives that flip and its latest reading.
   claim if is_free and not (old self).is_all_cleared() {
-    fails :unconfirmed(made) and @is_last_done(made)
+    fails :unconfirmed(made) and @is_last_flip(made)
   }
 
   // What's released is the job's first operation that isn't done, under a new ticket.
@@ -502,8 +506,8 @@ fn Beam.settle(edit self, outcome: Outcome) {
   @phase = if outcome is :spoiled { :spoiled } else { :idle }
 }
 
-// Records a reading for the flip that was made under `ticket`. It replaces any earlier one, so a
-// beam that has slipped since it was confirmed is held again.
+// Records a reading for the last datum flip, which was made under `ticket`. It replaces any earlier
+// one, so a beam that has slipped since it was confirmed is held again.
 pub fn Beam.measure(edit self, session: Session, ticket: Ticket, reading: Length) fails Refusal {
   claim succeeds == (old @holder == session and (old self).is_measurable(ticket))
   claim if fails refusal { identical(self, old self) and @explains(refusal, session) }
@@ -527,23 +531,44 @@ pub fn Beam.measure(edit self, session: Session, ticket: Ticket, reading: Length
   // It neither advances the beam nor answers the question about a drop.
   claim @phase == old @phase and @done.size == old @done.size and @last_ticket == old @last_ticket
 
-  @check_holder(session)
-  @check_idle()
-  if @flip_just_made()?.ticket != ticket { fail Refusal.wrong_flip }
-  @done[@done.size - 1].reading = reading
+  made = @flip_to_measure(session, ticket)
+  @done[made.number - 1].reading = reading
 }
 
-// Returns the flip that's holding the beam, if any. Nothing is released past such a flip, so it can
-// only be the last operation that was done.
+// Returns the flip that a reading under `ticket` is for, or refuses as `measure` would.
+fn Beam.flip_to_measure(self, session: Session, ticket: Ticket) -> MadeFlip fails Refusal {
+  @check_holder(session)
+  is_turning = @unsettled_step()?.operation is some(:datum_flip(_))
+  if @last_flip() is some(made)
+      and made.ticket == ticket
+      and not is_turning
+      and @phase is not :spoiled {
+    return made
+  }
+
+  @check_idle()
+  fail Refusal.wrong_flip
+}
+
+// Returns the flip that's holding the beam, if any. No datum flip is released past such a flip, so
+// it can only be the last one that was done.
 pub fn Beam.unconfirmed_flip(self) -> MadeFlip? {
-  made = try @flip_just_made()
+  claim (result is none) == @is_all_cleared()
+  claim if result is some(made) { @is_last_flip(made) }
+
+  made = try @last_flip()
   if made.is_confirmed() { none } else { made }
 }
 
-fn Beam.flip_just_made(self) -> MadeFlip? {
-  done = try @done.last()
-  :datum_flip(flip) = @job.operations[@done.size - 1] else return none
-  MadeFlip { ticket: done.ticket, number: @done.size, flip, reading: done.reading }
+// Returns the last datum flip that's done.
+fn Beam.last_flip(self) -> MadeFlip? {
+  for index, done in reverse @done {
+    if @job.operations[index] is :datum_flip(flip) {
+      return MadeFlip { ticket: done.ticket, number: index + 1, flip, reading: done.reading }
+    }
+  }
+
+  none
 }
 
 // Returns the latest release, if it hasn't been settled.

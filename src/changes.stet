@@ -117,18 +117,22 @@ fn advances_in_turn(was: Beam, now: Beam) -> Bool {
       and now.done.last() == Done { ticket: was.last_ticket, reading: none })
 }
 
-// Only the flip that was just made can get a reading, and only between operations. A reading is
-// never erased while the job stays the same.
+// A save that gives a flip a reading settles nothing. A reading is never erased while the job stays
+// the same.
 fn measures_in_turn(was: Beam, now: Beam) -> Bool {
-  is_between_operations = was.phase is :idle and now.phase is :idle
-
   every index, done in was.done {
     now.done.get(index)?.reading == done.reading
-      or (is_between_operations
-        and index == was.done.size - 1
-        and was.job.operations[index] is :datum_flip(_)
+      or (now.phase == was.phase
+        and is_latest_turn(was, index)
         and now.done.get(index)?.reading is not none)
   }
+}
+
+// Whether the job has a datum flip here, and no later one is done, outstanding or in doubt.
+fn is_latest_turn(beam: Beam, index: Int) -> Bool {
+  released = beam.done.size + if is_unsettled(beam) { 1 } else { 0 }
+  beam.job.operations[index] is :datum_flip(_)
+    and every later in index + 1..released { beam.job.operations[later] is not :datum_flip(_) }
 }
 
 fn keeps_begun_mark(was: Beam, now: Beam) -> Bool {

@@ -227,10 +227,10 @@ pub fn work(edit state: State, session: Session, name: Name, action: Action) -> 
 
   // No station is told to go on while a flip is unmeasured, or another operation may be at a saw.
   claim if succeeds and state.beams.row(name) is some(now) and before is some(was) {
-    if result.starts_with("STEP")
-        or result.starts_with("CONFIRMED")
-        or result.starts_with("FINISHED") {
+    if result.starts_with("STEP") or result.starts_with("FINISHED") {
       now.is_all_cleared() and was.phase is :idle
+    } else if result.starts_with("CONFIRMED") {
+      now.is_all_cleared() and now.phase == was.phase
     }
   }
 
@@ -331,7 +331,8 @@ spec fn is_effect_of(action: Action, was: Beam, now: Beam) -> Bool {
   }
 
   is_done_right = if action is :measure(ticket, reading) {
-    was.done.size > 0 and now.done == was.done[..was.done.size - 1] + [Done { ticket, reading }]
+    step = was.flip_step()
+    step > 0 and now.done == was.done[..step - 1] + [Done { ticket, reading }] + was.done[step..]
   } else if outcome == :done {
     now.done == was.done + [Done { ticket: was.last_ticket, reading: none }]
   } else {

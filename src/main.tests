@@ -1307,6 +1307,22 @@ test "whatever fails, a bad reading that was answered still holds the beam" {
   })
 }
 
+test "whatever fails, a bad reading that was answered mid-cut holds, and the cut is asked about" {
+  with_server(() => {
+    release_post_1("p", step: 3)
+    was_held = simulate(() => send("saw", "MEASURE p 2 3590").starts_with("HELD"))
+
+    power_loss()
+    start([])
+    sign_in("other", "saw-2")
+    expect ask("other", "OPEN p") == "ASK p dropped=saw-1 ticket=3 step=3 op=cut datum=head at=450"
+    expect ask("other", "REPORT p 3 done") == "OK p done=3 total=5"
+    reply = ask("other", "NEXT p")
+    expect reply == "REFUSED p {post_1_is_short}"
+      or (not was_held and reply == "STEP p ticket=4 step=4 op=flip")
+  })
+}
+
 test "whatever fails, a question stays open until its answer is saved, and then that holds" {
   with_server(() => {
     start_cutting("a")

@@ -18,8 +18,12 @@ pub fn closed(name: Name) -> Text { "CLOSED {name}" }
 pub fn recorded(name: Name, beam: Beam) -> Text { "OK {name} {progress(beam)}" }
 
 pub fn measured(name: Name, beam: Beam) -> Text {
+  claim result.bytes == wording.measured_line(name, beam)
+
   made = beam.unconfirmed_flip() else return "CONFIRMED {name}"
-  "HELD {name} {describe_missing(made)}"
+  line = "HELD {name} {describe_missing(made)}"
+  step = beam.unsettled_step() else return line
+  "{line}, so stop work on step {step.number}"
 }
 
 pub fn finished(name: Name) -> Text { "FINISHED {name}" }
@@ -41,7 +45,7 @@ pub fn refused(name: Name, refusal: Refusal) -> Text {
 
   // A beam that's held by a flip is refused with what's missing.
   claim every beam: Beam {
-    if refusal is :unconfirmed(made) and beam.is_last_done(made) {
+    if refusal is :unconfirmed(made) and beam.is_last_flip(made) {
       result.bytes == "REFUSED {name} " + wording.what_is_missing(beam)
     }
   }

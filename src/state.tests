@@ -163,7 +163,7 @@ test "an operation can't be released over another, or done without being release
   expect fault_between([:next, :report(:untouched)], flipped) == :advanced_out_of_turn
 }
 
-test "a flip can't be given a reading, except by its connected holder between operations" {
+test "a flip can't be given a reading, except by its connected holder and by itself" {
   measured = flipped + [:measure(3600)]
   expect fault_between(flipped, measured) is none
   expect fault_between(flipped, measured, [west]) == :not_holders_work
@@ -172,8 +172,15 @@ test "a flip can't be given a reading, except by its connected holder between op
   expect fault_between(flipped, measured + [:next]) == :released_out_of_turn
 
   expect fault_between(measured, flipped) == :measured_out_of_turn
-  later = each<List<Move>>([:next], [:next, :report(:done)])
-  expect fault_between(measured + later, flipped + [:measure(3601)] + later)
+  settled: List<Move> = [:next, :measure(3601), :report(each(Outcome.all))]
+  expect fault_between(measured + [:next], measured + settled) == :measured_out_of_turn
+}
+
+test "a flip can be given a reading after a cut is released, but not after another datum flip is" {
+  later = each<List<Move>>([:next], dropped, [:next, :report(:done)])
+  (from, to) = (confirmed + later, flipped + [:measure(3601)] + later)
+  expect fault_between(from, to) is none
+  expect fault_in(beam_after(from, [turn, turn]), beam_after(to, [turn, turn]))
     == :measured_out_of_turn
 }
 

@@ -32,15 +32,19 @@ pub spec fn ok_line(name: Name, beam: Beam) -> [u8] {
 
 // The answer to MEASURE.
 pub spec fn measured_line(name: Name, beam: Beam) -> [u8] {
-  if beam.is_all_cleared() { "CONFIRMED {name}" } else { "HELD {name} " + what_is_missing(beam) }
+  if beam.is_all_cleared() { return "CONFIRMED {name}" }
+  held = "HELD {name} " + what_is_missing(beam)
+  if beam.phase is :idle | :spoiled { return held }
+  held + ", so stop work on step {beam.done.size + 1}"
 }
 
-// What the flip that was just made still needs.
+// What the last datum flip that's done still needs.
 pub spec fn what_is_missing(beam: Beam) -> [u8] {
-  done = beam.done.last() else return []
-  some(:datum_flip(flip)) = beam.job.operations.get(beam.done.size - 1) else return []
-  fields = "ticket={done.ticket} step={beam.done.size} " + target(flip)
-  words = " : the flip at step {beam.done.size} needs a measurement within "
+  step = beam.flip_step()
+  done = beam.done.get(step - 1) else return []
+  some(:datum_flip(flip)) = beam.job.operations.get(step - 1) else return []
+  fields = "ticket={done.ticket} step={step} " + target(flip)
+  words = " : the flip at step {step} needs a measurement within "
     + "{millimeters(flip.tolerance_mm)} mm of {millimeters(flip.expect_mm)}"
 
   reading = done.reading else return "unmeasured " + fields + words
