@@ -1264,6 +1264,47 @@ test "a flip can't be measured once a later datum flip is out or done" {
   })
 }
 
+const bad_arguments = "ERROR bad-arguments : an argument is missing, extra or malformed"
+
+const bad_reading =
+  "ERROR bad-arguments : that isn't a valid reading, and the flip now has none, so measure again"
+
+test "a mistyped reading leaves its flip unmeasured, even after a crash" {
+  with_server(() => {
+    confirm_post_1("e")
+    if each(false, true) {
+      expect ask("saw", "MEASURE e 2 3590") == "HELD e {post_1_is_short}"
+    }
+
+    line = each("MEASURE e 2 3590,5", "MEASURE e 2 3590000", "MEASURE e 2 3590 mm", "MEASURE e 2")
+    for _ in 0..2 {
+      expect send("saw", line) == bad_reading
+      expect ask("saw", "NEXT e") == "REFUSED e unmeasured {post_1_flip}"
+    }
+
+    kill()
+    start([])
+    sign_in("again", "saw-1")
+    expect ask("again", "OPEN e") == "OPENED e done=2 total=5"
+    expect ask("again", "NEXT e") == "REFUSED e unmeasured {post_1_flip}"
+    expect ask("again", "MEASURE e 2 3600") == "CONFIRMED e"
+    expect ask("again", "NEXT e") == "STEP e ticket=3 step=3 op=cut datum=head at=450"
+  })
+}
+
+test "any other ERROR leaves a reading standing" {
+  with_server(() => {
+    confirm_post_1("e")
+    sign_in("other", "saw-2")
+    expect send("other", "MEASURE e 2 x") == bad_arguments
+    for line in ["MEASURE e 1 x", "MEASURE e x 3590", "MEASURE e", "MEASURE z 2 x", "ACK e 2 x"] {
+      expect send("saw", line) == bad_arguments
+    }
+
+    expect ask("saw", "NEXT e") == "STEP e ticket=3 step=3 op=cut datum=head at=450"
+  })
+}
+
 // ## Faults
 
 // This runs many times, each with a different fault inside `simulate`: a crash, a power cut, a full
