@@ -38,6 +38,7 @@ fn run(edit state: State, session: Session, file: File, say: Say) -> Text {
     }
     :measure(age, reading) =>
       work(edit draft, session, "beam", :measure(latest - Ticket(age), reading.length))
+    :mistype(_, _) => return "ERROR bad-arguments : an argument is"  // It reaches no command.
     :report(age, outcome) =>
       work(edit draft, session, "beam", :report(latest - Ticket(age), outcome))
   } catch Refusal(refusal) {
@@ -76,7 +77,13 @@ test "the commands agree with the model" (first: Kind, rest: List<Kind>, events:
       }
       :say_on_old_connection(station, say) => {
         session = session_of(station, numbers[Int(station)] - 1)
-        expect run(edit state, session, model.file, say).starts_with("REFUSED")
+        expected = if say is :mistype(_, _) {
+          "ERROR bad-arguments : an argument"
+        } else {
+          "REFUSED"
+        }
+
+        expect run(edit state, session, model.file, say).starts_with(expected)
       }
       :edit_file(edition) => model.edit_file(edition)
       :say(station, _) | :work_properly(station, _) | :revise_properly(station, _, _) => {

@@ -7,7 +7,7 @@ import server/scenarios {
   write_bytes, write_bytes_until, write_file,
 }
 import ./beam { Outcome }
-import ./model { ages, Edition, Edits, Form, Kind, Model, Pause, Reading, Say, Station }
+import ./model { ages, Edition, Edits, Form, Kind, Model, Pause, Reading, Say, Station, Typo }
 
 with scenarios
 
@@ -1751,8 +1751,11 @@ fn write_edition(beam: BeamName, edit model: Model, edition: Edition) {
 fn line_for(say: Say, beam: Str, model: Model) -> Text {
   ticket = match say {
     // A line can't hold a negative ticket, and 0 was never issued either.
-    :acknowledge(age) | :acknowledge_then_next(age) | :measure(age, _) | :report(age, _) =>
-      max(model.ticket(age), 0)
+    :acknowledge(age)
+      | :acknowledge_then_next(age)
+      | :measure(age, _)
+      | :mistype(age, _)
+      | :report(age, _) => max(model.ticket(age), 0)
     else => 0
   }
 
@@ -1764,6 +1767,7 @@ fn line_for(say: Say, beam: Str, model: Model) -> Text {
     :acknowledge(_) => "ACK {beam} {ticket}"
     :acknowledge_then_next(_) => "ACK {beam} {ticket} next"
     :measure(_, reading) => "MEASURE {beam} {ticket} {reading.written}"
+    :mistype(_, typo) => "MEASURE {beam} {ticket} {typo.written}"
     :report(_, outcome) => "REPORT {beam} {ticket} {outcome.name}"
   }
 }
@@ -1885,4 +1889,12 @@ test "at any stage of a job, a reading under each ticket does what the model say
   is_crash: Bool,
 ) {
   compare_at(stage, ages.map(age => Say.measure(age, reading)), is_crash)
+}
+
+test "at any stage of a job, a mistyped reading under each ticket does what the model says" (
+  stage: Stage,
+  typo: Typo,
+  is_crash: Bool,
+) {
+  compare_at(stage, ages.map(age => Say.mistype(age, typo)), is_crash)
 }

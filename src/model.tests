@@ -17,6 +17,19 @@ pub table Reading | written: Str                | length: Length | is_good: Bool
   too_long        | "1001.0005"                 | 1001.001       | false
 }
 
+// What a station may send in place of a reading. Most would pass if the server guessed at them.
+pub table Typo  | written: Str {
+  nothing       | ""
+  comma         | "1000,5"
+  letters       | "1OOO"
+  unit          | "1000mm"
+  extra_word    | "1000 mm"
+  repeated      | "1000 1000 1000"
+  too_large     | "1000000.001"
+  too_fine      | "1000.000000000000000000001"
+  long_exponent | "1e0003"
+}
+
 pub type Say =
   | open
   | close
@@ -25,6 +38,7 @@ pub type Say =
   | acknowledge(Age)
   | acknowledge_then_next(Age)
   | measure(Age, Reading)
+  | mistype(Age, Typo)
   | report(Age, Outcome)
 
 // Which form of ACK a station uses, as it finishes the operation that's out and gets another.
@@ -260,7 +274,9 @@ fn Model.revise(edit self, station: Station) -> Text {
 
 // Returns how the reply should begin.
 pub fn Model.answer(edit self, station: Station, say: Say) -> Text {
-  if say is not :open | :revise and @holder != station { return "REFUSED {@name} not-open" }
+  if say is not :open | :revise | :mistype(_, _) and @holder != station {
+    return "REFUSED {@name} not-open"
+  }
 
   match say {
     :open => @open(station)
@@ -290,6 +306,14 @@ pub fn Model.answer(edit self, station: Station, say: Say) -> Text {
     }
     :report(age, outcome) => @settle(age, outcome)
     :measure(age, reading) => @measure(age, reading)
+    :mistype(age, _) => {
+      if @holder == station and @find_measurable(age) is some(index) {
+        @releases[index].is_good = none
+        return "ERROR bad-arguments : that isn't a valid reading"
+      }
+
+      "ERROR bad-arguments : an argument is"
+    }
   }
 }
 

@@ -62,6 +62,13 @@ pub fn parse(line: [u8]) -> Request fails BadLine {
     }
   }
 
+  // A MEASURE that names a beam and a ticket is never set aside, whatever follows them.
+  claim if line.utf8() is some(sent) and sent.words().list() is ["MEASURE", beam, ticket, ..] {
+    if Name.of(beam) is not none and ticket.parse_digits(10) is not none {
+      succeeds and result is :work(_, :measure(_, _))
+    }
+  }
+
   text = line.utf8() else fail BadLine.unknown_request
   match text.words().list() {
     ["PING"] => :ping
