@@ -35,7 +35,8 @@
 - A flip can be measured any number of times, even after a later datum flip was released and reported `untouched` or `partial`.
 - A reading still counts once the beam moves to another station, which may measure again. A drop or a restart doesn't cancel it.
 - A length's decimal places are counted once any exponent is applied, and without zeros at the end. So `1.5e3` is a length, and `5.551115123125783e-17`, which has 32 places, isn't.
-- A `MEASURE` that gets `ERROR` isn't a reading, so an earlier good one still stands.
+- The `ERROR` for a mistyped reading says to measure again even if the flip had no reading. It doesn't say to stop an operation that's out.
+- A mistyped reading that can't be saved gets `BYE save-failed`, as a valid one does.
 - A station may have several beams open at once.
 - Whoever opens a dropped beam next answers for it, since the saw that dropped may be broken.
 - A station that can't tell what happened leaves the question unanswered, and may `CLOSE` the beam. Whoever opens it next is asked.

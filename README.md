@@ -104,10 +104,12 @@ Any request about a beam may get `REFUSED beam code`, which changes nothing, exc
 | `rewrites-work` | The file given to `REVISE` changes or lacks a fixed step. The reply gives the first. |
 | `spoiled` | The beam was reported spoiled. |
 
-A malformed argument gets `ERROR bad-arguments`. `BYE code` ends the connection, and its code is `bad-request`, `bad-token`, `try-later`, `replaced`, `idle`, `full`, `stopping` or `save-failed`. After `BYE` or a lost reply, connect again and `OPEN` the beam, which says how many steps are done, or asks about the one that was out. It doesn't show a reading, so send an unanswered `MEASURE` again before `NEXT`, unless the flip has been revised since, when it needs a new reading.
+A malformed argument gets `ERROR bad-arguments`, which changes nothing unless it's for a [mistyped reading](#measuring). `BYE code` ends the connection, and its code is `bad-request`, `bad-token`, `try-later`, `replaced`, `idle`, `full`, `stopping` or `save-failed`. After `BYE` or a lost reply, connect again and `OPEN` the beam, which says how many steps are done, or asks about the one that was out. It doesn't show a reading, so send an unanswered `MEASURE` again before `NEXT`, unless the flip has been revised since, when it needs a new reading.
 
 ### Measuring
 The last datum flip that's done can be measured whatever cuts and plain flips are done, outstanding or in doubt, even on a finished beam. `MEASURE` is refused for any other ticket, for a beam that's spoiled or isn't open, and while a later datum flip is outstanding or in doubt. The reading is rounded as a job's lengths are, and one at the edge of the tolerance is within it. The latest counts, so a bad one after a good one holds the beam again.
+
+A reading that's missing, malformed, out of range or followed by more words gets `ERROR bad-arguments`. If its beam and ticket would have been accepted with a valid reading, the flip also loses any reading that it had, good or bad, and is `unmeasured`. The reply then tells the operator to measure again.
 
 A reading settles no operation. If one is outstanding or in doubt, `HELD` also tells the operator to stop. Its `ACK` or `REPORT` counts as usual, and `NEXT` gets `outstanding` or `in-doubt` until then. After that, the flip holds the beam.
 
@@ -140,7 +142,7 @@ These hold whatever stations ask, and in any order.
 **One beam** (src/beam.stet, src/job.stet)
 - As far as the beam's own record goes, an operation is released exactly when the connection that has the beam asks, a step remains, nothing is outstanding or in doubt, the beam isn't spoiled, and every datum flip so far has a reading within tolerance.
 - Only a measurement under a flip's own ticket gives it a reading. Acknowledging it, or reporting it done, never does.
-- A reading is taken exactly when it's for the last datum flip that's done, it comes from the connection that has the beam, the beam isn't spoiled, and no later datum flip is outstanding or in doubt. It replaces that flip's earlier reading, and neither advances the beam nor settles an operation.
+- A reading is taken exactly when it's for the last datum flip that's done, it comes from the connection that has the beam, the beam isn't spoiled, and no later datum flip is outstanding or in doubt. It replaces that flip's earlier reading, and neither advances the beam nor settles an operation. A mistyped one leaves the flip with none, and only a valid one within tolerance lifts a hold.
 - What's released is the job's first operation that isn't done, under a new ticket. The count of those that are done never goes down.
 - A released cut is measured from the datum of the last datum flip that was done, or else from the one that the beam started on.
 - An acknowledgment advances the beam by one step, and only if it's for the outstanding ticket and comes from the connection that has the beam. Any other changes nothing.
@@ -161,7 +163,8 @@ These hold whatever stations ask, and in any order.
 
 **The connection** (src/talk.stet, src/protocol.stet, src/main.stet)
 - Requests are served only in the name of the station that the token check returned, and never for a token under 16 bytes.
-- A line is never taken for a different request. It can reach only its own command, with the beam, ticket, reading or outcome that it gives.
+- A line is never taken for a different request. It can reach only its own command, with the beam, ticket, reading or outcome that it gives. That a valid reading is never taken for a mistyped one is only tested.
+- A `MEASURE` in UTF-8 with a well-formed beam and ticket is parsed as a request, whatever follows them. One with a mistyped reading is never confirmed, and says to measure again only once the flip's loss of its reading is saved.
 - Any reply about a beam, other than a refusal, is that command's. It's sent at most once, and only after the change is saved.
 - An `ACK … next` can do only what `ACK` and `NEXT` do. It reads the file, or releases a step, only once its acknowledgment is saved. Its reply is `NEXT`'s or a refusal, and never `OK`.
 - A step is released only by a `NEXT` or an `ACK … next` that has itself read the beam's file, and found the beam's job there. A job is revised only by a `REVISE`, to the job that it has itself read from that file.
@@ -172,7 +175,7 @@ These hold whatever stations ask, and in any order.
 - No beam is removed or set back, and no spoiled beam is revived.
 - After the first release, a save that changes the job comes between operations, keeps the fixed steps as a revision has to, and releases, settles and measures nothing. It discards a reading exactly when it changes that flip.
 - A beam isn't handed to another connection while the one that has it counts as connected. An operation is released, settled or measured, or a doubt cleared, only while one connected station has the beam before and after.
-- An outstanding operation that changes hands is put in doubt. Only the last datum flip that's done gets a reading, in a save that settles nothing, and never while a later one is outstanding or in doubt.
+- An outstanding operation that changes hands is put in doubt. Outside a revision, only the last datum flip that's done gets or loses a reading, in a save that settles nothing, and never while a later one is outstanding or in doubt.
 
 This check can't see the request, so by itself it can't tell a station's report, measurement or revision from one that the server made up in its name. The claims about the connection rule that out.
 

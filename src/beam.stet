@@ -507,8 +507,9 @@ fn Beam.settle(edit self, outcome: Outcome) {
 }
 
 // Records a reading for the last datum flip, which was made under `ticket`. It replaces any earlier
-// one, so a beam that has slipped since it was confirmed is held again.
-pub fn Beam.measure(edit self, session: Session, ticket: Ticket, reading: Length) fails Refusal {
+// one, so a beam that has slipped since it was confirmed is held again. A mistyped reading is none,
+// and replaces the earlier one too, since it may have been meant as a bad one.
+pub fn Beam.measure(edit self, session: Session, ticket: Ticket, reading: Length?) fails Refusal {
   claim succeeds == (old @holder == session and (old self).is_measurable(ticket))
   claim if fails refusal { identical(self, old self) and @explains(refusal, session) }
 
@@ -520,12 +521,17 @@ pub fn Beam.measure(edit self, session: Session, ticket: Ticket, reading: Length
       or (index == @flip_step() - 1 and (old @done)[index].ticket == ticket)
   }
 
-  // A station that finds its beam off the datum that it's on is never left free to cut from it.
+  // A station that sends a bad or mistyped reading for its beam's datum is never left free to cut.
   claim if @holder == session and @done.get(@flip_step() - 1)?.ticket == ticket {
     is_cleared(@job.operations[@flip_step() - 1], Done { ticket, reading })
       or not @is_all_cleared()
       or @phase is :spoiled
       or @is_changing_datum()
+  }
+
+  // Only a valid reading within tolerance lifts a hold.
+  claim if @is_all_cleared() and not (old self).is_all_cleared() {
+    reading is not none and is_cleared(@job.operations[@flip_step() - 1], Done { ticket, reading })
   }
 
   // It neither advances the beam nor answers the question about a drop.
@@ -536,7 +542,7 @@ pub fn Beam.measure(edit self, session: Session, ticket: Ticket, reading: Length
 }
 
 // Returns the flip that a reading under `ticket` is for, or refuses as `measure` would.
-fn Beam.flip_to_measure(self, session: Session, ticket: Ticket) -> MadeFlip fails Refusal {
+pub fn Beam.flip_to_measure(self, session: Session, ticket: Ticket) -> MadeFlip fails Refusal {
   @check_holder(session)
   is_turning = @unsettled_step()?.operation is some(:datum_flip(_))
   if @last_flip() is some(made)

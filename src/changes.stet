@@ -117,14 +117,11 @@ fn advances_in_turn(was: Beam, now: Beam) -> Bool {
       and now.done.last() == Done { ticket: was.last_ticket, reading: none })
 }
 
-// A save that gives a flip a reading settles nothing. A reading is never erased while the job stays
-// the same.
+// A save that gives a flip a reading, or takes one away, settles nothing.
 fn measures_in_turn(was: Beam, now: Beam) -> Bool {
   every index, done in was.done {
     now.done.get(index)?.reading == done.reading
-      or (now.phase == was.phase
-        and is_latest_turn(was, index)
-        and now.done.get(index)?.reading is not none)
+      or (now.phase == was.phase and is_latest_turn(was, index))
   }
 }
 

@@ -38,10 +38,11 @@ fn run(edit state: State, session: Session, file: File, say: Say) -> Text {
     }
     :measure(age, reading) =>
       work(edit draft, session, "beam", :measure(latest - Ticket(age), reading.length))
-    :mistype(_, _) => return "ERROR bad-arguments : an argument is"  // It reaches no command.
+    :mistype(age, _) => work(edit draft, session, "beam", :measure(latest - Ticket(age), none))
     :report(age, outcome) =>
       work(edit draft, session, "beam", :report(latest - Ticket(age), outcome))
   } catch Refusal(refusal) {
+    if say is :mistype(_, _) { return replies.bad_arguments }
     return replies.refused("beam", refusal)
   }
 

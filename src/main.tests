@@ -562,9 +562,9 @@ test "a cut is refused, with what's missing, until its flip is measured within t
         MEASURE post 2 3600
           REFUSED post wrong-flip : that ticket isn't a datum flip that was just made
         MEASURE post 1 3601.500000000000000000001
-          ERROR bad-arguments : an argument is missing, extra or malformed
+          {bad_reading}
         MEASURE post 1 1000000.001
-          ERROR bad-arguments : an argument is missing, extra or malformed
+          {bad_reading}
         MEASURE post 1 3601.501
           HELD post out-of-tolerance {post_flip} measured=3601.501 : {post_needs}
         NEXT post
@@ -1305,6 +1305,31 @@ test "any other ERROR leaves a reading standing" {
   })
 }
 
+test "a mistyped reading that races a reconnection counts exactly when it's told so" {
+  with_server(() => {
+    confirm_post_1("e")
+    head_start = each(0ms, 1ms)
+    (reply, next) = simulate(
+      only: [],
+      () => tasks.all(
+        () => send("saw", "MEASURE e 2 x"),
+        () => {
+          _ = tasks.sleep(head_start)
+          sign_in("new", "saw-1")
+          expect ask("new", "OPEN e") == "OPENED e done=2 total=5"
+          ask("new", "NEXT e")
+        },
+      ),
+    )
+
+    if reply.starts_with(bad_reading) {
+      expect next == "REFUSED e unmeasured {post_1_flip}"
+    } else {
+      expect next == "STEP e ticket=3 step=3 op=cut datum=head at=450"
+    }
+  })
+}
+
 // ## Faults
 
 // This runs many times, each with a different fault inside `simulate`: a crash, a power cut, a full
@@ -1361,6 +1386,34 @@ test "whatever fails, a bad reading that was answered mid-cut holds, and the cut
     reply = ask("other", "NEXT p")
     expect reply == "REFUSED p {post_1_is_short}"
       or (not was_held and reply == "STEP p ticket=4 step=4 op=flip")
+  })
+}
+
+test "whatever fails, a flip whose operator was told to measure again has no reading" {
+  with_server(() => {
+    confirm_post_1("q")
+    was_told = simulate(() => send("saw", "MEASURE q 2 3590,5").starts_with("ERROR"))
+
+    power_loss()
+    start([])
+    sign_in("other", "saw-2")
+    expect ask("other", "OPEN q") == "OPENED q done=2 total=5"
+    reply = ask("other", "NEXT q")
+    expect reply == "REFUSED q unmeasured {post_1_flip}"
+      or (not was_told and reply == "STEP q ticket=3 step=3 op=cut datum=head at=450")
+  })
+}
+
+test "a mistyped reading that changes nothing gets ERROR, even while the disk is failing" {
+  with_server(() => {
+    confirm_post_1("r")
+    for station in ["saw-2", "saw-3"] { sign_in(station, station) }
+    set_disk_fault(each<scenarios.DiskFault>(:error, :full))
+    expect ask("saw-3", "OPEN brace") == "BYE save-failed"
+
+    expect send("saw-2", "MEASURE r 2 x") == bad_arguments
+    expect send("saw", "MEASURE r 1 x") == bad_arguments
+    expect ask("saw", "MEASURE r 2 x") == "BYE save-failed"
   })
 }
 

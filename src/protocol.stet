@@ -15,7 +15,11 @@ pub type Request =
   | work(beam: Name, Action)
 
 // What a station can do with a beam that it has open, whatever has become of the job file.
-pub type Action = close | acknowledge(Ticket) | measure(Ticket, Length) | report(Ticket, Outcome)
+pub type Action =
+  | close
+  | acknowledge(Ticket)
+  | measure(Ticket, Length?)  // It has no length if the reading was mistyped.
+  | report(Ticket, Outcome)
 
 pub type BadLine = unknown_request | bad_arguments
 
@@ -56,7 +60,9 @@ pub fn parse(line: [u8]) -> Request fails BadLine {
       :acknowledge(ticket) => words.size == 3 and words[0] == "ACK" and is_ticket(words[2], ticket)
       :measure(ticket, reading) => words[0] == "MEASURE"
         and is_ticket(words[2], ticket)
-        and ((read_millimeters(words[3]) == reading) catch _ { false })
+        and if reading is some(length) {
+          words.size == 4 and ((read_millimeters(words[3]) == length) catch _ { false })
+        }
       :report(ticket, outcome) =>
         words[0] == "REPORT" and is_ticket(words[2], ticket) and words[3] == outcome.name
     }
@@ -80,6 +86,7 @@ pub fn parse(line: [u8]) -> Request fails BadLine {
     ["ACK", beam, ticket, "next"] => :acknowledge_then_next(parse_name(beam), parse_ticket(ticket))
     ["MEASURE", beam, ticket, reading] =>
       :work(parse_name(beam), :measure(parse_ticket(ticket), parse_length(reading)))
+    ["MEASURE", beam, ticket, ..] => :work(parse_name(beam), :measure(parse_ticket(ticket), none))
     ["REPORT", beam, ticket, outcome] =>
       :work(parse_name(beam), :report(parse_ticket(ticket), parse_outcome(outcome)))
     [word, ..] if is_request(word) => fail BadLine.bad_arguments
@@ -101,13 +108,13 @@ fn parse_ticket(word: Str) -> Ticket {
 
 const signs = ascii_set("+-")
 
-fn parse_length(word: Str) -> Length {
+fn parse_length(word: Str) -> Length? {
   // As for any Decimal, an exponent has at most three digits.
   (_, exponent) = word.lower_ascii().cut('e')
-  if exponent is some(digits) and digits.trim_chars(signs).size > 3 { fail BadLine.bad_arguments }
+  if exponent is some(digits) and digits.trim_chars(signs).size > 3 { return none }
 
-  millimeters = read_millimeters(word) catch _ { fail BadLine.bad_arguments }
-  Length.of(millimeters) else fail BadLine.bad_arguments
+  millimeters = read_millimeters(word) catch _ { return none }
+  Length.of(millimeters)
 }
 
 fn parse_outcome(word: Str) -> Outcome { Outcome.from_name(word) else fail BadLine.bad_arguments }

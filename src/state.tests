@@ -11,7 +11,7 @@ const cut: Operation = :cut(Cut { datum: "a", at_mm: 150, instruction: "shoulder
 const turn: Operation =
   :datum_flip(DatumFlip { datum: "a", expect_mm: 3600, tolerance_mm: 1, instruction: "turn" })
 
-type Move = next | report(Outcome) | measure(Length) | open(Session) | close
+type Move = next | report(Outcome) | measure(Length?) | open(Session) | close
 
 // Returns a beam that `east` opened, after these moves by whoever had it.
 fn beam_after(
@@ -163,7 +163,7 @@ test "an operation can't be released over another, or done without being release
   expect fault_between([:next, :report(:untouched)], flipped) == :advanced_out_of_turn
 }
 
-test "a flip can't be given a reading, except by its connected holder and by itself" {
+test "a flip's reading can't be changed, except by its connected holder and by itself" {
   measured = flipped + [:measure(3600)]
   expect fault_between(flipped, measured) is none
   expect fault_between(flipped, measured, [west]) == :not_holders_work
@@ -171,8 +171,9 @@ test "a flip can't be given a reading, except by its connected holder and by its
   expect fault_between([:next], measured) == :advanced_out_of_turn
   expect fault_between(flipped, measured + [:next]) == :released_out_of_turn
 
-  expect fault_between(measured, flipped) == :measured_out_of_turn
-  settled: List<Move> = [:next, :measure(3601), :report(each(Outcome.all))]
+  expect fault_between(measured, flipped) is none
+  expect fault_between(measured, flipped, [west]) == :not_holders_work
+  settled: List<Move> = [:next, :measure(each<Length?>(3601, none)), :report(each(Outcome.all))]
   expect fault_between(measured + [:next], measured + settled) == :measured_out_of_turn
 }
 

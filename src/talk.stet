@@ -8,7 +8,7 @@ import server/config
 import server/listener
 import server/rules
 import server/saved_state
-import ./beam { Beam, job_in, Refusal }
+import ./beam { Beam, job_in, Refusal, Ticket }
 import ./commands
 import ./job
 import ./name { Name }
@@ -65,7 +65,7 @@ fn serve_session(edit connection: listener.Connection, session: Session, jobs: P
   claim before listener.Connection.send(_, sent) {
     sent.starts_with("WELCOME ")
       or sent.starts_with("BYE ")
-      or sent.starts_with("ERROR ")
+      or sent == "{replies.bad_arguments}\n"
       or (last protocol.parse returned _
         and last respond returned answer
         and sent == "{answer}\n"
@@ -87,7 +87,7 @@ fn serve_session(edit connection: listener.Connection, session: Session, jobs: P
 
     reply = respond(protocol.parse(line), session, jobs) catch protocol.BadLine(problem) {
       match problem {
-        :bad_arguments => "ERROR bad-arguments : an argument is missing, extra or malformed"
+        :bad_arguments => replies.bad_arguments
 
         // The client may be speaking another protocol, so its later lines mustn't run as requests.
         :unknown_request => return connection.send(goodbye("bad-request", "that isn't a request"))
@@ -141,9 +141,10 @@ fn respond(request: protocol.Request, session: Session, jobs: Path) -> Text {
   claim before commands.revise(_, _, _, name, _) { disconnect_if_dropped(name) returned _ }
 
   claim if succeeds and request is :ping { result == "PONG" }
+  claim if succeeds and is_mistyped(request) { result.starts_with("ERROR bad-arguments : ") }
 
   // Any reply about a beam, except a refusal, is its command's, and the store has saved the change.
-  claim if succeeds and request is not :ping and not result.starts_with("REFUSED ") {
+  claim if succeeds and request is not :ping and not is_refusal(request, result) {
     saved_state.Database<State>.change<Text> returned result
       and (commands.open returned result
         or commands.next returned result
@@ -184,6 +185,9 @@ fn respond(request: protocol.Request, session: Session, jobs: Path) -> Text {
       disconnect_if_dropped(name)
       change_beam(name, (state, tx) => commands.revise(edit state, edit tx, session, name, file))
     }
+    :work(name, :measure(ticket, none)) => discard_reading(name, session, ticket) catch Refusal(_) {
+      replies.bad_arguments
+    }
     :work(name, action) =>
       change_beam(name, (state, _) => commands.work(edit state, session, name, action))
   }
@@ -191,6 +195,12 @@ fn respond(request: protocol.Request, session: Session, jobs: Path) -> Text {
 
 spec fn asks_for_step(request: protocol.Request, name: Name) -> Bool {
   request is :next(beam) | :acknowledge_then_next(beam, _) and beam == name
+}
+
+spec fn is_mistyped(request: protocol.Request) -> Bool { request is :work(_, :measure(_, none)) }
+
+spec fn is_refusal(request: protocol.Request, reply: Str) -> Bool {
+  if is_mistyped(request) { reply == replies.bad_arguments } else { reply.starts_with("REFUSED ") }
 }
 
 // Whether `commands.work` has gone ahead, and the store has saved its change.
@@ -206,6 +216,23 @@ fn release_next(name: Name, session: Session, jobs: Path) -> Text {
 
   file = job.load(jobs, name)
   change_beam(name, (state, _) => commands.next(edit state, session, name, file))
+}
+
+// Carries out a MEASURE whose reading was mistyped, or refuses as one with a valid reading would
+// be.
+fn discard_reading(name: Name, session: Session, ticket: Ticket) -> Text {
+  // The command would refuse this too, but can't run while the disk is failing.
+  check_measurable(name, session, ticket)
+  database.change(
+    rules.no_caller(),
+    (state, _) => commands.work(edit state, session, name, :measure(ticket, none)),
+  )
+}
+
+fn check_measurable(name: Name, session: Session, ticket: Ticket) fails Refusal {
+  state = database.state()
+  beam = state.beams.get(name) else fail Refusal.not_open
+  _ = beam.flip_to_measure(session, ticket)
 }
 
 // Whether this session would be asked about a drop, even one that the store doesn't know of yet.

@@ -33,6 +33,11 @@ pub spec fn ok_line(name: Name, beam: Beam) -> [u8] {
 // The answer to MEASURE.
 pub spec fn measured_line(name: Name, beam: Beam) -> [u8] {
   if beam.is_all_cleared() { return "CONFIRMED {name}" }
+  if beam.done.get(beam.flip_step() - 1)?.reading is none {
+    return "ERROR bad-arguments : that isn't a valid reading, and the flip now has none, "
+      + "so measure again"
+  }
+
   held = "HELD {name} " + what_is_missing(beam)
   if beam.phase is :idle | :spoiled { return held }
   held + ", so stop work on step {beam.done.size + 1}"
