@@ -1330,6 +1330,58 @@ test "a mistyped reading that races a reconnection counts exactly when it's told
   })
 }
 
+// ## Spoiled beams
+
+test "a beam can be reported spoiled between operations, under a ticket that it has issued" {
+  with_server(() => {
+    release_post_1("f", step: 3)
+    expect ask("saw", "REPORT f 2 spoiled") == "REFUSED f already-done"
+    expect ask("saw", "ACK f 3") == "OK f done=3 total=5"
+    expect ask("saw", "REPORT f 3 partial") == "REFUSED f already-done"
+    for ticket in [0, 4] {
+      expect ask("saw", "REPORT f {ticket} spoiled") == "REFUSED f stale-ticket"
+    }
+
+    sign_in("other", "saw-2")
+    expect ask("other", "REPORT f 3 spoiled") == "REFUSED f not-open"
+    expect send("saw", "REPORT f 3 spoiled") == "OK f done=3 total=5"
+    for line in [
+      "REPORT f 3 spoiled", "REPORT f 9 spoiled", "NEXT f", "MEASURE f 2 3600", "REVISE f",
+    ] {
+      expect ask("saw", line) == "REFUSED f spoiled"
+    }
+
+    expect ask("other", "REPORT f 3 spoiled") == "REFUSED f not-open"
+    expect ask("saw", "REPORT f 3 untouched") == "REFUSED f already-done"
+    expect ask("saw", "REPORT f 4 done") == "REFUSED f stale-ticket"
+    expect send("saw", "MEASURE f 2 x") == bad_arguments
+  })
+}
+
+test "a held beam can be reported spoiled, and stays so after a crash" {
+  with_server(() => {
+    confirm_post_1("g")
+    expect ask("saw", "MEASURE g 2 3500") == "HELD g out-of-tolerance {post_1_flip} measured=3500"
+    expect ask("saw", "REPORT g 2 spoiled") == "OK g done=2 total=5"
+
+    kill()
+    start([])
+    sign_in("other", "saw-2")
+    expect ask("other", "OPEN g") == "OPENED g done=2 total=5"
+    expect ask("other", "NEXT g") == "REFUSED g spoiled"
+    expect ask("other", "CLOSE g") == "CLOSED g"
+  })
+}
+
+test "a finished beam can be reported spoiled" {
+  with_server(() => {
+    begin_post_1("h", steps: 5)
+    expect ask("saw", "NEXT h") == "FINISHED h"
+    expect ask("saw", "REPORT h 1 spoiled") == "OK h done=5 total=5"
+    expect ask("saw", "NEXT h") == "REFUSED h spoiled"
+  })
+}
+
 // ## Faults
 
 // This runs many times, each with a different fault inside `simulate`: a crash, a power cut, a full
