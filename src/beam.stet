@@ -129,6 +129,15 @@ pub spec fn Beam.is_measurable(self, ticket: Ticket) -> Bool {
     and not @is_changing_datum()
 }
 
+// Whether the connection that has the beam may report this outcome under this ticket.
+pub spec fn Beam.is_reportable(self, ticket: Ticket, outcome: Outcome) -> Bool {
+  match @phase {
+    :idle => outcome is :spoiled and 0 < ticket <= @last_ticket
+    :outstanding | :in_doubt(_) => ticket == @last_ticket
+    :spoiled => false
+  }
+}
+
 // How many of the job's first steps have been made or begun.
 pub spec fn Beam.fixed_steps(self) -> Int {
   @done.size + if @is_next_begun { 1 } else { 0 }
@@ -465,10 +474,7 @@ pub fn Beam.acknowledge(edit self, session: Session, ticket: Ticket) fails Refus
 // Answers the question about a dropped operation. A station may also report on its own, as when its
 // saw jams.
 pub fn Beam.report(edit self, session: Session, ticket: Ticket, outcome: Outcome) fails Refusal {
-  claim succeeds
-    == (old @holder == session
-      and old @phase is :outstanding | :in_doubt(_)
-      and ticket == old @last_ticket)
+  claim succeeds == (old @holder == session and (old self).is_reportable(ticket, outcome))
   claim if fails refusal { identical(self, old self) and @explains(refusal, session) }
   claim if fails :already_done { @done.any(done => done.ticket == ticket) }
   claim if succeeds {
@@ -485,6 +491,11 @@ pub fn Beam.report(edit self, session: Session, ticket: Ticket, outcome: Outcome
   claim if succeeds {
     @is_next_begun == (outcome is :partial or (old @is_next_begun and outcome is not :done))
   }
+
+  // Once work has started, the station that has a beam can always stop it, under its latest ticket.
+  spec is_condemned = old @holder == session and outcome is :spoiled
+  claim if is_condemned and 0 < ticket and ticket == @last_ticket { @phase is :spoiled }
+  claim (fails :spoiled) == (is_condemned and old @phase is :spoiled)
 
   @check_holder(session)
   @check_ticket(ticket)

@@ -311,7 +311,7 @@ spec fn is_in_turn(beam: Beam, action: Action) -> Bool {
   match action {
     :close => beam.phase is not :outstanding
     :acknowledge(ticket) => beam.phase is :outstanding and ticket == beam.last_ticket
-    :report(ticket, _) => beam.phase is :outstanding | :in_doubt(_) and ticket == beam.last_ticket
+    :report(ticket, outcome) => beam.is_reportable(ticket, outcome)
     :measure(ticket, _) => beam.is_measurable(ticket)
   }
 }

@@ -7,7 +7,7 @@ import server/scenarios {
   write_bytes, write_bytes_until, write_file,
 }
 import ./beam { Outcome }
-import ./model { ages, Edition, Edits, Form, Kind, Model, Pause, Reading, Say, Station, Typo }
+import ./model { Age, ages, Edition, Edits, Form, Kind, Model, Pause, Reading, Say, Station, Typo }
 
 with scenarios
 
@@ -2002,4 +2002,15 @@ test "at any stage of a job, a mistyped reading under each ticket does what the 
   is_crash: Bool,
 ) {
   compare_at(stage, ages.map(age => Say.mistype(age, typo)), is_crash)
+}
+
+test "at any stage of a job, a report under any ticket does what the model says" (
+  stage: Stage,
+  reading: Reading,
+  age: Age,
+  outcome: Outcome,
+  is_crash: Bool,
+) {
+  reports: List<Say> = [:report(age, outcome), :report(age, :spoiled), :report(age, outcome)]
+  compare_at(stage, ages.map(flip_age => Say.measure(flip_age, reading)) + reports, is_crash)
 }

@@ -115,6 +115,7 @@ pub type Model {
   releases: List<Release> = [],  // Ticket n is releases[n - 1].
   holder: Station? = none,
   was_opened: Bool = false,
+  is_spoiled: Bool = false,
   pub readonly file: File,
   job: Plan,  // The one that the beam has.
 }
@@ -178,7 +179,7 @@ fn Model.stoppage(self) -> Text? {
     return if release.was_dropped { "in-doubt" } else { "outstanding" }
   }
 
-  if @releases.any(release => release.outcome == :spoiled) { "spoiled" } else { none }
+  if @is_spoiled { "spoiled" } else { none }
 }
 
 // The model marks a drop as it happens, where the real code finds it later.
@@ -242,7 +243,7 @@ fn Model.revise(edit self, station: Station) -> Text {
   refused = "REFUSED {@name}"
   if not @was_opened { return "{refused} not-open" }
   if @holder is some(holder) and holder != station { return "{refused} busy" }
-  if @releases.any(release => release.outcome == :spoiled) { return "{refused} spoiled" }
+  if @is_spoiled { return "{refused} spoiled" }
   if @unsettled() is some(release) {
     code = if release.was_dropped { "in-doubt" } else { "outstanding" }
     return "{refused} {code} ticket={@releases.size} step={release.step} "
@@ -304,6 +305,7 @@ pub fn Model.answer(edit self, station: Station, say: Say) -> Text {
       reply = @answer(station, :acknowledge(age))
       if reply.starts_with("OK") { @answer(station, :next) } else { reply }
     }
+    :report(age, :spoiled) => @spoil(age)
     :report(age, outcome) => @settle(age, outcome)
     :measure(age, reading) => @measure(age, reading)
     :mistype(age, _) => {
@@ -334,9 +336,26 @@ fn Model.measure(edit self, age: Age, reading: Reading) -> Text {
   "HELD {@name} out-of-tolerance ticket={index + 1} step={step} "
 }
 
+fn Model.spoil(edit self, age: Age) -> Text {
+  if @is_spoiled { return "REFUSED {@name} spoiled " }
+  was_issued = @releases.get(@ticket(age) - 1) is not none
+  reply = if @unsettled() is none and was_issued {
+    "OK {@name} done={@steps_done()} "
+  } else {
+    @settle(age, :spoiled)
+  }
+
+  @is_spoiled = reply.starts_with("OK")
+  reply
+}
+
 fn Model.settle(edit self, age: Age, outcome: Outcome) -> Text {
   index = @releases.size - 1 - age
-  if not (@releases.get(index) is some(release) and release.outcome is none) { return "REFUSED" }
+  release = @releases.get(index) else return "REFUSED {@name} stale-ticket "
+  if release.outcome is some(earlier) {
+    return "REFUSED {@name} {if earlier is :done { "already-done" } else { "stale-ticket" }} "
+  }
+
   @releases[index].outcome = outcome
   "OK {@name} done={@steps_done()}"
 }
