@@ -12,13 +12,14 @@
 6. Whatever the server has told a station still holds after a crash or a power cut.
 7. A released cut is measured from the datum that the beam is on.
 8. A request changes only the beam that it names. The server never reports, measures or acknowledges on a station's behalf.
-9. Once work has begun, only a station's `REVISE` changes a beam's job, and never while an operation is outstanding or in doubt. A spoiled beam stays spoiled.
+9. Once work has begun, only a station's `REVISE` changes a beam's job, and never while an operation is outstanding or in doubt.
 10. A connection that has ended keeps no beam from another station, whatever the disk was doing when it ended.
 11. A step is released only if the job file, read for that request, still describes the beam's job.
 12. A revision never changes which cuts and flips have been made or begun, or, once any has, the datum that the beam is on.
 13. A revision never lifts a hold. A flip is confirmed only by a reading taken under the figures that it now has.
 14. `ACK beam ticket next` is a plain `ACK` and then, only if that counted, a `NEXT`. So the acknowledgment never depends on the job file, and the step is outstanding like any other, also after a crash.
 15. A `MEASURE`, valid or not, never advances a beam or answers the question about a drop. Only a valid reading within tolerance lifts a hold.
+16. A beam that's reported spoiled releases nothing more, and stays spoiled.
 
 ## Other rules
 - A `NEXT`, `ACK … next` or `REVISE` that's refused for something other than the file is answered at once, even while the jobs folder hangs.
@@ -37,6 +38,7 @@
 - A length's decimal places are counted once any exponent is applied, and without zeros at the end. So `1.5e3` is a length, and `5.551115123125783e-17`, which has 32 places, isn't.
 - The `ERROR` for a mistyped reading says to measure again even if the flip had no reading. It doesn't say to stop an operation that's out.
 - A mistyped reading that can't be saved gets `BYE save-failed`, as a valid one does.
+- A beam that has released nothing has no ticket, so it can't be reported spoiled.
 - A station may have several beams open at once.
 - Whoever opens a dropped beam next answers for it, since the saw that dropped may be broken.
 - A station that can't tell what happened leaves the question unanswered, and may `CLOSE` the beam. Whoever opens it next is asked.

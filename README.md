@@ -84,12 +84,12 @@ Each request is a line, and gets one line back. In a reply, what follows the fir
 | `ACK beam ticket` | `OK` | Says that it has been carried out. |
 | `ACK beam ticket next` | `STEP` or `FINISHED` | Does what `ACK` and then `NEXT` would. See [Acknowledging and going on](#acknowledging-and-going-on). |
 | `MEASURE beam ticket mm` | `CONFIRMED` or `HELD` | Measures the last datum flip that's done, under its ticket. See [Measuring](#measuring). |
-| `REPORT beam ticket outcome` | `OK` | Says what became of an operation, after `ASK` or in place of `ACK`. |
+| `REPORT beam ticket outcome` | `OK` | Says what became of an operation, after `ASK` or in place of `ACK`, or that the beam is spoiled. |
 | `REVISE beam` | `REVISED` | Makes the job in the file the beam's job, and takes the beam for this connection, which needn't `OPEN` it first. See [Revising a job](#revising-a-job). |
 | `CLOSE beam` | `CLOSED` | Lets another station open the beam, as disconnecting also does. |
 | `PING` | `PONG` | Send it during a long cut, since ten silent minutes count as a drop. |
 
-The outcome `done` counts as an acknowledgment. After `untouched` or `partial`, the same step is released again, and after `partial` it's marked `begun=yes`. `spoiled` stops the beam for good.
+The outcome `done` counts as an acknowledgment. After `untouched` or `partial`, the same step is released again, and after `partial` it's marked `begun=yes`. `spoiled` stops the beam for good. Between operations, it may be reported under any ticket that the beam has issued, even if the beam is held or finished, and leaves the count of steps done alone. Reporting a spoiled beam `spoiled` gets `REFUSED beam spoiled`, whatever the ticket, unless `not-open` applies.
 
 Any request about a beam may get `REFUSED beam code`, which changes nothing, except that the acknowledgment in an `ACK … next` may have counted:
 
@@ -147,6 +147,7 @@ These hold whatever stations ask, and in any order.
 - A released cut is measured from the datum of the last datum flip that was done, or else from the one that the beam started on.
 - An acknowledgment advances the beam by one step, and only if it's for the outstanding ticket and comes from the connection that has the beam. Any other changes nothing.
 - If another connection takes over a beam that has an operation outstanding, that operation is in doubt until it's reported on.
+- The connection that has a beam can report it spoiled under its latest ticket, and between operations under any that it has issued. It then stays spoiled.
 - After the first release, only a revision changes the job, and never while an operation is outstanding or in doubt.
 - A revision keeps every cut and flip that's been made or begun, apart from the figures and instruction of the flip that was just made. Once there is such a step, it also keeps the datum that the beam is on.
 - A revision never lifts a hold. A flip that it changes loses its reading, and every other keeps its own.

@@ -13,7 +13,7 @@ pub type Phase =
   | idle                     // No operation is outstanding.
   | outstanding              // The holder has been sent the next operation, under the last ticket.
   | in_doubt(dropped: Name)  // A station dropped with it, and the holder has been asked about it.
-  | spoiled                  // It ruined the beam.
+  | spoiled                  // A station reported that the beam is ruined.
 
 // What a station says became of an operation.
 pub type Outcome = done | untouched | partial | spoiled
@@ -30,7 +30,8 @@ pub type Beam {
   pub readonly holder: Session? = none,      // The last session to open it, which may have ended.
 }
   claim @done.size <= @job.operations.size and @last_ticket >= 0
-  claim if @phase is not :idle { @done.size < @job.operations.size and @last_ticket > 0 }
+  claim if @phase is not :idle { @last_ticket > 0 }
+  claim if @phase is :outstanding | :in_doubt(_) { @done.size < @job.operations.size }
 
   // Each datum flip was confirmed before a later one was done or is out at a saw.
   claim every index in 0..@done.size {
@@ -45,7 +46,7 @@ pub type Beam {
 
   // A ticket that has been used up is never the outstanding one.
   claim every done in @done {
-    0 < done.ticket <= @last_ticket and (@phase is :idle or done.ticket != @last_ticket)
+    0 < done.ticket <= @last_ticket and (@phase is :idle | :spoiled or done.ticket != @last_ticket)
   }
 
   // Work that's done is never forgotten.
@@ -472,7 +473,7 @@ pub fn Beam.acknowledge(edit self, session: Session, ticket: Ticket) fails Refus
 }
 
 // Answers the question about a dropped operation. A station may also report on its own, as when its
-// saw jams.
+// saw jams, and may report the beam spoiled between operations.
 pub fn Beam.report(edit self, session: Session, ticket: Ticket, outcome: Outcome) fails Refusal {
   claim succeeds == (old @holder == session and (old self).is_reportable(ticket, outcome))
   claim if fails refusal { identical(self, old self) and @explains(refusal, session) }
@@ -498,6 +499,12 @@ pub fn Beam.report(edit self, session: Session, ticket: Ticket, outcome: Outcome
   claim (fails :spoiled) == (is_condemned and old @phase is :spoiled)
 
   @check_holder(session)
+  if outcome is :spoiled and @phase is :spoiled { fail Refusal.spoiled }
+  if outcome is :spoiled and @phase is :idle and 0 < ticket <= @last_ticket {
+    @phase = :spoiled
+    return
+  }
+
   @check_ticket(ticket)
   @settle(outcome)
 }

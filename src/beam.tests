@@ -126,7 +126,7 @@ test "after a drop, only a report on that ticket lets the beam go on" {
   expect beam.release(second) fails :in_doubt(Step { ticket: 1, .. })
 
   beam.report(second, 1, :done)
-  expect beam.report(second, 1, each(Outcome.all)) fails :already_done
+  expect beam.report(second, 1, each<Outcome>(:done, :untouched, :partial)) fails :already_done
   expect beam.release(second)?.number == 2
 }
 
@@ -168,6 +168,13 @@ test "a spoiled beam is never released again" {
   expect beam.report(second, 1, :untouched) fails :stale_ticket
   beam.open(first, false)
   expect beam.release(first) fails :spoiled
+}
+
+test "a beam can be reported spoiled under a ticket that's been settled in any other way" {
+  var beam = after_drop([cut, cut])
+  beam.report(second, 1, each<Outcome>(:done, :untouched, :partial))
+  beam.report(second, 1, :spoiled)
+  expect beam.release(second) fails :spoiled
 }
 
 test "closing a beam passes its question on" {

@@ -101,7 +101,9 @@ fn doubts_only_drops(was: Beam, now: Beam) -> Bool {
 
 fn releases_in_turn(was: Beam, now: Beam) -> Bool {
   if now.last_ticket == was.last_ticket {
-    return now.phase == was.phase or (is_unsettled(was) and now.phase is not :outstanding)
+    return now.phase == was.phase
+      or now.phase is :spoiled
+      or (is_unsettled(was) and now.phase is not :outstanding)
   }
 
   was.phase is :idle

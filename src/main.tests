@@ -1496,6 +1496,21 @@ test "whatever fails, a question stays open until its answer is saved, and then 
   })
 }
 
+test "whatever fails, a beam that was told OK for being spoiled between operations stays so" {
+  with_server(() => {
+    begin_post_1("s", steps: 3)
+    was_recorded = simulate(() => send("saw", "REPORT s 1 spoiled").starts_with("OK"))
+
+    power_loss()
+    start([])
+    sign_in("other", "saw-2")
+    _ = send("other", "OPEN s")
+    reply = ask("other", "NEXT s")
+    expect reply == "REFUSED s spoiled"
+      or (not was_recorded and reply == "STEP s ticket=4 step=4 op=flip")
+  })
+}
+
 test "a cut that can't be saved isn't sent, and the beam is free once there's room" {
   with_server(() => {
     sign_in("a", "saw-1")

@@ -135,6 +135,15 @@ test "a spoiled beam can't be revived" {
   expect fault_between([:next, :report(:spoiled)], revived) == :revived
 }
 
+test "only its connected holder spoils a beam between operations, in a save that does no more" {
+  spoiled = flipped + [:report(:spoiled)]
+  expect fault_between(flipped, spoiled) is none
+  expect fault_between(flipped, spoiled, [west]) == :not_holders_work
+  expect fault_between([:next], spoiled) == :advanced_out_of_turn
+  expect fault_between(confirmed, spoiled) == :measured_out_of_turn
+  expect fault_between(spoiled, flipped) == :revived
+}
+
 test "a beam can't be taken from a station that's connected" {
   expect fault_between([], [:open(west)]) == :taken_from_holder
   expect fault_between([], [:open(west)], [west]) is none
