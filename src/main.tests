@@ -1332,6 +1332,8 @@ test "a mistyped reading that races a reconnection counts exactly when it's told
 
 // ## Spoiled beams
 
+const spoiled_warning = "spoiled=yes : this beam was reported spoiled, so don't cut it"
+
 test "a beam can be reported spoiled between operations, under a ticket that it has issued" {
   with_server(() => {
     release_post_1("f", step: 3)
@@ -1358,7 +1360,7 @@ test "a beam can be reported spoiled between operations, under a ticket that it 
   })
 }
 
-test "a held beam can be reported spoiled, and stays so after a crash" {
+test "a held beam can be reported spoiled, and whoever opens it after a crash is told" {
   with_server(() => {
     confirm_post_1("g")
     expect ask("saw", "MEASURE g 2 3500") == "HELD g out-of-tolerance {post_1_flip} measured=3500"
@@ -1367,7 +1369,7 @@ test "a held beam can be reported spoiled, and stays so after a crash" {
     kill()
     start([])
     sign_in("other", "saw-2")
-    expect ask("other", "OPEN g") == "OPENED g done=2 total=5"
+    expect send("other", "OPEN g") == "OPENED g done=2 total=5 {spoiled_warning}"
     expect ask("other", "NEXT g") == "REFUSED g spoiled"
     expect ask("other", "CLOSE g") == "CLOSED g"
   })
@@ -1379,6 +1381,7 @@ test "a finished beam can be reported spoiled" {
     expect ask("saw", "NEXT h") == "FINISHED h"
     expect ask("saw", "REPORT h 1 spoiled") == "OK h done=5 total=5"
     expect ask("saw", "NEXT h") == "REFUSED h spoiled"
+    expect ask("saw", "OPEN h") == "OPENED h done=5 total=5 spoiled=yes"
   })
 }
 
@@ -1474,9 +1477,9 @@ test "whatever fails, a question stays open until its answer is saved, and then 
     start_cutting("a")
     close("a")
     sign_in("b", "saw-2")
-    (outcome, next) = each(
-      ("partial", "STEP brace ticket=2 {begun_brace_cut}"),
-      ("spoiled", "REFUSED brace spoiled : this beam was reported spoiled"),
+    (outcome, warning, next) = each(
+      ("partial", "", "STEP brace ticket=2 {begun_brace_cut}"),
+      ("spoiled", " {spoiled_warning}", "REFUSED brace spoiled : this beam was reported spoiled"),
     )
     was_recorded = simulate(() => {
       send("b", "OPEN brace").starts_with("ASK")
@@ -1490,7 +1493,7 @@ test "whatever fails, a question stays open until its answer is saved, and then 
     if reply == "ASK brace dropped=saw-1 ticket=1 {brace_cut}" {
       expect not was_recorded
     } else {
-      expect reply == "OPENED brace done=0 total=3"
+      expect reply == "OPENED brace done=0 total=3{warning}"
       expect send("c", "NEXT brace") == next
     }
   })
