@@ -222,7 +222,8 @@ fn Model.open(edit self, station: Station) -> Text {
   if @file_refusal() is some(code) { return "REFUSED {@name} {code}" }
   @holder = station
   @was_opened = true
-  "OPENED"
+  warning = if @is_spoiled { " spoiled=yes : " } else { "" }
+  "OPENED {@name} done={@steps_done()} total={@job.steps.size}{warning}"
 }
 
 fn Model.is_fixed(self, number: Int) -> Bool {

@@ -8,7 +8,9 @@ import ./replies { millimeters }
 // The answer to OPEN.
 pub spec fn opened_line(name: Name, beam: Beam) -> [u8] {
   if beam.phase is :in_doubt(dropped) { return "ASK {name} dropped={dropped} " + latest_step(beam) }
-  "OPENED {name} done={beam.done.size} total={beam.job.operations.size}"
+  fields = "OPENED {name} done={beam.done.size} total={beam.job.operations.size}"
+  if beam.phase is not :spoiled { return fields }
+  fields + " spoiled=yes : this beam was reported spoiled, so don't cut it"
 }
 
 // The answer to NEXT.
