@@ -39,6 +39,7 @@
 - The `ERROR` for a mistyped reading says to measure again even if the flip had no reading. It doesn't say to stop an operation that's out.
 - A mistyped reading that can't be saved gets `BYE save-failed`, as a valid one does.
 - A beam that has released nothing has no ticket, so it can't be reported spoiled.
+- A spoiled beam's `OPEN` needs the job file like any other, and a refusal for the file doesn't say that the beam is spoiled.
 - A station may have several beams open at once.
 - Whoever opens a dropped beam next answers for it, since the saw that dropped may be broken.
 - A station that can't tell what happened leaves the question unanswered, and may `CLOSE` the beam. Whoever opens it next is asked.

@@ -79,7 +79,7 @@ Each request is a line, and gets one line back. In a reply, what follows the fir
 | Request | Reply | |
 |-|-|-|
 | `HELLO station token` | `WELCOME` | This comes first. It ends the station's earlier connection. |
-| `OPEN beam` | `OPENED` or `ASK` | Takes the beam for this connection. `ASK` gives the operation that a station dropped with, and needs a `REPORT`. |
+| `OPEN beam` | `OPENED` or `ASK` | Takes the beam for this connection. `ASK` gives the operation that a station dropped with, and needs a `REPORT`. For a spoiled beam, `OPENED` has `spoiled=yes` after `total`, and words for the operator. |
 | `NEXT beam` | `STEP` or `FINISHED` | Releases the next operation. |
 | `ACK beam ticket` | `OK` | Says that it has been carried out. |
 | `ACK beam ticket next` | `STEP` or `FINISHED` | Does what `ACK` and then `NEXT` would. See [Acknowledging and going on](#acknowledging-and-going-on). |
@@ -157,7 +157,7 @@ These hold whatever stations ask, and in any order.
 - A connection that was replaced can change no beam.
 - Given a valid job file, `OPEN` is refused as `busy` exactly when another connection has the beam and still counts as connected.
 - If an operation was dropped and the beam isn't busy, `OPEN` answers `ASK` from the saved job, whatever the job file holds, and names the station that dropped. Any other `OPEN` needs a valid file, with the same job if work has begun, and never gets `ASK`.
-- `OPENED`, `ASK`, `STEP`, `FINISHED`, `REVISED`, `OK`, `CONFIRMED` and `HELD` say just what's in the record that's saved, as src/wording.stet spells them out. A step has `begun=yes` from when it's reported `partial` until it's done.
+- `OPENED`, `ASK`, `STEP`, `FINISHED`, `REVISED`, `OK`, `CONFIRMED` and `HELD` say just what's in the record that's saved, as src/wording.stet spells them out. A step has `begun=yes` from when it's reported `partial` until it's done, and `OPENED` has `spoiled=yes` exactly when the beam is spoiled.
 - `NEXT` answers `STEP` or `FINISHED` exactly when the beam's record allows it and the job that was read from the file is the beam's. It's refused for the file only if nothing else is in its way.
 - If only a flip is in the way of `NEXT`, the refusal gives that flip, what's expected and any reading so far.
 - `REVISE` goes ahead exactly when none of its refusals applies, and otherwise gives the first that does. `rewrites-work` is for the first step that's wrongly changed, and `changed` is the first that differs. The operator is told to measure again exactly when a reading was discarded.

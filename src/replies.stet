@@ -13,7 +13,9 @@ pub fn opened(name: Name, beam: Beam) -> Text {
     return "ASK {name} dropped={station} {describe_step(step)}"
   }
 
-  "OPENED {name} {progress(beam)}"
+  line = "OPENED {name} {progress(beam)}"
+  if beam.phase is not :spoiled { return line }
+  "{line} spoiled=yes : this beam was reported spoiled, so don't cut it"
 }
 
 pub fn closed(name: Name) -> Text { "CLOSED {name}" }
