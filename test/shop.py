@@ -34,13 +34,15 @@ class Station:
         assert reply.startswith(start_of_reply), f"{request} got {reply!r}"
 
 
-def write_job(beam, steps, last_tolerance=0.5):
-    """Odd steps are datum flips and even ones are cuts, all with the longest texts and numbers allowed."""
+def write_job(beam, steps, last_tolerance=0.5, has_one_flip=False):
+    """Odd steps, or just the first, are datum flips, and the rest are cuts, all as long as allowed."""
     common = {"datum": "d" * 64, "instruction": "i" * 200}
     flip = {"op": "datum_flip", "expect_mm": 1000000, "tolerance_mm": 0.5, **common}
     cut = {"op": "cut", "at_mm": -1000000, **common}
     operations = [flip, cut] * (steps // 2)
     operations[-2] = {**flip, "tolerance_mm": last_tolerance}
+    if has_one_flip:
+        operations = [flip] + [cut] * (steps - 1)
     text = json.dumps({"datum": "start", "operations": operations})
     text = text.replace("1000000", "1000000.00049999999999999999")
     with open(f"jobs/{beam}.json", "w") as file:
