@@ -1,7 +1,8 @@
 # Notes
 
 ## Open questions about the spec
-- The ticket that added `ACK beam ticket next` doesn't say what it gets when the acknowledgment is good but rule 1 or 11 forbids the next step, as after every datum flip. The acknowledgment counts, and the reply is the refusal that `NEXT` would get, since that says what's missing. So it's the one request that can change a beam and get `REFUSED`. Would stations rather get `OK` there?
+- A `MEASURE` line that isn't UTF-8, as when a pendant sends `3590½` in Latin-1, or is over 1,024 bytes, gets `BYE bad-request` and not `ERROR`. That's a drop, so an earlier good reading stands, and the next connection is given the cut. Should such a line count as a mistyped reading?
+- A bad reading is refused while a later datum flip is outstanding or in doubt. If that flip is then reported `untouched`, the earlier good reading stands, even for a cut that `REVISE` puts in the flip's place. Should the beam have to be measured again then?
 
 ## Rules that must always hold
 1. Nothing is released, and no beam is called finished, unless the latest reading of its last datum flip that's done, rounded, is within tolerance. That also holds after a crash. Acknowledging the flip is never enough, and the refusal says what's missing.

@@ -10,6 +10,8 @@ A TCP server that feeds each timber beam's operations to saw stations, one at a 
 
 After the first start, set `DATA_THERE=1` as well. The server then refuses to start if that folder has no saved progress, as when it's run from the wrong place. Without it, the server only logs a warning, and releases every beam again from its first step.
 
+Progress that an earlier version saved still opens, but an earlier version may refuse what this one has saved.
+
 Try it with `nc 127.0.0.1 9000`, and type the lines marked `>`:
 
     > HELLO saw-1 change-this-secret-token
@@ -164,9 +166,9 @@ These hold whatever stations ask, and in any order.
 
 **The connection** (src/talk.stet, src/protocol.stet, src/main.stet)
 - Requests are served only in the name of the station that the token check returned, and never for a token under 16 bytes.
-- A line is never taken for a different request. It can reach only its own command, with the beam, ticket, reading or outcome that it gives. That a valid reading is never taken for a mistyped one is only tested.
-- A `MEASURE` in UTF-8 with a well-formed beam and ticket is parsed as a request, whatever follows them. One with a mistyped reading is never confirmed, and says to measure again only once the flip's loss of its reading is saved.
-- Any reply about a beam, other than a refusal, is that command's. It's sent at most once, and only after the change is saved.
+- A line is never taken for a different request. It can reach only its own command, with the beam, ticket, reading or outcome that it gives. Telling a mistyped reading from a valid one is only tested.
+- A `MEASURE` in UTF-8 with a well-formed beam and ticket is parsed as a request, whatever follows them. One whose reading is found to be mistyped is never confirmed, and its `ERROR` says to measure again only once the flip is saved with no reading.
+- Any reply about a beam, other than a refusal or the usual `ERROR`, is that command's. It's sent at most once, and only after the change is saved.
 - An `ACK … next` can do only what `ACK` and `NEXT` do. It reads the file, or releases a step, only once its acknowledgment is saved. Its reply is `NEXT`'s or a refusal, and never `OK`.
 - A step is released only by a `NEXT` or an `ACK … next` that has itself read the beam's file, and found the beam's job there. A job is revised only by a `REVISE`, to the job that it has itself read from that file.
 - A station stops counting as connected only if it signs in again, or the server finds that its connection is gone.
@@ -186,7 +188,7 @@ They take the word of Stet's libraries, mainly that the store's tables work and 
 These are only tested:
 - That a job file is read correctly, so that the beam's job has the operations and lengths that the file holds at that moment. The proofs begin with the job as it was read.
 - That input is split into lines, and that each valid line reaches its command and is answered. That includes an `ACK … next` going on to its `NEXT`.
-- That the refusal which a station is sent is the right one. `OPEN`, `NEXT` and `REVISE` can be refused before their commands run, so this includes never refusing an `OPEN` that should get `ASK`.
+- That the refusal which a station is sent is the right one. `OPEN`, `NEXT`, `REVISE` and a mistyped `MEASURE` can be turned away before their commands run. So this includes never refusing an `OPEN` that should get `ASK`, and never passing over a mistyped reading that should count.
 - Telling connections apart, noticing that a station has dropped, and freeing its beams, even while the disk is failing or the job file is gone.
 - That what a station was told survives a crash, a power cut or a full disk, in the folder that `--data` names.
 - Rounding a length that has more than three decimal places, in a `MEASURE` or a job file.

@@ -539,7 +539,8 @@ pub fn Beam.measure(edit self, session: Session, ticket: Ticket, reading: Length
       or (index == @flip_step() - 1 and (old @done)[index].ticket == ticket)
   }
 
-  // A station that sends a bad or mistyped reading for its beam's datum is never left free to cut.
+  // A bad or mistyped reading for the beam's datum leaves it held or spoiled, unless it may already
+  // have been turned to another.
   claim if @holder == session and @done.get(@flip_step() - 1)?.ticket == ticket {
     is_cleared(@job.operations[@flip_step() - 1], Done { ticket, reading })
       or not @is_all_cleared()

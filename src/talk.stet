@@ -218,8 +218,7 @@ fn release_next(name: Name, session: Session, jobs: Path) -> Text {
   change_beam(name, (state, _) => commands.next(edit state, session, name, file))
 }
 
-// Carries out a MEASURE whose reading was mistyped, or refuses as one with a valid reading would
-// be.
+// Carries out a MEASURE whose reading was mistyped. It fails wherever a valid one is refused.
 fn discard_reading(name: Name, session: Session, ticket: Ticket) -> Text {
   // The command would refuse this too, but can't run while the disk is failing.
   check_measurable(name, session, ticket)
