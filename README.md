@@ -62,6 +62,17 @@ With the word `next`, one line acknowledges a step and gets the following one:
     > ACK post-1 6 next
     FINISHED post-1
 
+## Limits, and what a shop should do
+- **A reading that got no reply may be lost.** The earlier reading then stands, also at another station, and `OPEN` doesn't show it. Before the next cut, have whichever station takes the beam measure the flip again.
+- **A `MEASURE` line that isn't UTF-8, or is too long, doesn't count as a mistyped reading.** That can happen if a pendant sends `3590½` in Latin-1. The line gets `BYE bad-request`, an earlier good reading stands, and the next connection is given the cut. Set the stations to send UTF-8, and measure again whenever a `MEASURE` gets `BYE`.
+- **A bad reading is refused while a later datum flip is outstanding or in doubt.** If that flip is then reported `untouched`, the earlier good reading stands, even for a cut that `REVISE` puts in the flip's place. Send the refused reading again after the `REPORT`, and before `NEXT`.
+- **Renaming a job file starts the timber again.** The server takes the new name for a new beam, so it releases step 1 and skips the question about any drop. Keep a file's name until its timber is finished. If the drawing changes, edit the file and send `REVISE`.
+- **A name can't be used for a second piece, and old beams stay in memory.** A beam's record is kept for good, even if its file is removed, so a new piece under a finished beam's name would be called finished. Give each piece a name of its own, such as one with the order's number in it. If the log warns that memory is filling, give the server more.
+- **A mistaken `ACK` or `REPORT` can't be taken back.** Have the operator look at the timber before sending either. If a wrong one was sent, stop and bring the timber into line with the record by hand, or report the beam `spoiled`.
+- **A line has at most 1,024 bytes, and must arrive within 30 seconds of its start.** A longer or slower line ends the connection, and so does a blank one. That counts as a drop, and a line that's cut off before its newline isn't carried out. Have the stations send whole lines, and not each key as it's pressed, and use `PING` to keep a connection alive.
+- **The data folder mustn't be edited, or moved while the server runs.** Either can get a cut released twice, even with `DATA_THERE=1`. To move or copy the folder, stop the server first and take all of it.
+- **Wrong tokens from the shop's network aren't slowed or logged.** Only a token's length and randomness stop guessing, and the one in the example above is long enough to be accepted. Replace it with a random token for each station, such as `openssl rand -hex 16` prints.
+
 ## Job files
 The shop puts a file named `BEAM.json` in the jobs folder for each piece of timber, at any time. [jobs/post-1.json](jobs/post-1.json) is an example. It has the `datum` that the beam starts on, and 1 to 1,000 `operations`. Each of those has an `op`, and an `instruction` of up to 200 bytes for the operator.
 
@@ -109,7 +120,7 @@ Any request about a beam may get `REFUSED beam code`, which changes nothing, exc
 A malformed argument gets `ERROR bad-arguments`, which changes nothing unless it's for a [mistyped reading](#measuring). `BYE code` ends the connection, and its code is `bad-request`, `bad-token`, `try-later`, `replaced`, `idle`, `full`, `stopping` or `save-failed`. After `BYE` or a lost reply, connect again and `OPEN` the beam, which says how many steps are done, or asks about the one that was out. It doesn't show a reading, so send an unanswered `MEASURE` again before `NEXT`, unless the flip has been revised since, when it needs a new reading.
 
 ### Measuring
-The last datum flip that's done can be measured whatever cuts and plain flips are done, outstanding or in doubt, even on a finished beam. `MEASURE` is refused for any other ticket, for a beam that's spoiled or isn't open, and while a later datum flip is outstanding or in doubt. The reading is rounded as a job's lengths are, and one at the edge of the tolerance is within it. The latest counts, so a bad one after a good one holds the beam again.
+The last datum flip that's done can be measured whatever cuts and plain flips are done, outstanding or in doubt, even on a finished beam. `MEASURE` is refused for any other ticket, for a beam that's spoiled or isn't open, and while a later datum flip is outstanding or in doubt. The reading is rounded as a job's lengths are, and one at the edge of the tolerance is within it. The latest counts, so a bad one after a good one holds the beam again. A reading still counts after a drop or a restart, and at another station, which may measure again.
 
 A reading that's missing, malformed, out of range or followed by more words gets `ERROR bad-arguments`. If its beam and ticket would have been accepted with a valid reading, the flip also loses any reading that it had, good or bad, and is `unmeasured`. The reply then tells the operator to measure again.
 
