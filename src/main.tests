@@ -270,6 +270,20 @@ test "a station is dropped after ten silent minutes" {
   })
 }
 
+test "a line has 30 seconds to arrive, and one that doesn't isn't carried out" {
+  with_server(() => {
+    release_post_1("e", step: 3)
+    expect write_bytes("saw", "ACK e 3 ", 25s).bytes().is_empty()
+    expect ask("saw", "next") == "STEP e ticket=4 step=4 op=flip"
+
+    expect write_bytes("saw", "ACK e 4", 29s).bytes().is_empty()
+    wait(1s)
+    expect receive("saw") == "BYE idle : nothing arrived in time"
+    sign_in("other", "saw-2")
+    expect ask("other", "OPEN e") == "ASK e dropped=saw-1 ticket=4 step=4 op=flip"
+  })
+}
+
 test "a shutdown tells the stations why" {
   with_server(() => {
     sign_in("a", "saw-1")
@@ -537,6 +551,49 @@ test "a beam isn't finished while its file has another step" {
     expect ask("saw", "NEXT c") == "REFUSED c job-changed"
     write_file("jobs/c.json", post_1)
     expect ask("saw", "NEXT c") == "FINISHED c"
+  })
+}
+
+test "a renamed job file is a new beam, and the question about a drop stays with the old name" {
+  with_server(() => {
+    release_post_1("c", step: 3)
+    expect ask("saw", "") == "BYE bad-request"
+    remove_file("jobs/c.json")
+    write_file("jobs/c2.json", post_1)
+
+    sign_in("other", "saw-2")
+    expect ask("other", "OPEN c2") == "OPENED c2 done=0 total=5"
+    expect ask("other", "OPEN c") == "ASK c dropped=saw-1 ticket=3 step=3 op=cut datum=head at=450"
+  })
+}
+
+test "a finished beam's record outlasts its job file and a crash" {
+  with_server(() => {
+    begin_post_1("d", steps: 5)
+    remove_file("jobs/d.json")
+
+    kill()
+    start([])
+    sign_in("again", "saw-1")
+    expect ask("again", "OPEN d") == "REFUSED d no-job"
+    write_file("jobs/d.json", post_1)
+    expect ask("again", "OPEN d") == "OPENED d done=5 total=5"
+    expect ask("again", "NEXT d") == "FINISHED d"
+  })
+}
+
+test "an instruction has 1 to 200 bytes, and the operator is sent all of them" {
+  with_server(() => {
+    sign_in("saw", "saw-1")
+    for wrong in ["", "é".repeat(100) + "x"] {
+      write_file("jobs/g.json", post_1.replace("tenon shoulder", wrong))
+      expect ask("saw", "OPEN g") == "REFUSED g bad-job"
+    }
+
+    longest = "a : " + "é".repeat(98)
+    write_file("jobs/g.json", post_1.replace("tenon shoulder", longest))
+    expect ask("saw", "OPEN g") == "OPENED g done=0 total=5"
+    expect send("saw", "NEXT g") == "STEP g {post_1_cut} : {longest}"
   })
 }
 
@@ -1242,25 +1299,47 @@ test "a bad reading counts after a quarter turn, through a crash, and on a finis
   })
 }
 
+// Has saw-1 work through a copy of post-1, and start a sixth step that flips it back.
+fn release_second_flip(beam: Str) {
+  sixth = `{"op": "datum_flip", "datum": "foot", "expect_mm": 100, "tolerance_mm": 1, `
+    + `"instruction": "turn it back"}`
+  write_file("jobs/{beam}.json", post_1.replace("]", ", {sixth}]"))
+  sign_in("saw", "saw-1")
+  expect ask("saw", "OPEN {beam}") == "OPENED {beam} done=0 total=6"
+  for step in 1..=5 {
+    for line in ["NEXT {beam}", "ACK {beam} {step}"] { _ = send("saw", line) }
+    if step == 2 {
+      expect ask("saw", "MEASURE {beam} 2 3600") == "CONFIRMED {beam}"
+    }
+  }
+
+  expect ask("saw", "NEXT {beam}").starts_with("STEP {beam} ticket=6 step=6 op=datum_flip ")
+}
+
 test "a flip can't be measured once a later datum flip is out or done" {
   with_server(() => {
-    sixth = `{"op": "datum_flip", "datum": "foot", "expect_mm": 100, "tolerance_mm": 1, `
-      + `"instruction": "turn it back"}`
-    write_file("jobs/d.json", post_1.replace("]", ", {sixth}]"))
-    sign_in("saw", "saw-1")
-    expect ask("saw", "OPEN d") == "OPENED d done=0 total=6"
-    for step in 1..=5 {
-      for line in ["NEXT d", "ACK d {step}"] { _ = send("saw", line) }
-      if step == 2 { expect ask("saw", "MEASURE d 2 3600") == "CONFIRMED d" }
-    }
-
-    expect ask("saw", "NEXT d").starts_with("STEP d ticket=6 step=6 op=datum_flip ")
+    release_second_flip("d")
     expect ask("saw", "MEASURE d 2 3590") == "REFUSED d outstanding ticket=6 step=6"
     expect ask("saw", "MEASURE d 2 x") == "ERROR bad-arguments"
     expect ask("saw", "ACK d 6") == "OK d done=6 total=6"
     expect ask("saw", "MEASURE d 2 3590") == "REFUSED d wrong-flip"
     expect ask("saw", "MEASURE d 6 100") == "CONFIRMED d"
     expect ask("saw", "NEXT d") == "FINISHED d"
+  })
+}
+
+test "a reading that was refused during a later datum flip doesn't hold a cut put in its place" {
+  with_server(() => {
+    release_second_flip("b")
+    expect ask("saw", "MEASURE b 2 3590") == "REFUSED b outstanding ticket=6 step=6"
+    expect ask("saw", "REPORT b 6 untouched") == "OK b done=5 total=6"
+
+    sixth = `{"op": "cut", "datum": "head", "at_mm": 900, "instruction": "housing"}`
+    write_file("jobs/b.json", post_1.replace("]", ", {sixth}]"))
+    expect ask("saw", "REVISE b") == "REVISED b done=5 total=6 changed=6"
+    expect ask("saw", "NEXT b") == "STEP b ticket=7 step=6 op=cut datum=head at=900"
+    expect send("saw", "MEASURE b 2 3590")
+      == "HELD b {post_1_is_short} : {post_1_needs}, so stop work on step 6"
   })
 }
 
@@ -1302,6 +1381,19 @@ test "any other ERROR leaves a reading standing" {
     }
 
     expect ask("saw", "NEXT e") == "STEP e ticket=3 step=3 op=cut datum=head at=450"
+  })
+}
+
+test "a MEASURE that isn't UTF-8, or is too long, is a drop that leaves a reading standing" {
+  with_server(() => {
+    confirm_post_1("a")
+    reading = "MEASURE a 2 3590"
+    line = each(concat([reading, [0xbd], "\n"]), concat([reading.pad_end(2_000), "\n"]))
+    expect write_bytes("saw", line, 1s).bytes().starts_with("BYE bad-request : ")
+
+    sign_in("other", "saw-2")
+    expect ask("other", "OPEN a") == "OPENED a done=2 total=5"
+    expect ask("other", "NEXT a") == "STEP a ticket=3 step=3 op=cut datum=head at=450"
   })
 }
 
@@ -1382,6 +1474,18 @@ test "a finished beam can be reported spoiled" {
     expect ask("saw", "REPORT h 1 spoiled") == "OK h done=5 total=5"
     expect ask("saw", "NEXT h") == "REFUSED h spoiled"
     expect ask("saw", "OPEN h") == "OPENED h done=5 total=5 spoiled=yes"
+  })
+}
+
+test "a spoiled beam's OPEN needs the job file, but its NEXT doesn't" {
+  with_server(() => {
+    confirm_post_1("f")
+    expect ask("saw", "REPORT f 2 spoiled") == "OK f done=2 total=5"
+    remove_file("jobs/f.json")
+    expect ask("saw", "OPEN f") == "REFUSED f no-job"
+    expect ask("saw", "NEXT f") == "REFUSED f spoiled"
+    write_file("jobs/f.json", post_1)
+    expect ask("saw", "OPEN f") == "OPENED f done=2 total=5 spoiled=yes"
   })
 }
 
