@@ -64,7 +64,7 @@ pub fn open(edit state: State, session: Session, name: Name, file: Lookup) -> Te
 
   saved = state.beams.get(name)
   is_connected = state.is_connected(session)
-  is_holder_connected = saved?.holder is some(holder) and state.is_connected(holder)
+  is_holder_connected = saved is some(beam) and state.is_holder_connected(beam)
   has_question = is_connected and saved?.has_question(session, is_holder_connected) == true
   job = if has_question and saved is some(beam) { beam.job } else { job_in(file) }
 
@@ -181,7 +181,7 @@ pub fn revise(
   if not state.is_connected(session) { fail Refusal.not_open }
 
   var beam = state.beams.get(name) else fail Refusal.not_open
-  is_holder_connected = beam.holder is some(holder) and state.is_connected(holder)
+  is_holder_connected = state.is_holder_connected(beam)
   beam.check_revisable(session, is_holder_connected)  // These refusals come before the file's.
   revision = beam.revise(session, is_holder_connected, job_in(file))
   reply = replies.revised(name, beam, revision)

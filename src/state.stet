@@ -65,6 +65,11 @@ pub fn State.is_connected(self, session: Session) -> Bool {
   @sessions.get(session.station) == session
 }
 
+// Whether the session that last opened this beam still counts as connected.
+pub fn State.is_holder_connected(self, beam: Beam) -> Bool {
+  beam.holder is some(holder) and @is_connected(holder)
+}
+
 // Whether this is its station's current session. Only claims use this.
 pub spec fn State.is_live(self, session: Session) -> Bool {
   @sessions.row(session.station) == session

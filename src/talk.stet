@@ -249,7 +249,7 @@ fn check_revisable(name: Name, session: Session) fails Refusal {
 }
 
 fn is_holder_present(state: State, beam: Beam) -> Bool {
-  beam.holder is some(holder) and state.is_connected(holder) and Present.has(holder)
+  state.is_holder_connected(beam) and beam.holder is some(holder) and Present.has(holder)
 }
 
 // Ends the session that has this beam, if its connection is gone. A session never comes back, so
