@@ -154,42 +154,22 @@ fn respond(request: protocol.Request, session: Session, jobs: Path) -> Text {
 
   match request {
     :ping => "PONG"
-    :open(name) => {
-      file = job.load(jobs, name)
-
-      // The command would refuse this too, but can't run while the disk is failing.
-      if not has_question(name, session) {
-        _ = job_in(file) catch refusal { return replies.refused(name, refusal) }
-      }
-
-      disconnect_if_dropped(name)
-      change_beam(name, (state, _) => commands.open(edit state, session, name, file))
-    }
-    :next(name) => release_next(name, session, jobs)
-    :acknowledge_then_next(name, ticket) => {
+    :open(name) => reply_or_refuse(name, () => run_open(session, name, jobs))
+    :next(name) => reply_or_refuse(name, () => run_next(session, name, jobs))
+    :revise(name) => reply_or_refuse(name, () => run_revise(session, name, jobs))
+    :acknowledge_then_next(name, ticket) => reply_or_refuse(name, () => {
       // This is saved by itself, so it counts whatever becomes of the file or the next step.
-      _ = database.change(
-        rules.no_caller(),
-        (state, _) => commands.work(edit state, session, name, :acknowledge(ticket)),
-      ) catch Refusal(refusal) {
-        return replies.refused(name, refusal)
-      }
+      _ = run_work(session, name, :acknowledge(ticket))
+      run_next(session, name, jobs)
+    })
 
-      release_next(name, session, jobs)
-    }
-    :revise(name) => {
-      // As for NEXT, the command checks again.
-      check_revisable(name, session) catch refusal { return replies.refused(name, refusal) }
-
-      file = job.load(jobs, name)
-      disconnect_if_dropped(name)
-      change_beam(name, (state, tx) => commands.revise(edit state, edit tx, session, name, file))
-    }
-    :work(name, :measure(ticket, none)) => discard_reading(name, session, ticket) catch Refusal(_) {
+    // Where a valid reading would be refused, a mistyped one is just another malformed line.
+    :work(name, action) if action is :measure(_, none) => run_work(
+      session, name, action,
+    ) catch Refusal(_) {
       replies.bad_arguments
     }
-    :work(name, action) =>
-      change_beam(name, (state, _) => commands.work(edit state, session, name, action))
+    :work(name, action) => reply_or_refuse(name, () => run_work(session, name, action))
   }
 }
 
@@ -208,24 +188,38 @@ spec fn is_work_saved() -> Bool {
   any commands.work returned reply { saved_state.Database<State>.change<Text> returned reply }
 }
 
-fn release_next(name: Name, session: Session, jobs: Path) -> Text {
-  // This spares one that's out of turn the wait for the folder. The command checks again.
-  commands.check_next(database.state(), session, name) catch refusal {
-    return replies.refused(name, refusal)
-  }
-
-  file = job.load(jobs, name)
-  change_beam(name, (state, _) => commands.next(edit state, session, name, file))
+fn reply_or_refuse(name: Name, run: fn() -> Text fails Refusal | error.Error) -> Text {
+  run() catch Refusal(refusal) { replies.refused(name, refusal) }
 }
 
-// Carries out a MEASURE whose reading was mistyped. It fails wherever a valid one is refused.
-fn discard_reading(name: Name, session: Session, ticket: Ticket) -> Text {
+fn run_open(session: Session, name: Name, jobs: Path) -> Text {
+  file = job.load(jobs, name)
+
   // The command would refuse this too, but can't run while the disk is failing.
-  check_measurable(name, session, ticket)
-  database.change(
-    rules.no_caller(),
-    (state, _) => commands.work(edit state, session, name, :measure(ticket, none)),
-  )
+  if not has_question(name, session) { _ = job_in(file) }
+
+  disconnect_if_dropped(name)
+  save((state, _) => commands.open(edit state, session, name, file))
+}
+
+fn run_next(session: Session, name: Name, jobs: Path) -> Text {
+  // This spares one that's out of turn the wait for the folder. The command checks again.
+  commands.check_next(database.state(), session, name)
+  file = job.load(jobs, name)
+  save((state, _) => commands.next(edit state, session, name, file))
+}
+
+fn run_revise(session: Session, name: Name, jobs: Path) -> Text {
+  check_revisable(name, session)  // As for NEXT, the command checks again.
+  file = job.load(jobs, name)
+  disconnect_if_dropped(name)
+  save((state, tx) => commands.revise(edit state, edit tx, session, name, file))
+}
+
+fn run_work(session: Session, name: Name, action: protocol.Action) -> Text {
+  // The command would refuse this too, but can't run while the disk is failing.
+  if action is :measure(ticket, none) { check_measurable(name, session, ticket) }
+  save((state, _) => commands.work(edit state, session, name, action))
 }
 
 fn check_measurable(name: Name, session: Session, ticket: Ticket) fails Refusal {
@@ -263,16 +257,8 @@ fn disconnect_if_dropped(name: Name) {
 }
 
 // Returns the command's reply once its edits are on disk. If it's refused, they're discarded.
-fn change_beam(
-  name: Name,
-  command: pure fn(edit State, edit saved_state.Tx) -> Text fails Refusal,
-) -> Text {
-  database.change(
-    rules.no_caller(),
-    (state, tx) => command(edit state, edit tx),
-  ) catch Refusal(refusal) {
-    replies.refused(name, refusal)
-  }
+fn save(command: pure fn(edit State, edit saved_state.Tx) -> Text fails Refusal) -> Text {
+  database.change(rules.no_caller(), (state, tx) => command(edit state, edit tx))
 }
 
 fn goodbye(code: Str, explanation: Str) -> Text { "BYE {code} : {explanation}\n" }
