@@ -63,13 +63,11 @@ pub fn open(edit state: State, session: Session, name: Name, file: Lookup) -> Te
   }
 
   saved = state.beams.get(name)
-  is_connected = state.is_connected(session)
   is_holder_connected = saved is some(beam) and state.is_holder_connected(beam)
-  has_question = is_connected and saved?.has_question(session, is_holder_connected) == true
+  has_question =
+    state.is_connected(session) and saved?.has_question(session, is_holder_connected) == true
   job = if has_question and saved is some(beam) { beam.job } else { job_in(file) }
-
-  // The station may have signed in again since this request was read.
-  if not is_connected { fail Refusal.not_open }
+  state.check_connected(session)
 
   var beam = saved else Beam(job)
   beam.open(session, is_holder_connected)
@@ -77,24 +75,6 @@ pub fn open(edit state: State, session: Session, name: Name, file: Lookup) -> Te
   reply = replies.opened(name, beam)
   state.put_beam(name, beam)
   reply
-}
-
-// Refuses a NEXT that's out of turn, which it is whatever the job file holds.
-pub fn check_next(state: State, session: Session, name: Name) fails Refusal {
-  spec row = state.beams.row(name)
-  claim succeeds == (is_free(state, session, name) and row is some(was) and was.is_all_cleared())
-  claim if fails refusal { not is_about_file(refusal) }
-  claim if fails refusal and state.is_live(session) and row is some(was) {
-    was.explains(refusal, session)
-  }
-
-  // When a flip is all that's in the way, the refusal is about that flip.
-  claim if fails refusal and is_free(state, session, name) { refusal is :unconfirmed(_) }
-
-  if not state.is_connected(session) { fail Refusal.not_open }
-
-  beam = state.beams.get(name) else fail Refusal.not_open
-  beam.check_ready(session)
 }
 
 pub fn next(edit state: State, session: Session, name: Name, file: Lookup) -> Text fails Refusal {
@@ -128,9 +108,9 @@ pub fn next(edit state: State, session: Session, name: Name, file: Lookup) -> Te
     now.is_all_cleared() and was.phase is :idle and file == :found(now.job)
   }
 
-  check_next(state, session, name)
-
+  state.check_connected(session)
   var beam = state.beams.get(name) else fail Refusal.not_open
+  beam.check_ready(session)  // These refusals come before the file's.
   beam.check_job(job_in(file))
   step = beam.release(session) else return replies.finished(name)
   state.put_beam(name, beam)
@@ -178,8 +158,7 @@ pub fn revise(
     was.phase is :idle and (was.is_all_cleared() or not now.is_all_cleared())
   }
 
-  if not state.is_connected(session) { fail Refusal.not_open }
-
+  state.check_connected(session)
   var beam = state.beams.get(name) else fail Refusal.not_open
   is_holder_connected = state.is_holder_connected(beam)
   beam.check_revisable(session, is_holder_connected)  // These refusals come before the file's.
@@ -234,8 +213,7 @@ pub fn work(edit state: State, session: Session, name: Name, action: Action) -> 
     }
   }
 
-  if not state.is_connected(session) { fail Refusal.not_open }
-
+  state.check_connected(session)
   var beam = state.beams.get(name) else fail Refusal.not_open
   reply = carry_out(edit beam, session, name, action)
   state.put_beam(name, beam)
@@ -264,12 +242,12 @@ fn carry_out(edit beam: Beam, session: Session, name: Name, action: Action) -> T
 }
 
 // Whether this connection has the beam, and is between two of its operations.
-spec fn is_free(state: State, session: Session, name: Name) -> Bool {
+pub spec fn is_free(state: State, session: Session, name: Name) -> Bool {
   beam = state.beams.row(name) else return false
   state.is_live(session) and beam.holder == session and beam.phase is :idle
 }
 
-spec fn is_about_file(refusal: Refusal) -> Bool {
+pub spec fn is_about_file(refusal: Refusal) -> Bool {
   refusal is :no_job | :bad_job(_) | :job_corrected | :job_changed
 }
 

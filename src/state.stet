@@ -1,7 +1,7 @@
 // What all connections share. Nothing here waits, and each write runs as one change to the store.
 import server/saved_state
 import server/store
-import ./beam { Beam }
+import ./beam { Beam, Refusal }
 import ./changes
 import ./name { Name }
 import ./session { Session }
@@ -63,6 +63,11 @@ pub fn State.disconnect(edit self, session: Session) {
 
 pub fn State.is_connected(self, session: Session) -> Bool {
   @sessions.get(session.station) == session
+}
+
+// A station may have signed in again since its request was read.
+pub fn State.check_connected(self, session: Session) fails Refusal {
+  if not @is_connected(session) { fail Refusal.not_open }
 }
 
 // Whether the session that last opened this beam still counts as connected.

@@ -8,10 +8,11 @@ import server/config
 import server/listener
 import server/rules
 import server/saved_state
-import ./beam { Beam, job_in, Refusal, Ticket }
+import ./beam { Beam, Refusal }
 import ./commands
 import ./job
 import ./name { Name }
+import ./precheck
 import ./presence { Present }
 import ./protocol
 import ./replies
@@ -194,56 +195,27 @@ fn reply_or_refuse(name: Name, run: fn() -> Text fails Refusal | error.Error) ->
 
 fn run_open(session: Session, name: Name, jobs: Path) -> Text {
   file = job.load(jobs, name)
-
-  // The command would refuse this too, but can't run while the disk is failing.
-  if not has_question(name, session) { _ = job_in(file) }
-
+  precheck.open(database.state(), session, name, file)
   disconnect_if_dropped(name)
   save((state, _) => commands.open(edit state, session, name, file))
 }
 
 fn run_next(session: Session, name: Name, jobs: Path) -> Text {
-  // This spares one that's out of turn the wait for the folder. The command checks again.
-  commands.check_next(database.state(), session, name)
+  precheck.next(database.state(), session, name)
   file = job.load(jobs, name)
   save((state, _) => commands.next(edit state, session, name, file))
 }
 
 fn run_revise(session: Session, name: Name, jobs: Path) -> Text {
-  check_revisable(name, session)  // As for NEXT, the command checks again.
+  precheck.revise(database.state(), session, name)
   file = job.load(jobs, name)
   disconnect_if_dropped(name)
   save((state, tx) => commands.revise(edit state, edit tx, session, name, file))
 }
 
 fn run_work(session: Session, name: Name, action: protocol.Action) -> Text {
-  // The command would refuse this too, but can't run while the disk is failing.
-  if action is :measure(ticket, none) { check_measurable(name, session, ticket) }
+  precheck.work(database.state(), session, name, action)
   save((state, _) => commands.work(edit state, session, name, action))
-}
-
-fn check_measurable(name: Name, session: Session, ticket: Ticket) fails Refusal {
-  state = database.state()
-  beam = state.beams.get(name) else fail Refusal.not_open
-  _ = beam.flip_to_measure(session, ticket)
-}
-
-// Whether this session would be asked about a drop, even one that the store doesn't know of yet.
-fn has_question(name: Name, session: Session) -> Bool {
-  state = database.state()
-  beam = state.beams.get(name) else return false
-  beam.has_question(session, is_holder_present(state, beam))
-}
-
-// Refuses a REVISE that's out of turn, even after a drop that the store doesn't know of yet.
-fn check_revisable(name: Name, session: Session) fails Refusal {
-  state = database.state()
-  beam = state.beams.get(name) else fail Refusal.not_open
-  beam.check_revisable(session, is_holder_present(state, beam))
-}
-
-fn is_holder_present(state: State, beam: Beam) -> Bool {
-  state.is_holder_connected(beam) and beam.holder is some(holder) and Present.has(holder)
 }
 
 // Ends the session that has this beam, if its connection is gone. A session never comes back, so
