@@ -63,10 +63,12 @@ pub type Beam {
       and (old @phase is :idle or (@phase is not :idle and @last_ticket == old @last_ticket))
   }
 
-  // Nothing but a measurement or a revision changes the record of what's done.
-  claim every method except [measure, revise] { @done[..old @done.size] == old @done }
+  // Nothing but a measurement, valid or not, or a revision changes the record of what's done.
+  claim every method except [measure, discard_reading, revise] {
+    @done[..old @done.size] == old @done
+  }
 
-  // A revision can only take a reading away, so nothing but a measurement confirms a flip.
+  // The others can only take a reading away, so nothing but a valid measurement confirms a flip.
   claim every method except [measure] {
     every index in 0..old @done.size {
       @done[index].ticket == (old @done)[index].ticket
@@ -525,9 +527,8 @@ fn Beam.settle(edit self, outcome: Outcome) {
 }
 
 // Records a reading for the last datum flip, which was made under `ticket`. It replaces any earlier
-// one, so a beam that has slipped since it was confirmed is held again. A mistyped reading is none,
-// and replaces the earlier one too, since it may have been meant as a bad one.
-pub fn Beam.measure(edit self, session: Session, ticket: Ticket, reading: Length?) fails Refusal {
+// one, so a beam that has slipped since it was confirmed is held again.
+pub fn Beam.measure(edit self, session: Session, ticket: Ticket, reading: Length) fails Refusal {
   claim succeeds == (old @holder == session and (old self).is_measurable(ticket))
   claim if fails refusal { identical(self, old self) and @explains(refusal, session) }
 
@@ -539,8 +540,8 @@ pub fn Beam.measure(edit self, session: Session, ticket: Ticket, reading: Length
       or (index == @flip_step() - 1 and (old @done)[index].ticket == ticket)
   }
 
-  // A bad or mistyped reading for the beam's datum leaves it held or spoiled, unless it may already
-  // have been turned to another.
+  // A bad reading for the beam's datum leaves it held or spoiled, unless it may already have been
+  // flipped to another.
   claim if @holder == session and @done.get(@flip_step() - 1)?.ticket == ticket {
     is_cleared(@job.operations[@flip_step() - 1], Done { ticket, reading })
       or not @is_all_cleared()
@@ -548,9 +549,9 @@ pub fn Beam.measure(edit self, session: Session, ticket: Ticket, reading: Length
       or @is_changing_datum()
   }
 
-  // Only a valid reading within tolerance lifts a hold.
+  // Only a reading within tolerance lifts a hold.
   claim if @is_all_cleared() and not (old self).is_all_cleared() {
-    reading is not none and is_cleared(@job.operations[@flip_step() - 1], Done { ticket, reading })
+    is_cleared(@job.operations[@flip_step() - 1], Done { ticket, reading })
   }
 
   // It neither advances the beam nor answers the question about a drop.
@@ -558,6 +559,33 @@ pub fn Beam.measure(edit self, session: Session, ticket: Ticket, reading: Length
 
   made = @flip_to_measure(session, ticket)
   @done[made.number - 1].reading = reading
+}
+
+// Leaves the last datum flip, which was made under `ticket`, unmeasured.
+pub fn Beam.discard_reading(edit self, session: Session, ticket: Ticket) fails Refusal {
+  claim succeeds == (old @holder == session and (old self).is_measurable(ticket))
+  claim if fails refusal { identical(self, old self) and @explains(refusal, session) }
+
+  // The operation that was done under that ticket loses its reading, and no other does.
+  claim if succeeds { @done[@flip_step() - 1] == Done { ticket, reading: none } }
+
+  claim every index in 0..@done.size {
+    @done[index] == (old @done)[index]
+      or (index == @flip_step() - 1 and (old @done)[index].ticket == ticket)
+  }
+
+  // It stops the beam wherever a bad reading would, and never lifts a hold.
+  claim if @holder == session and @done.get(@flip_step() - 1)?.ticket == ticket {
+    not @is_all_cleared() or @phase is :spoiled or @is_changing_datum()
+  }
+
+  claim if not (old self).is_all_cleared() { not @is_all_cleared() }
+
+  // It neither advances the beam nor answers the question about a drop.
+  claim @phase == old @phase and @done.size == old @done.size and @last_ticket == old @last_ticket
+
+  made = @flip_to_measure(session, ticket)
+  @done[made.number - 1].reading = none
 }
 
 // Returns the flip that a reading under `ticket` is for, or refuses as `measure` would.

@@ -197,6 +197,7 @@ pub fn work(edit state: State, session: Session, name: Name, action: Action) -> 
       :close => result == "CLOSED {name}"
       :acknowledge(_) | :report(_, _) => result.bytes == wording.ok_line(name, now)
       :measure(_, _) => result.bytes == wording.measured_line(name, now)
+      :mistyped_reading(_) => result.bytes == wording.mistyped_line()
     }
   }
 
@@ -233,6 +234,11 @@ fn carry_out(edit beam: Beam, session: Session, name: Name, action: Action) -> T
     :measure(ticket, reading) => {
       beam.measure(session, ticket, reading)
       replies.measured(name, beam)
+    }
+    :mistyped_reading(ticket) => {
+      // It may have been meant as a bad reading, so the earlier one can't be relied on.
+      beam.discard_reading(session, ticket)
+      replies.reading_discarded
     }
     :report(ticket, outcome) => {
       beam.report(session, ticket, outcome)
@@ -290,7 +296,7 @@ spec fn is_in_turn(beam: Beam, action: Action) -> Bool {
     :close => beam.phase is not :outstanding
     :acknowledge(ticket) => beam.phase is :outstanding and ticket == beam.last_ticket
     :report(ticket, outcome) => beam.is_reportable(ticket, outcome)
-    :measure(ticket, _) => beam.is_measurable(ticket)
+    :measure(ticket, _) | :mistyped_reading(ticket) => beam.is_measurable(ticket)
   }
 }
 
@@ -299,7 +305,7 @@ spec fn is_effect_of(action: Action, was: Beam, now: Beam) -> Bool {
   outcome: Outcome? = match action {
     :acknowledge(_) => :done
     :report(_, reported) => reported
-    :close | :measure(_, _) => none
+    :close | :measure(_, _) | :mistyped_reading(_) => none
   }
 
   is_phase_right = match outcome {
@@ -309,8 +315,9 @@ spec fn is_effect_of(action: Action, was: Beam, now: Beam) -> Bool {
   }
 
   is_done_right = if action is :measure(ticket, reading) {
-    step = was.flip_step()
-    step > 0 and now.done == was.done[..step - 1] + [Done { ticket, reading }] + was.done[step..]
+    replaces_last_flip(was, now, Done { ticket, reading })
+  } else if action is :mistyped_reading(ticket) {
+    replaces_last_flip(was, now, Done { ticket, reading: none })
   } else if outcome == :done {
     now.done == was.done + [Done { ticket: was.last_ticket, reading: none }]
   } else {
@@ -323,4 +330,10 @@ spec fn is_effect_of(action: Action, was: Beam, now: Beam) -> Bool {
     and now.last_ticket == was.last_ticket
     and now.is_next_begun == (outcome == :partial or (was.is_next_begun and outcome != :done))
     and if action is :close { now.holder is none } else { now.holder == was.holder }
+}
+
+// Whether `now` has this record of its last datum flip, and every other record that `was` has.
+spec fn replaces_last_flip(was: Beam, now: Beam, record: Done) -> Bool {
+  step = was.flip_step()
+  step > 0 and now.done == was.done[..step - 1] + [record] + was.done[step..]
 }

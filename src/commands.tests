@@ -38,7 +38,7 @@ fn run(edit state: State, session: Session, file: File, say: Say) -> Text {
     }
     :measure(age, reading) =>
       work(edit draft, session, "beam", :measure(latest - Ticket(age), reading.length))
-    :mistype(age, _) => work(edit draft, session, "beam", :measure(latest - Ticket(age), none))
+    :mistype(age, _) => work(edit draft, session, "beam", :mistyped_reading(latest - Ticket(age)))
     :report(age, outcome) =>
       work(edit draft, session, "beam", :report(latest - Ticket(age), outcome))
   } catch Refusal(refusal) {

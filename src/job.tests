@@ -101,6 +101,7 @@ fn meanings(written: Str) -> List<Millimeters?> {
 
 fn as_reading(written: Str) -> Millimeters? {
   request = protocol.parse("MEASURE post 1 {written}") catch :bad_arguments { return none }
+  if request is :work(_, :mistyped_reading(_)) { return none }
   :work(_, :measure(_, reading)) = request else panic("that's a MEASURE")
   reading
 }

@@ -29,6 +29,7 @@ claim never uses beam.Beam.revise except [commands.revise]
 claim never uses beam.Beam.release except [commands.next]
 claim never uses beam.Beam.acknowledge except [commands.work]
 claim never uses beam.Beam.measure except [commands.work]
+claim never uses beam.Beam.discard_reading except [commands.work]
 claim never uses beam.Beam.report except [commands.work]
 claim never uses commands.open except [talk.respond]
 claim never uses commands.next except [talk.respond]

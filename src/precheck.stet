@@ -43,7 +43,7 @@ pub fn revise(state: State, session: Session, name: Name) fails Refusal {
 // Refuses a mistyped reading that would change nothing, so that it's answered without the disk, as
 // any other malformed line is.
 pub fn work(state: State, session: Session, name: Name, action: Action) fails Refusal {
-  :measure(ticket, none) = action else return
+  :mistyped_reading(ticket) = action else return
   beam = state.beams.get(name) else fail Refusal.not_open
   _ = beam.flip_to_measure(session, ticket)
 }

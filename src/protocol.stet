@@ -18,7 +18,8 @@ pub type Request =
 pub type Action =
   | close
   | acknowledge(Ticket)
-  | measure(Ticket, Length?)  // It has no length if the reading was mistyped.
+  | measure(Ticket, Length)
+  | mistyped_reading(Ticket)  // A MEASURE that has a ticket, but no valid reading.
   | report(Ticket, Outcome)
 
 pub type BadLine = unknown_request | bad_arguments
@@ -60,9 +61,9 @@ pub fn parse(line: [u8]) -> Request fails BadLine {
       :acknowledge(ticket) => words.size == 3 and words[0] == "ACK" and is_ticket(words[2], ticket)
       :measure(ticket, reading) => words[0] == "MEASURE"
         and is_ticket(words[2], ticket)
-        and if reading is some(length) {
-          words.size == 4 and ((read_millimeters(words[3]) == length) catch _ { false })
-        }
+        and words.size == 4
+        and ((read_millimeters(words[3]) == reading) catch _ { false })
+      :mistyped_reading(ticket) => words[0] == "MEASURE" and is_ticket(words[2], ticket)
       :report(ticket, outcome) =>
         words[0] == "REPORT" and is_ticket(words[2], ticket) and words[3] == outcome.name
     }
@@ -71,7 +72,7 @@ pub fn parse(line: [u8]) -> Request fails BadLine {
   // A MEASURE that names a beam and a ticket is never set aside, whatever follows them.
   claim if line.utf8() is some(sent) and sent.words().list() is ["MEASURE", beam, ticket, ..] {
     if Name.of(beam) is not none and ticket.parse_digits(10) is not none {
-      succeeds and result is :work(_, :measure(_, _))
+      succeeds and result is :work(_, :measure(_, _) | :mistyped_reading(_))
     }
   }
 
@@ -85,8 +86,9 @@ pub fn parse(line: [u8]) -> Request fails BadLine {
     ["ACK", beam, ticket] => :work(parse_name(beam), :acknowledge(parse_ticket(ticket)))
     ["ACK", beam, ticket, "next"] => :acknowledge_then_next(parse_name(beam), parse_ticket(ticket))
     ["MEASURE", beam, ticket, reading] =>
-      :work(parse_name(beam), :measure(parse_ticket(ticket), parse_length(reading)))
-    ["MEASURE", beam, ticket, ..] => :work(parse_name(beam), :measure(parse_ticket(ticket), none))
+      :work(parse_name(beam), parse_measure(parse_ticket(ticket), reading))
+    ["MEASURE", beam, ticket, ..] =>
+      :work(parse_name(beam), :mistyped_reading(parse_ticket(ticket)))
     ["REPORT", beam, ticket, outcome] =>
       :work(parse_name(beam), :report(parse_ticket(ticket), parse_outcome(outcome)))
     [word, ..] if is_request(word) => fail BadLine.bad_arguments
@@ -104,6 +106,11 @@ fn parse_name(word: Str) -> Name { Name.of(word) else fail BadLine.bad_arguments
 
 fn parse_ticket(word: Str) -> Ticket {
   Ticket(word.parse_digits(10) else fail BadLine.bad_arguments)
+}
+
+fn parse_measure(ticket: Ticket, word: Str) -> Action {
+  reading = parse_length(word) else return :mistyped_reading(ticket)
+  :measure(ticket, reading)
 }
 
 const signs = ascii_set("+-")

@@ -8,6 +8,10 @@ import ./wording
 // The answer to a malformed line that changes nothing.
 pub const bad_arguments = "ERROR bad-arguments : an argument is missing, extra or malformed"
 
+// The answer to a mistyped reading that has left its flip unmeasured.
+pub const reading_discarded =
+  "ERROR bad-arguments : that isn't a valid reading, and the flip now has none, so measure again"
+
 pub fn opened(name: Name, beam: Beam) -> Text {
   if beam.phase is :in_doubt(station) and beam.unsettled_step() is some(step) {
     return "ASK {name} dropped={station} {describe_step(step)}"
@@ -26,11 +30,6 @@ pub fn measured(name: Name, beam: Beam) -> Text {
   claim result.bytes == wording.measured_line(name, beam)
 
   made = beam.unconfirmed_flip() else return "CONFIRMED {name}"
-  if made.reading is none {
-    return "ERROR bad-arguments : that isn't a valid reading, and the flip now has none, "
-      + "so measure again"
-  }
-
   line = "HELD {name} {describe_missing(made)}"
   step = beam.unsettled_step() else return line
   "{line}, so stop work on step {step.number}"

@@ -11,7 +11,7 @@ const cut: Operation = :cut(Cut { datum: "a", at_mm: 150, instruction: "shoulder
 const turn: Operation =
   :datum_flip(DatumFlip { datum: "a", expect_mm: 3600, tolerance_mm: 1, instruction: "turn" })
 
-type Move = next | report(Outcome) | measure(Length?) | open(Session) | close
+type Move = next | report(Outcome) | measure(Length) | discard_reading | open(Session) | close
 
 // Returns a beam that `east` opened, after these moves by whoever had it.
 fn beam_after(
@@ -27,6 +27,7 @@ fn beam_after(
       :next => _ = beam.release(holder)
       :report(outcome) => beam.report(holder, beam.last_ticket, outcome)
       :measure(reading) => beam.measure(holder, beam.done[0].ticket, reading)
+      :discard_reading => beam.discard_reading(holder, beam.done[0].ticket)
       :open(session) => beam.open(session, false)
       :close => beam.close(holder)
     }
@@ -182,7 +183,8 @@ test "a flip's reading can't be changed, except by its connected holder and by i
 
   expect fault_between(measured, flipped) is none
   expect fault_between(measured, flipped, [west]) == :not_holders_work
-  settled: List<Move> = [:next, :measure(each<Length?>(3601, none)), :report(each(Outcome.all))]
+  remeasure = each<Move>(:measure(3601), :discard_reading)
+  settled: List<Move> = [:next, remeasure, :report(each(Outcome.all))]
   expect fault_between(measured + [:next], measured + settled) == :measured_out_of_turn
 }
 

@@ -165,7 +165,7 @@ fn respond(request: protocol.Request, session: Session, jobs: Path) -> Text {
     })
 
     // Where a valid reading would be refused, a mistyped one is just another malformed line.
-    :work(name, action) if action is :measure(_, none) => run_work(
+    :work(name, action) if action is :mistyped_reading(_) => run_work(
       session, name, action,
     ) catch Refusal(_) {
       replies.bad_arguments
@@ -178,7 +178,7 @@ spec fn asks_for_step(request: protocol.Request, name: Name) -> Bool {
   request is :next(beam) | :acknowledge_then_next(beam, _) and beam == name
 }
 
-spec fn is_mistyped(request: protocol.Request) -> Bool { request is :work(_, :measure(_, none)) }
+spec fn is_mistyped(request: protocol.Request) -> Bool { request is :work(_, :mistyped_reading(_)) }
 
 spec fn is_refusal(request: protocol.Request, reply: Str) -> Bool {
   if is_mistyped(request) { reply == replies.bad_arguments } else { reply.starts_with("REFUSED ") }

@@ -32,17 +32,17 @@ pub spec fn ok_line(name: Name, beam: Beam) -> [u8] {
   "OK {name} done={beam.done.size} total={beam.job.operations.size}"
 }
 
-// The answer to MEASURE.
+// The answer to a MEASURE with a valid reading.
 pub spec fn measured_line(name: Name, beam: Beam) -> [u8] {
   if beam.is_all_cleared() { return "CONFIRMED {name}" }
-  if beam.done.get(beam.flip_step() - 1)?.reading is none {
-    return "ERROR bad-arguments : that isn't a valid reading, and the flip now has none, "
-      + "so measure again"
-  }
-
   held = "HELD {name} " + what_is_missing(beam)
   if beam.phase is :idle | :spoiled { return held }
   held + ", so stop work on step {beam.done.size + 1}"
+}
+
+// The answer to a MEASURE whose mistyped reading has left its flip unmeasured.
+pub spec fn mistyped_line() -> [u8] {
+  "ERROR bad-arguments : that isn't a valid reading, and the flip now has none, so measure again"
 }
 
 // What the last datum flip that's done still needs.
