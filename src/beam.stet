@@ -58,7 +58,7 @@ pub type Beam {
   claim every method except [revise] { old @last_ticket == 0 or @job == old @job }
 
   // Nothing but a report or an acknowledgment settles a release or advances the beam.
-  claim every method except [acknowledge, report, settle] {
+  claim every method except [acknowledge, report, record] {
     @done.size == old @done.size
       and (old @phase is :idle or (@phase is not :idle and @last_ticket == old @last_ticket))
   }
@@ -77,7 +77,7 @@ pub type Beam {
   }
 
   // Only a report answers the question about a drop.
-  claim every method except [report, settle] {
+  claim every method except [report, record] {
     old @phase is not :in_doubt(_) or @phase == old @phase
   }
 
@@ -87,7 +87,7 @@ pub type Beam {
   }
 
   // Only a report or an acknowledgment marks a step as begun, or takes the mark off.
-  claim every method except [acknowledge, report, settle] { @is_next_begun == old @is_next_begun }
+  claim every method except [acknowledge, report, record] { @is_next_begun == old @is_next_begun }
 
   // Only opening, revising or closing the beam changes who has it.
   claim every method except [open, revise, close] { @holder == old @holder }
@@ -382,12 +382,11 @@ fn Beam.is_fixed(self, step: Int) -> Bool {
 // Whether this step is the flip that was just made, with nothing begun since, and `job` has a flip
 // to the same datum in its place.
 fn Beam.is_flip_correction(self, step: Int, job: Job) -> Bool {
-  made = @last_flip() else return false
-  some(:datum_flip(corrected)) = job.operations.get(made.number - 1) else return false
-  step == made.number
-    and step == @done.size
+  step == @done.size
     and not @is_next_begun
-    and corrected.datum == made.flip.datum
+    and @job.operations.get(step - 1) is some(:datum_flip(made))
+    and job.operations.get(step - 1) is some(:datum_flip(corrected))
+    and corrected.datum == made.datum
 }
 
 // Lets another station open the beam. One that can't answer the question may pass it on this way.
@@ -446,7 +445,7 @@ pub fn Beam.release(edit self, session: Session) -> Step? fails Refusal {
 // Refuses as `release` would.
 pub fn Beam.check_ready(self, session: Session) fails Refusal {
   @check_holder(session)
-  @check_idle()
+  if @phase_refusal() is some(refusal) { fail refusal }
   if @unconfirmed_flip() is some(flip) { fail Refusal.unconfirmed(flip) }
 }
 
@@ -471,7 +470,7 @@ pub fn Beam.acknowledge(edit self, session: Session, ticket: Ticket) fails Refus
 
   // This may be an old message that was sent again, so it can't stand in for an answer.
   if @phase is :in_doubt(_) { fail Refusal.in_doubt(@current_step()) }
-  @settle(:done)
+  @record(:done)
 }
 
 // Answers the question about a dropped operation. A station may also report on its own, as when its
@@ -501,18 +500,22 @@ pub fn Beam.report(edit self, session: Session, ticket: Ticket, outcome: Outcome
   claim (fails :spoiled) == (is_condemned and old @phase is :spoiled)
 
   @check_holder(session)
-  if outcome is :spoiled and @phase is :spoiled { fail Refusal.spoiled }
-  if outcome is :spoiled and @phase is :idle and 0 < ticket <= @last_ticket {
-    @phase = :spoiled
-    return
-  }
-
-  @check_ticket(ticket)
-  @settle(outcome)
+  if outcome is :spoiled { @check_spoilable(ticket) } else { @check_ticket(ticket) }
+  @record(outcome)
 }
 
-fn Beam.settle(edit self, outcome: Outcome) {
-  proved require @is_unsettled()
+// Timber can be found to be ruined at any time. So between operations any ticket that the beam has
+// issued will do, and otherwise it has to be the one that's out, as for any other outcome.
+fn Beam.check_spoilable(self, ticket: Ticket) fails Refusal {
+  match @phase {
+    :idle => if not (0 < ticket <= @last_ticket) { fail Refusal.stale_ticket }
+    :outstanding | :in_doubt(_) => @check_ticket(ticket)
+    :spoiled => fail Refusal.spoiled
+  }
+}
+
+fn Beam.record(edit self, outcome: Outcome) {
+  proved require @is_unsettled() or (outcome is :spoiled and @last_ticket > 0)
 
   match outcome {
     :done => {
@@ -591,16 +594,17 @@ pub fn Beam.discard_reading(edit self, session: Session, ticket: Ticket) fails R
 // Returns the flip that a reading under `ticket` is for, or refuses as `measure` would.
 pub fn Beam.flip_to_measure(self, session: Session, ticket: Ticket) -> MadeFlip fails Refusal {
   @check_holder(session)
-  is_turning = @unsettled_step()?.operation is some(:datum_flip(_))
-  if @last_flip() is some(made)
-      and made.ticket == ticket
-      and not is_turning
-      and @phase is not :spoiled {
-    return made
-  }
+  if @measurable_flip() is some(made) and made.ticket == ticket { return made }
 
-  @check_idle()
-  fail Refusal.wrong_flip
+  // The reading is refused either way. If the beam is spoiled or has an operation out, that's given
+  // as the reason, even where it's the ticket that's wrong.
+  fail @phase_refusal() else Refusal.wrong_flip
+}
+
+// Returns the last datum flip that's done, unless the beam is spoiled or may be on a later datum.
+fn Beam.measurable_flip(self) -> MadeFlip? {
+  is_datum_flip_out = @unsettled_step()?.operation is some(:datum_flip(_))
+  if is_datum_flip_out or @phase is :spoiled { none } else { @last_flip() }
 }
 
 // Returns the flip that's holding the beam, if any. No datum flip is released past such a flip, so
@@ -644,12 +648,13 @@ fn Beam.check_holder(self, session: Session) fails Refusal {
   if @holder != session { fail Refusal.not_open }
 }
 
-fn Beam.check_idle(self) fails Refusal {
+// Returns the refusal that says why the beam isn't idle, if it isn't.
+fn Beam.phase_refusal(self) -> Refusal? {
   match @phase {
-    :idle => {}
-    :outstanding => fail Refusal.outstanding(@current_step())
-    :in_doubt(_) => fail Refusal.in_doubt(@current_step())
-    :spoiled => fail Refusal.spoiled
+    :idle => none
+    :outstanding => :outstanding(@current_step())
+    :in_doubt(_) => :in_doubt(@current_step())
+    :spoiled => :spoiled
   }
 }
 
