@@ -6,7 +6,7 @@ const second = Session { station: "saw-2", id: "second" }
 const cut: Operation = :cut(Cut { datum: "end-a", at_mm: 150, instruction: "shoulder" })
 const roll: Operation = :flip(Flip { instruction: "roll it over" })
 
-const turn: Operation =
+const datum_flip: Operation =
   :datum_flip(DatumFlip { datum: "end-a", expect_mm: 3600, tolerance_mm: 1.5, instruction: "turn" })
 
 // Returns a beam that `first` has open.
@@ -70,20 +70,22 @@ test "another station carries on where one left off between steps" {
 // ## Flips that change the datum
 
 test "an acknowledged flip holds whatever follows it, even the end of the job" {
-  var beam = opened(each([turn, cut], [turn, roll, cut], [turn, turn, cut], [turn]))
+  var beam = opened(
+    each([datum_flip, cut], [datum_flip, roll, cut], [datum_flip, datum_flip, cut], [datum_flip])
+  )
   beam.carry_out_next()
   expect beam.release(first) fails :unconfirmed(MadeFlip { ticket: 1, reading: none, .. })
 }
 
 test "a reading at either edge of the tolerance releases the cut" {
-  var beam = opened([turn, cut])
+  var beam = opened([datum_flip, cut])
   beam.carry_out_next()
   beam.measure(first, 1, each<Length>(3598.5, 3600, 3601.5))
   expect beam.release(first)?.number == 2
 }
 
 test "a reading past the tolerance holds the beam, whatever came before, until a good one" {
-  var beam = opened([turn, cut])
+  var beam = opened([datum_flip, cut])
   beam.carry_out_next()
   if each(false, true) { beam.measure(first, 1, 3600) }
   reading = each<Length>(3598.499, 3601.501, -3600, -1_000_000)
@@ -95,7 +97,7 @@ test "a reading past the tolerance holds the beam, whatever came before, until a
 }
 
 test "a reading counts only for its own flip, once that's made, and from the beam's station" {
-  var beam = opened([turn, turn, cut])
+  var beam = opened([datum_flip, datum_flip, cut])
   expect beam.measure(first, 1, 3600) fails :wrong_flip
   beam.carry_out_next()
   beam.measure(first, 1, 3600)
@@ -157,7 +159,7 @@ test "a partial cut stays marked as begun until it's done" {
 }
 
 test "a flip that's reported done still has to be measured" {
-  var beam = after_drop([turn, cut])
+  var beam = after_drop([datum_flip, cut])
   beam.report(second, 1, :done)
   expect beam.release(second) fails :unconfirmed(_)
 }
@@ -188,8 +190,8 @@ test "closing a beam passes its question on" {
 
 const other_cut: Operation = :cut(Cut { datum: "end-a", at_mm: 510, instruction: "shoulder" })
 
-// These differ from `turn` in one field each, and would all accept a reading of 3600.
-const corrected_turns: List<Operation> = [
+// These differ from `datum_flip` in one field each, and would all accept a reading of 3600.
+const corrected_flips: List<Operation> = [
   :datum_flip(DatumFlip {
     datum: "end-a",
     expect_mm: 3601,
@@ -212,7 +214,7 @@ fn Beam.revise_to(edit self, operations: List<Operation>, datum: Name = "end-a")
 test "steps that aren't done can be changed, added, removed or reordered" {
   var beam = opened([cut, cut, roll])
   beam.carry_out_next()
-  rest = each<List<Operation>>([other_cut, roll], [turn, cut, roll], [], [roll, cut])
+  rest = each<List<Operation>>([other_cut, roll], [datum_flip, cut, roll], [], [roll, cut])
   expect beam.revise_to([cut] + rest) == Revision { changed: 2, discarded: none }
   expect beam.revise_to([cut] + rest) == Revision { changed: none, discarded: none }
   expect beam.release(first)?.operation == rest.first()
@@ -239,16 +241,16 @@ test "the first step and the starting datum are free until that step is begun, a
     step = beam.release(first) else panic("the beam is finished")
     beam.report(first, step.ticket, outcome)
     expect beam.revise_to([roll], "end-a") fails :rewrites_work(0)
-    expect beam.revise_to([turn], "end-b") fails :rewrites_work(1)
+    expect beam.revise_to([datum_flip], "end-b") fails :rewrites_work(1)
   }
 }
 
 test "any correction to the flip that was just made discards its reading" {
-  var beam = opened([turn, cut])
+  var beam = opened([datum_flip, cut])
   beam.carry_out_next()
   reading = each<Length?>(none, 3600, 3602)
   if reading is some(length) { beam.measure(first, 1, length) }
-  expect beam.revise_to([each(corrected_turns), cut]) == Revision { changed: 1, discarded: reading }
+  expect beam.revise_to([each(corrected_flips), cut]) == Revision { changed: 1, discarded: reading }
   expect beam.release(first) fails :unconfirmed(MadeFlip { ticket: 1, reading: none, .. })
 
   beam.measure(first, 1, 3600)
@@ -256,32 +258,32 @@ test "any correction to the flip that was just made discards its reading" {
 }
 
 test "a revision that leaves a flip alone leaves its reading" {
-  var beam = opened([turn, cut])
+  var beam = opened([datum_flip, cut])
   beam.carry_out_next()
   reading = each<Length>(3600, 3602)
   beam.measure(first, 1, reading)
-  expect beam.revise_to(each([turn], [turn, other_cut])).discarded is none
+  expect beam.revise_to(each([datum_flip], [datum_flip, other_cut])).discarded is none
   expect beam.done == [Done { ticket: 1, reading }]
 }
 
 test "a flip that was made can't be given another datum, or lose its need for a measurement" {
-  var beam = opened([cut, turn])
+  var beam = opened([cut, datum_flip])
   for _ in 0..2 { beam.carry_out_next() }
   elsewhere = DatumFlip { datum: "end-b", expect_mm: 3600, tolerance_mm: 1.5, instruction: "turn" }
   operations = each<List<Operation>>([cut], [cut, roll], [cut, :datum_flip(elsewhere)])
   expect beam.revise_to(operations) fails :rewrites_work(2)
-  expect beam.revise_to([other_cut, corrected_turns[0]]) fails :rewrites_work(1)
+  expect beam.revise_to([other_cut, corrected_flips[0]]) fails :rewrites_work(1)
 }
 
 test "a flip can be corrected until a later step is done or begun" {
-  var beam = opened([turn, turn])
+  var beam = opened([datum_flip, datum_flip])
   beam.carry_out_next()
   beam.measure(first, 1, 3600)
   _ = beam.release(first)
   outcome = each(Outcome.untouched, Outcome.partial, Outcome.done)
   beam.report(first, 2, outcome)
 
-  operations: List<Operation> = [each(corrected_turns), turn]
+  operations: List<Operation> = [each(corrected_flips), datum_flip]
   if outcome is :untouched {
     expect beam.revise_to(operations).discarded == 3600
   } else {

@@ -18,9 +18,9 @@ pub type Fault =
   | measured_out_of_turn
   | wrong_begun_mark
 
-// Returns the first thing that's wrong with this change, if anything is. `is_held` says that a
+// Returns the first thing that's wrong with this change, if anything is. `is_in_use` says that a
 // station which is still connected had the beam open before it.
-pub fn find_fault(old_row: Beam?, new_row: Beam?, is_held: Bool) -> Fault? {
+pub fn find_fault(old_row: Beam?, new_row: Beam?, is_in_use: Bool) -> Fault? {
   now = new_row else return :forgotten
   was = old_row else return if is_unstarted(now) { none } else { :added_with_history }
   if not keeps_progress(was, now) { return :set_back }
@@ -29,9 +29,9 @@ pub fn find_fault(old_row: Beam?, new_row: Beam?, is_held: Bool) -> Fault? {
   }
 
   is_same_holder = now.holder == was.holder
-  if is_held and not is_same_holder and now.holder is not none { return :taken_from_holder }
+  if is_in_use and not is_same_holder and now.holder is not none { return :taken_from_holder }
   if was.last_ticket > 0 and now.job != was.job { return find_revision_fault(was, now) }
-  if is_work(was, now) and not (is_held and is_same_holder) { return :not_holders_work }
+  if is_work(was, now) and not (is_in_use and is_same_holder) { return :not_holders_work }
   if not doubts_only_drops(was, now) { return :wrong_doubt }
   if not releases_in_turn(was, now) { return :released_out_of_turn }
   if not advances_in_turn(was, now) { return :advanced_out_of_turn }
@@ -61,12 +61,14 @@ fn keeps_fixed_steps(was: Beam, now: Beam) -> Bool {
   fixed = was.done.size + if was.is_next_begun { 1 } else { 0 }
   (fixed == 0 or now.job.datum == was.job.datum) and every index in 0..fixed {
     now.job.operations.get(index) == was.job.operations.get(index)
-      or (index == was.done.size - 1 and not was.is_next_begun and is_same_turn(was, now, index))
+      or (index == was.done.size - 1
+        and not was.is_next_begun
+        and flips_to_same_datum(was, now, index))
   }
 }
 
 // Whether both jobs have a flip to the same datum here.
-fn is_same_turn(was: Beam, now: Beam, index: Int) -> Bool {
+fn flips_to_same_datum(was: Beam, now: Beam, index: Int) -> Bool {
   was.job.operations.get(index) is some(:datum_flip(made))
     and now.job.operations.get(index) is some(:datum_flip(corrected))
     and corrected.datum == made.datum
@@ -123,12 +125,12 @@ fn advances_in_turn(was: Beam, now: Beam) -> Bool {
 fn measures_in_turn(was: Beam, now: Beam) -> Bool {
   every index, done in was.done {
     now.done.get(index)?.reading == done.reading
-      or (now.phase == was.phase and is_latest_turn(was, index))
+      or (now.phase == was.phase and is_last_datum_flip(was, index))
   }
 }
 
 // Whether the job has a datum flip here, and no later one is done, outstanding or in doubt.
-fn is_latest_turn(beam: Beam, index: Int) -> Bool {
+fn is_last_datum_flip(beam: Beam, index: Int) -> Bool {
   released = beam.done.size + if is_unsettled(beam) { 1 } else { 0 }
   beam.job.operations[index] is :datum_flip(_)
     and every later in index + 1..released { beam.job.operations[later] is not :datum_flip(_) }

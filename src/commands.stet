@@ -205,13 +205,9 @@ pub fn work(edit state: State, session: Session, name: Name, action: Action) -> 
     was.explains(refusal, session)
   }
 
-  // No station is told to go on while a flip is unmeasured, or another operation may be at a saw.
+  // No station is told CONFIRMED while a flip holds the beam, and that answer settles nothing.
   claim if succeeds and state.beams.row(name) is some(now) and before is some(was) {
-    if result.starts_with("STEP") or result.starts_with("FINISHED") {
-      now.is_all_cleared() and was.phase is :idle
-    } else if result.starts_with("CONFIRMED") {
-      now.is_all_cleared() and now.phase == was.phase
-    }
+    if result.starts_with("CONFIRMED") { now.is_all_cleared() and now.phase == was.phase }
   }
 
   state.check_connected(session)

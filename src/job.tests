@@ -3,7 +3,7 @@ import ./protocol
 const cut_from_a = `{"op":"cut","datum":"end-a","at_mm":150.5,"instruction":"tenon, 38 × 100"}`
 const roll = `{"op":"flip","instruction":"roll it over"}`
 
-const turn_to_b =
+const flip_to_b =
   `{"op":"datum_flip","datum":"end-b","expect_mm":3600,"tolerance_mm":1.5,"instruction":"turn"}`
 
 fn file_of(operations: [Str]) -> Text {
@@ -36,16 +36,16 @@ test "a job has 1 to 1,000 operations" {
 test "a cut has to be measured from the datum that the beam is on" {
   expect problem_with([roll, cut_from_a.replace("end-a", "end-b")])
     == "step 2 cuts from end-b, but the datum then is end-a"
-  expect problem_with([turn_to_b, cut_from_a])
+  expect problem_with([flip_to_b, cut_from_a])
     == "step 2 cuts from end-a, but the datum then is end-b"
-  expect problem_with([cut_from_a, turn_to_b, roll, cut_from_a.replace("end-a", "end-b")]) == "none"
+  expect problem_with([cut_from_a, flip_to_b, roll, cut_from_a.replace("end-a", "end-b")]) == "none"
 }
 
 test "two jobs first differ at a step that's changed, moved, added or removed" {
   (operations, step) = each<(List<Str>, Int?)>(
     ([cut_from_a, roll], none),
     ([roll, cut_from_a], 1),
-    ([cut_from_a, turn_to_b], 2),
+    ([cut_from_a, flip_to_b], 2),
     ([cut_from_a], 2),
     ([cut_from_a, roll, roll], 3),
   )
@@ -63,10 +63,10 @@ test "a starting datum is step 0, and every field counts once it's rounded" {
 }
 
 test "a flip that changes the datum can't lose its measurement to a slip in the file" {
-  expect problem_with([turn_to_b.replace("datum_flip", "flip")]).ends_with("isn't allowed here")
-  expect problem_with([turn_to_b.replace(`"expect_mm":3600,`, "")]).ends_with("is needed")
-  expect problem_with([turn_to_b.replace(`"tolerance_mm":1.5,`, "")]).ends_with("is needed")
-  expect problem_with([turn_to_b.replace("1.5", "-1.5")]).ends_with("must be 0 to 1000000")
+  expect problem_with([flip_to_b.replace("datum_flip", "flip")]).ends_with("isn't allowed here")
+  expect problem_with([flip_to_b.replace(`"expect_mm":3600,`, "")]).ends_with("is needed")
+  expect problem_with([flip_to_b.replace(`"tolerance_mm":1.5,`, "")]).ends_with("is needed")
+  expect problem_with([flip_to_b.replace("1.5", "-1.5")]).ends_with("must be 0 to 1000000")
 }
 
 test "a field that's unknown, repeated or out of range is refused, with where it is" {
@@ -96,7 +96,7 @@ test "a file that's cut short is refused" {
 // Returns what this text means as a reading, a cut, an expected measurement and a tolerance.
 fn meanings(written: Str) -> List<Millimeters?> {
   [as_reading(written), as_field(cut_from_a, "150.5", written)]
-    + [as_field(turn_to_b, "3600", written), as_field(turn_to_b, "1.5", written)]
+    + [as_field(flip_to_b, "3600", written), as_field(flip_to_b, "1.5", written)]
 }
 
 fn as_reading(written: Str) -> Millimeters? {

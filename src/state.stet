@@ -26,7 +26,7 @@ pub State is saved_state.Stored {
   fn rules(before: State, after: State, edit tx: saved_state.Tx) {
     // The checks share one pass, since each pass compares the whole of an edited beam's job.
     is_fair = after.beams.all_changes(before.beams, (_, was, now) => {
-      changes.find_fault(was, now, before.is_held(was)) is none
+      changes.find_fault(was, now, before.is_in_use(was)) is none
     })
 
     kept_fair = tx.keeps_rule("a beam changes only as changes.stet allows", is_fair)
@@ -34,8 +34,9 @@ pub State is saved_state.Stored {
   }
 }
 
-// Whether a station that's still connected has this beam open.
-fn State.is_held(self, beam: Beam?) -> Bool {
+// Whether a station that's still connected has this beam open. Only the check on saves uses this.
+// It's kept apart from `is_holder_connected`, so that one slip can't change both.
+fn State.is_in_use(self, beam: Beam?) -> Bool {
   beam?.holder is some(holder) and @is_connected(holder)
 }
 

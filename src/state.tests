@@ -8,7 +8,7 @@ const west = Session { station: "west", id: "second" }
 
 const cut: Operation = :cut(Cut { datum: "a", at_mm: 150, instruction: "shoulder" })
 
-const turn: Operation =
+const datum_flip: Operation =
   :datum_flip(DatumFlip { datum: "a", expect_mm: 3600, tolerance_mm: 1, instruction: "turn" })
 
 type Move = next | report(Outcome) | measure(Length) | discard_reading | open(Session) | close
@@ -16,7 +16,7 @@ type Move = next | report(Outcome) | measure(Length) | discard_reading | open(Se
 // Returns a beam that `east` opened, after these moves by whoever had it.
 fn beam_after(
   moves: [Move],
-  operations: [Operation] = [turn, cut, cut],
+  operations: [Operation] = [datum_flip, cut, cut],
   datum: Name = "a",
 ) -> Beam {
   var beam = Beam(Job(datum, operations))
@@ -44,7 +44,7 @@ fn fault_in(from: Beam?, to: Beam?, connected: [Session] = [east, west]) -> chan
   var after = copy before
   if to is some(beam) { after.beams.put("post", beam) } else { after.beams.remove("post") }
   saved_state.run_rules(before, after, edit tx)
-  fault = changes.find_fault(from, to, before.is_held(from))
+  fault = changes.find_fault(from, to, before.is_in_use(from))
   expect (tx.broken_rule is none) == (fault is none)
   fault
 }
@@ -76,24 +76,24 @@ test "a beam can't be forgotten, set back, or added with a history" {
   expect fault_between(flipped, [:next, :report(:untouched)] + flipped) == :set_back
 }
 
-const wider_turn: Operation =
+const wider_flip: Operation =
   :datum_flip(DatumFlip { datum: "a", expect_mm: 3600, tolerance_mm: 5, instruction: "turn" })
 
-const turn_to_b: Operation =
+const flip_to_b: Operation =
   :datum_flip(DatumFlip { datum: "b", expect_mm: 3600, tolerance_mm: 1, instruction: "turn" })
 
 const confirmed: List<Move> = flipped + [:measure(3600)]
 
 test "a job can be swapped before its first release, and then only for one that keeps its work" {
   expect fault_in(beam_after([]), beam_after([], [cut])) is none
-  expect fault_in(beam_after(flipped), beam_after(flipped, [turn])) is none
+  expect fault_in(beam_after(flipped), beam_after(flipped, [datum_flip])) is none
   expect fault_in(beam_after(flipped), beam_after(flipped, [cut, cut, cut])) == :work_rewritten
-  expect fault_in(beam_after(flipped), beam_after(flipped, [turn_to_b])) == :work_rewritten
-  expect fault_in(beam_after(flipped), beam_after(flipped, [turn], "b")) == :work_rewritten
+  expect fault_in(beam_after(flipped), beam_after(flipped, [flip_to_b])) == :work_rewritten
+  expect fault_in(beam_after(flipped), beam_after(flipped, [datum_flip], "b")) == :work_rewritten
 
   begun = confirmed + [:next, :report(each(Outcome.partial, Outcome.done))]
-  expect fault_in(beam_after(begun), beam_after(begun, [turn, cut])) is none
-  rewritten = each<List<Operation>>([turn, turn], [wider_turn, cut])
+  expect fault_in(beam_after(begun), beam_after(begun, [datum_flip, cut])) is none
+  rewritten = each<List<Operation>>([datum_flip, datum_flip], [wider_flip, cut])
   expect fault_in(beam_after(begun), beam_after(begun, rewritten)) == :work_rewritten
 }
 
@@ -109,26 +109,27 @@ test "a job is revised only between operations, in a save that does nothing else
     (untouched, flipped),
     (flipped, flipped + [:close]),
   )
-  expect fault_in(beam_after(from), beam_after(to, [turn, cut])) == :revised_out_of_turn
+  expect fault_in(beam_after(from), beam_after(to, [datum_flip, cut])) == :revised_out_of_turn
 
   begun = beam_after([:next, :report(:partial)])
-  expect fault_in(begun, beam_after(untouched, [turn])) == :wrong_begun_mark
+  expect fault_in(begun, beam_after(untouched, [datum_flip])) == :wrong_begun_mark
 }
 
 test "a revision takes a beam only from a station that's gone" {
-  taken = beam_after(flipped + [:open(west)], [turn])
+  taken = beam_after(flipped + [:open(west)], [datum_flip])
   expect fault_in(beam_after(flipped), taken, [west]) is none
   expect fault_in(beam_after(flipped), taken) == :taken_from_holder
 }
 
 test "a revision discards the reading of a flip that it changes, and touches no other" {
   was = beam_after(confirmed)
-  expect fault_in(was, beam_after(flipped, [wider_turn])) is none
-  expect fault_in(was, beam_after(confirmed, [turn])) is none
+  expect fault_in(was, beam_after(flipped, [wider_flip])) is none
+  expect fault_in(was, beam_after(confirmed, [datum_flip])) is none
 
-  expect fault_in(was, beam_after(confirmed, [wider_turn])) == :wrong_revised_reading
-  expect fault_in(was, beam_after(flipped, [turn])) == :wrong_revised_reading
-  expect fault_in(beam_after(flipped), beam_after(confirmed, [turn])) == :wrong_revised_reading
+  expect fault_in(was, beam_after(confirmed, [wider_flip])) == :wrong_revised_reading
+  expect fault_in(was, beam_after(flipped, [datum_flip])) == :wrong_revised_reading
+  expect fault_in(beam_after(flipped), beam_after(confirmed, [datum_flip]))
+    == :wrong_revised_reading
 }
 
 test "a spoiled beam can't be revived" {
@@ -192,8 +193,10 @@ test "a flip can be given a reading after a cut is released, but not after anoth
   later = each<List<Move>>([:next], dropped, [:next, :report(:done)])
   (from, to) = (confirmed + later, flipped + [:measure(3601)] + later)
   expect fault_between(from, to) is none
-  expect fault_in(beam_after(from, [turn, turn]), beam_after(to, [turn, turn]))
-    == :measured_out_of_turn
+  expect fault_in(
+    beam_after(from, [datum_flip, datum_flip]),
+    beam_after(to, [datum_flip, datum_flip]),
+  ) == :measured_out_of_turn
 }
 
 test "the mark on a begun step can't be lost or made up" {

@@ -144,8 +144,8 @@ fn respond(request: protocol.Request, session: Session, jobs: Path) -> Text {
   claim if succeeds and request is :ping { result == "PONG" }
   claim if succeeds and is_mistyped(request) { result.starts_with("ERROR bad-arguments : ") }
 
-  // Any reply about a beam, except a refusal, is its command's, and the store has saved the change.
-  claim if succeeds and request is not :ping and not is_refusal(request, result) {
+  // Unless a request about a beam is turned away, it gets its command's reply, once that's saved.
+  claim if succeeds and request is not :ping and not is_turned_away(request, result) {
     saved_state.Database<State>.change<Text> returned result
       and (commands.open returned result
         or commands.next returned result
@@ -180,7 +180,8 @@ spec fn asks_for_step(request: protocol.Request, name: Name) -> Bool {
 
 spec fn is_mistyped(request: protocol.Request) -> Bool { request is :work(_, :mistyped_reading(_)) }
 
-spec fn is_refusal(request: protocol.Request, reply: Str) -> Bool {
+// Whether this is a refusal, or the usual ERROR that a mistyped reading gets in place of one.
+spec fn is_turned_away(request: protocol.Request, reply: Str) -> Bool {
   if is_mistyped(request) { reply == replies.bad_arguments } else { reply.starts_with("REFUSED ") }
 }
 
