@@ -1,7 +1,7 @@
 // One beam's progress through its job, and the rules for releasing its operations. Other modules
 // can't write its fields, and a method that refuses changes nothing.
 import server/store
-import ./job { datum_after, DatumFlip, Job, last_flip_in, Length, Lookup, Operation }
+import ./job { datum_after, DatumFlip, Job, last_flip_in, Length, Operation }
 import ./name { Name }
 import ./session { Session }
 
@@ -244,15 +244,6 @@ pub type Refusal =
   | wrong_flip
   | already_done
   | stale_ticket
-
-// Returns the job in a file, for a request that can't do without it.
-pub fn job_in(file: Lookup) -> read Job fails Refusal {
-  match file {
-    :found(job) => job
-    :missing => fail Refusal.no_job
-    :invalid(problem) => fail Refusal.bad_job(problem)
-  }
-}
 
 pub fn Beam.new(take job: Job) -> Beam {
   claim result.job == job and result.last_ticket == 0 and not result.is_next_begun

@@ -1,8 +1,9 @@
 // The requests that change a beam. Each edits a draft of the State and returns its reply, which is
 // sent only once that draft is on disk.
 import server/saved_state
-import ./beam { Beam, Done, job_in, Outcome, Refusal, Revision }
-import ./job { Lookup }
+import ./beam { Beam, Done, Outcome, Refusal, Revision }
+import ./job { Job }
+import ./jobs_folder { Lookup }
 import ./name { Name }
 import ./protocol { Action }
 import ./replies
@@ -240,6 +241,15 @@ fn carry_out(edit beam: Beam, session: Session, name: Name, action: Action) -> T
       beam.report(session, ticket, outcome)
       replies.recorded(name, beam)
     }
+  }
+}
+
+// Returns the job in a file, for a request that can't do without it.
+pub fn job_in(file: Lookup) -> read Job fails Refusal {
+  match file {
+    :found(job) => job
+    :missing => fail Refusal.no_job
+    :invalid(problem) => fail Refusal.bad_job(problem)
   }
 }
 

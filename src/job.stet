@@ -1,17 +1,9 @@
-// A job is the list of operations that the shop wants done to one beam. README.md shows its file.
+// A job is the list of operations that the shop wants done to one beam. These are its rules.
 import bytes { Bytes }
-import cores
-import io
 import json { Json }
-import tasks
 import ./name { Name }
-import ./rounding { Rounded }
 
-// These limits are far beyond any real beam.
-const max_operations = 1_000
-const max_file_size = 1 << 20
-
-const max_read_time = 10s
+const max_operations = 1_000  // This is far beyond any real beam.
 
 // A length is rounded once, as it's read. From then on it's exact, even at the edge of a tolerance.
 pub type Millimeters = Decimal(3)
@@ -37,44 +29,9 @@ pub data DatumFlip {
 }
 
 pub type Operation = cut(Cut) | flip(Flip) | datum_flip(DatumFlip)
-pub Operation is Json { tag = :member("op") }  // For writing one. FileOperation reads it.
 
-// What a job file holds, before it's checked. It has types of its own so that reading its lengths
-// has no bearing on the ones that are saved.
-data JobFile { datum: Name, operations: List<FileOperation> }
-JobFile is Json
-
-type FileOperation = cut(FileCut) | flip(Flip) | datum_flip(FileDatumFlip)
-FileOperation is Json { tag = :member("op") }
-
-type FileLength = Rounded where -1_000_000 <= it <= 1_000_000
-type FileTolerance = Rounded where 0 <= it <= 1_000_000
-
-data FileCut { datum: Name, at_mm: FileLength, instruction: Instruction }
-
-data FileDatumFlip {
-  datum: Name,
-  expect_mm: FileLength,
-  tolerance_mm: FileTolerance,
-  instruction: Instruction,
-}
-
-fn FileOperation.to_operation(self) -> Operation {
-  match self {
-    :cut(cut) => :cut(Cut {
-      datum: cut.datum,
-      at_mm: Millimeters.units(cut.at_mm.units),
-      instruction: cut.instruction,
-    })
-    :flip(flip) => :flip(flip)
-    :datum_flip(flip) => :datum_flip(DatumFlip {
-      datum: flip.datum,
-      expect_mm: Millimeters.units(flip.expect_mm.units),
-      tolerance_mm: Millimeters.units(flip.tolerance_mm.units),
-      instruction: flip.instruction,
-    })
-  }
-}
+// Only tests use this, to write job files, but it has to be beside its type.
+pub Operation is Json { tag = :member("op") }
 
 // `datum` is the one that the beam starts on.
 pub type Job { pub readonly datum: Name, pub readonly operations: List<Operation> }
@@ -139,36 +96,6 @@ pub fn DatumFlip.accepts(self, reading: Length) -> Bool {
 }
 
 pub data InvalidJob { problem: Text }
-
-// What one read of a beam's job file found.
-pub type Lookup = found(Job) | missing | invalid(problem: Text)
-
-// Reads the job for a beam from the shop's folder.
-pub fn load(folder: Path, beam: Name) -> Lookup {
-  // The folder may be a network share that has hung, and a plain read would stop every station.
-  path: Path = "{folder}/{beam}.json"
-  file = tasks.limit_waits(max_read_time, () => {
-    cores.without_blocking(() => io.read(path, max_file_size))
-  }) catch e {
-    match e {
-      io.Error(error) => {
-        if error.reason is :missing { return :missing }
-        return unreadable("{error.reason}")
-      }
-      cores.Interrupted(_) => return unreadable("it's taking too long")
-    }
-  }
-
-  :found(parse(file) catch e { return :invalid(e.problem) })
-}
-
-fn unreadable(reason: Str) -> Lookup { :invalid("the file can't be read ({reason})") }
-
-fn parse(file: [u8]) -> Job fails InvalidJob {
-  // A misspelled field is refused, since skipping it could drop something that the shop relies on.
-  contents = json.decode_strict<JobFile>(file) catch e { fail InvalidJob { problem: "{e}" } }
-  Job(contents.datum, contents.operations.map(written => written.to_operation()))
-}
 
 pub fn Job.new(take datum: Name, take operations: List<Operation>) -> Job fails InvalidJob {
   claim succeeds == (1 <= operations.size <= 1_000 and cuts_from_its_datums(datum, operations))

@@ -1,9 +1,9 @@
 // Refuses a request before its command runs, from the state that's already saved. That spares the
 // station a wait for a jobs folder that hangs, and still works while a failing disk lets no command
 // run. There's a check for each command, and passing it allows nothing: the command checks again.
-import ./beam { Beam, job_in, Refusal }
-import ./commands { is_about_file, is_free }
-import ./job { Lookup }
+import ./beam { Beam, Refusal }
+import ./commands { is_about_file, is_free, job_in }
+import ./jobs_folder { Lookup }
 import ./name { Name }
 import ./presence { Present }
 import ./protocol { Action }

@@ -10,7 +10,6 @@ import server/rules
 import server/saved_state
 import ./beam { Beam, Refusal }
 import ./commands
-import ./job
 import ./name { Name }
 import ./precheck
 import ./presence { Present }
@@ -18,6 +17,7 @@ import ./protocol
 import ./replies
 import ./session { Session }
 import ./state { database, State }
+import ./jobs_folder
 
 const max_line_size = 1_024
 const min_token_size = 16  // A shorter one could be guessed, so it isn't taken even if it's listed.
@@ -109,26 +109,28 @@ fn respond(request: protocol.Request, session: Session, jobs: Path) -> Text {
   }
 
   claim before commands.open(_, sender, name, file) {
-    sender == session and request == :open(name) and job.load(jobs, name) returned file
+    sender == session and request == :open(name) and jobs_folder.load(jobs, name) returned file
   }
 
   claim before commands.next(_, sender, name, file) {
-    sender == session and asks_for_step(request, name) and job.load(jobs, name) returned file
+    sender == session
+      and asks_for_step(request, name)
+      and jobs_folder.load(jobs, name) returned file
   }
 
   claim before commands.revise(_, _, sender, name, file) {
-    sender == session and request == :revise(name) and job.load(jobs, name) returned file
+    sender == session and request == :revise(name) and jobs_folder.load(jobs, name) returned file
   }
 
   // A step is released, or a beam called finished, only by the job that its file has just given.
   claim before Beam.release(beam, _) {
     request is :next(name) | :acknowledge_then_next(name, _)
-      and job.load(jobs, name) returned :found(beam.job)
+      and jobs_folder.load(jobs, name) returned :found(beam.job)
   }
 
   // An ACK with `next` is saved before the file is read, so a step never comes without it, and the
   // file can't keep it from counting.
-  claim before job.load(_, _) {
+  claim before jobs_folder.load(_, _) {
     if request is :acknowledge_then_next(_, _) { is_work_saved() }
   }
 
@@ -195,7 +197,7 @@ fn reply_or_refuse(name: Name, run: fn() -> Text fails Refusal | error.Error) ->
 }
 
 fn run_open(session: Session, name: Name, jobs: Path) -> Text {
-  file = job.load(jobs, name)
+  file = jobs_folder.load(jobs, name)
   precheck.open(database.state(), session, name, file)
   disconnect_if_dropped(name)
   save((state, _) => commands.open(edit state, session, name, file))
@@ -203,13 +205,13 @@ fn run_open(session: Session, name: Name, jobs: Path) -> Text {
 
 fn run_next(session: Session, name: Name, jobs: Path) -> Text {
   precheck.next(database.state(), session, name)
-  file = job.load(jobs, name)
+  file = jobs_folder.load(jobs, name)
   save((state, _) => commands.next(edit state, session, name, file))
 }
 
 fn run_revise(session: Session, name: Name, jobs: Path) -> Text {
   precheck.revise(database.state(), session, name)
-  file = job.load(jobs, name)
+  file = jobs_folder.load(jobs, name)
   disconnect_if_dropped(name)
   save((state, tx) => commands.revise(edit state, edit tx, session, name, file))
 }
