@@ -1,79 +1,22 @@
 // These tests run the real main on a simulated network, disk and clock.
 import fake_net
 import json
-import tasks
 import server/scenarios {
   checkpoint, close, kill, power_loss, remove_file, send_sigterm, set_disk_fault, start, wait,
   write_bytes, write_bytes_until, write_file,
 }
 import ./beam { Outcome }
 import ./model { Age, ages, Edition, Edits, Form, Kind, Model, Pause, Reading, Say, Station, Typo }
+import ./scenes/samples {
+  bad_arguments, bad_reading, begun_brace_cut, brace, brace_cut, post, post_1, post_1_cut,
+  post_1_flip, post_1_is_short, post_1_needs, post_1_up_to, post_flip, post_needs, spoiled_warning,
+}
+import ./scenes/shop {
+  ask, begin_post_1, confirm_post_1, converse, receive, release_post_1, send, sign_in,
+  start_cutting, token, with_server, with_stations,
+}
 
 with scenarios
-
-const brace = """
-  \{"datum": "end-a", "operations": [
-    \{"op": "cut", "datum": "end-a", "at_mm": 100, "instruction": "shoulder"},
-    \{"op": "flip", "instruction": "roll it over"},
-    \{"op": "cut", "datum": "end-a", "at_mm": 62.5, "instruction": "peg hole"}
-  ]}
-  """
-
-const post = """
-  \{"datum": "end-a", "operations": [
-    \{"op": "datum_flip", "datum": "end-b", "expect_mm": 3600, "tolerance_mm": 1.5,
-      "instruction": "end for end"},
-    \{"op": "cut", "datum": "end-b", "at_mm": 100, "instruction": "shoulder"}
-  ]}
-  """
-
-// README.md's example.
-const post_1 = """
-  \{"datum": "foot", "operations": [
-    \{"op": "cut", "datum": "foot", "at_mm": 100, "instruction": "tenon shoulder"},
-    \{"op": "datum_flip", "datum": "head", "expect_mm": 3600, "tolerance_mm": 1.5,
-      "instruction": "turn end for end, and measure head to shoulder"},
-    \{"op": "cut", "datum": "head", "at_mm": 450, "instruction": "brace mortise, 38 wide"},
-    \{"op": "flip", "instruction": "roll a quarter turn"},
-    \{"op": "cut", "datum": "head", "at_mm": 487.5, "instruction": "peg hole"}
-  ]}
-  """
-
-fn token(station: Str) -> Text { "the-secret-token-of-{station}" }
-
-fn with_server(scenario: fn()) {
-  stations = ["saw-1", "saw-2", "saw-3"].map(station => "{station}:{token(station)}").join(",")
-  scenarios.run(
-    main,
-    settings: ["--listen", "127.0.0.1:8090", "--jobs", "jobs", "STATIONS={stations}"],
-    files: [("jobs/brace.json", brace), ("jobs/post.json", post)],
-    scenario,
-  )
-}
-
-// Sends a line on the named connection, which stays open. Returns the reply, which is empty if
-// there wasn't one.
-fn send(connection: Str, request: Str) -> Text {
-  write_bytes(connection, "{request}\n", 10s).bytes().utf8_lossy().trim_end()
-}
-
-// Returns the reply without its words for the operator.
-fn ask(connection: Str, request: Str) -> Text { send(connection, request).cut_text(" : ").0 }
-
-fn receive(connection: Str) -> Text {
-  write_bytes(connection, "", 1s).bytes().utf8_lossy().trim_end()
-}
-
-fn sign_in(connection: Str, station: Str) {
-  expect send(connection, "HELLO {station} {token(station)}") == "WELCOME {station}"
-}
-
-// Plays a conversation, in which each line that's sent is followed by its reply.
-fn converse(connection: Str, transcript: Str) {
-  for exchange in transcript.lines().chunks(2) {
-    expect send(connection, exchange[0]) == exchange[1].trim_start()
-  }
-}
 
 // ## Connections
 
@@ -87,16 +30,6 @@ test "nothing is answered until a station signs in with its own token" {
     reply = write_bytes("a", "{first_line}\nPING\n", 1s)
     expect reply.bytes() == goodbye
     expect reply.is_closed()
-  })
-}
-
-// Runs the scenario once the server has been started with this STATIONS, and gives it the moment
-// before that.
-fn with_stations(stations: Str, scenario: fn(scenarios.Checkpoint)) {
-  scenarios.run(main, autostart: false, settings: ["STATIONS={stations}"], () => {
-    since = checkpoint()
-    start(["--listen", "127.0.0.1:8090", "--jobs", "jobs"])
-    scenario(since)
   })
 }
 
@@ -468,22 +401,6 @@ test "with DATA_THERE, the server refuses to start without its saved progress" {
 
 // ## Job files that change while a beam is open
 
-// Has saw-1 open a copy of post-1 on the connection "saw", and carry out this many of its steps. A
-// flip that's the last of them is left unmeasured.
-fn begin_post_1(beam: Str, steps: Int, file: Str = post_1) {
-  write_file("jobs/{beam}.json", file)
-  sign_in("saw", "saw-1")
-  expect send("saw", "OPEN {beam}") == "OPENED {beam} done=0 total=5"
-  for step in 1..=steps {
-    if step == 3 {
-      expect send("saw", "MEASURE {beam} 2 3600") == "CONFIRMED {beam}"
-    }
-
-    expect send("saw", "NEXT {beam}").starts_with("STEP {beam} ticket={step} step={step} ")
-    expect send("saw", "ACK {beam} {step}") == "OK {beam} done={step} total=5"
-  }
-}
-
 test "a cut that's corrected after OPEN is released only with its new value" {
   with_server(() => {
     begin_post_1("a", steps: 0)
@@ -501,8 +418,6 @@ test "a cut that's corrected after OPEN is released only with its new value" {
     )
   })
 }
-
-const post_1_flip = "ticket=2 step=2 datum=head expect=3600 tolerance=1.5"
 
 test "once work has begun, NEXT is refused in OPEN's words until the file is put back" {
   with_server(() => {
@@ -599,9 +514,6 @@ test "an instruction has 1 to 200 bytes, and the operator is sent all of them" {
 
 // ## Flips that change the datum
 
-const post_flip = "ticket=1 step=1 datum=end-b expect=3600 tolerance=1.5"
-const post_needs = "the flip at step 1 needs a measurement within 1.5 mm of 3600"
-
 test "a cut is refused, with what's missing, until its flip is measured within tolerance" {
   with_server(() => {
     sign_in("a", "saw-1")
@@ -680,16 +592,6 @@ test "a reading that's cut off by a drop isn't taken for a shorter one" {
 
 // ## Drops
 
-const brace_cut = "step=1 op=cut datum=end-a at=100 : shoulder"
-const begun_brace_cut = "step=1 begun=yes op=cut datum=end-a at=100 : shoulder"
-
-// Has saw-1 sign in on this connection and start the brace's first cut.
-fn start_cutting(connection: Str) {
-  sign_in(connection, "saw-1")
-  expect send(connection, "OPEN brace") == "OPENED brace done=0 total=3"
-  expect send(connection, "NEXT brace") == "STEP brace ticket=1 {brace_cut}"
-}
-
 type Drop = hang_up | silence | bad_line | crash | power_cut | shutdown
 
 test "however a station drops mid-cut, the server asks what happened before it releases more" {
@@ -726,8 +628,6 @@ test "however a station drops mid-cut, the server asks what happened before it r
     )
   })
 }
-
-const post_1_cut = "ticket=1 step=1 op=cut datum=foot at=100"
 
 test "a dropped cut is asked about after its job file is removed" {
   with_server(() => {
@@ -915,11 +815,6 @@ test "a mistyped flip can be corrected, and is then measured again under its own
   })
 }
 
-// Returns post-1 with only its first steps.
-fn post_1_up_to(steps: Int) -> Text {
-  post_1.split_text(",\n  \{").list().first_items(steps).join(",\n  \{") + "]}"
-}
-
 test "neither a shorter job nor a wider tolerance lifts a hold" {
   with_server(() => {
     begin_post_1("c", steps: 2)
@@ -1100,16 +995,6 @@ test "when stations revise a dropped station's beam at once, only one does" {
 
 // ## Acknowledging and asking for the next step in one line
 
-// As `begin_post_1`, but leaves this step outstanding, under the ticket of the same number.
-fn release_post_1(beam: Str, step: Int) {
-  begin_post_1(beam, steps: step - 1)
-  if step == 3 {
-    expect send("saw", "MEASURE {beam} 2 3600") == "CONFIRMED {beam}"
-  }
-
-  expect send("saw", "NEXT {beam}").starts_with("STEP {beam} ticket={step} step={step} ")
-}
-
 test "ACK with next gets the following step, which is then outstanding, and a repeat skips none" {
   with_server(() => {
     release_post_1("a", step: 1)
@@ -1229,15 +1114,6 @@ test "ACK with next counts whatever became of the job file, but goes on only if 
 
 // ## Measuring a flip again
 
-// As `begin_post_1`, with two steps done and the flip confirmed.
-fn confirm_post_1(beam: Str, file: Str = post_1) {
-  begin_post_1(beam, steps: 2, file)
-  expect send("saw", "MEASURE {beam} 2 3600") == "CONFIRMED {beam}"
-}
-
-const post_1_needs = "the flip at step 2 needs a measurement within 1.5 mm of 3600"
-const post_1_is_short = "out-of-tolerance {post_1_flip} measured=3590"
-
 test "a bad reading counts while a cut is in doubt, and doesn't answer the question" {
   with_server(() => {
     release_post_1("a", step: 3)
@@ -1343,11 +1219,6 @@ test "a reading that was refused during a later datum flip doesn't hold a cut pu
   })
 }
 
-const bad_arguments = "ERROR bad-arguments : an argument is missing, extra or malformed"
-
-const bad_reading =
-  "ERROR bad-arguments : that isn't a valid reading, and the flip now has none, so measure again"
-
 test "a mistyped reading leaves its flip unmeasured, even after a crash" {
   with_server(() => {
     confirm_post_1("e")
@@ -1423,8 +1294,6 @@ test "a mistyped reading that races a reconnection counts exactly when it's told
 }
 
 // ## Spoiled beams
-
-const spoiled_warning = "spoiled=yes : this beam was reported spoiled, so don't cut it"
 
 test "a beam can be reported spoiled between operations, under a ticket that it has issued" {
   with_server(() => {

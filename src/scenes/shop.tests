@@ -1,0 +1,96 @@
+// What every scene needs. A scene is a test that runs the real main on a simulated network, disk
+// and clock.
+import server/scenarios { checkpoint, start, write_bytes, write_file }
+import ../main
+import ./samples { brace, brace_cut, post, post_1 }
+
+// ## The server
+
+pub fn token(station: Str) -> Text { "the-secret-token-of-{station}" }
+
+pub fn with_server(scenario: fn()) {
+  stations = ["saw-1", "saw-2", "saw-3"].map(station => "{station}:{token(station)}").join(",")
+  scenarios.run(
+    main.main,
+    settings: ["--listen", "127.0.0.1:8090", "--jobs", "jobs", "STATIONS={stations}"],
+    files: [("jobs/brace.json", brace), ("jobs/post.json", post)],
+    scenario,
+  )
+}
+
+// Runs the scenario once the server has been started with this STATIONS, and gives it the moment
+// before that.
+pub fn with_stations(stations: Str, scenario: fn(scenarios.Checkpoint)) {
+  scenarios.run(main.main, autostart: false, settings: ["STATIONS={stations}"], () => {
+    since = checkpoint()
+    start(["--listen", "127.0.0.1:8090", "--jobs", "jobs"])
+    scenario(since)
+  })
+}
+
+// ## Stations
+
+// Sends a line on the named connection, which stays open. Returns the reply, which is empty if
+// there wasn't one.
+pub fn send(connection: Str, request: Str) -> Text {
+  write_bytes(connection, "{request}\n", 10s).bytes().utf8_lossy().trim_end()
+}
+
+// Returns the reply without its words for the operator.
+pub fn ask(connection: Str, request: Str) -> Text { send(connection, request).cut_text(" : ").0 }
+
+pub fn receive(connection: Str) -> Text {
+  write_bytes(connection, "", 1s).bytes().utf8_lossy().trim_end()
+}
+
+pub fn sign_in(connection: Str, station: Str) {
+  expect send(connection, "HELLO {station} {token(station)}") == "WELCOME {station}"
+}
+
+// Plays a conversation, in which each line that's sent is followed by its reply.
+pub fn converse(connection: Str, transcript: Str) {
+  for exchange in transcript.lines().chunks(2) {
+    expect send(connection, exchange[0]) == exchange[1].trim_start()
+  }
+}
+
+// ## Beams that are partway through
+
+// Has saw-1 sign in on this connection and start the brace's first cut.
+pub fn start_cutting(connection: Str) {
+  sign_in(connection, "saw-1")
+  expect send(connection, "OPEN brace") == "OPENED brace done=0 total=3"
+  expect send(connection, "NEXT brace") == "STEP brace ticket=1 {brace_cut}"
+}
+
+// Has saw-1 open a copy of post-1 on the connection "saw", and carry out this many of its steps. A
+// flip that's the last of them is left unmeasured.
+pub fn begin_post_1(beam: Str, steps: Int, file: Str = post_1) {
+  write_file("jobs/{beam}.json", file)
+  sign_in("saw", "saw-1")
+  expect send("saw", "OPEN {beam}") == "OPENED {beam} done=0 total=5"
+  for step in 1..=steps {
+    if step == 3 {
+      expect send("saw", "MEASURE {beam} 2 3600") == "CONFIRMED {beam}"
+    }
+
+    expect send("saw", "NEXT {beam}").starts_with("STEP {beam} ticket={step} step={step} ")
+    expect send("saw", "ACK {beam} {step}") == "OK {beam} done={step} total=5"
+  }
+}
+
+// As `begin_post_1`, but leaves this step outstanding, under the ticket of the same number.
+pub fn release_post_1(beam: Str, step: Int) {
+  begin_post_1(beam, steps: step - 1)
+  if step == 3 {
+    expect send("saw", "MEASURE {beam} 2 3600") == "CONFIRMED {beam}"
+  }
+
+  expect send("saw", "NEXT {beam}").starts_with("STEP {beam} ticket={step} step={step} ")
+}
+
+// As `begin_post_1`, with two steps done and the flip confirmed.
+pub fn confirm_post_1(beam: Str, file: Str = post_1) {
+  begin_post_1(beam, steps: 2, file)
+  expect send("saw", "MEASURE {beam} 2 3600") == "CONFIRMED {beam}"
+}
