@@ -8,12 +8,12 @@ import server/scenarios {
 import ./beam { Outcome }
 import ./model { Age, ages, Edition, Edits, Form, Kind, Model, Pause, Reading, Say, Station, Typo }
 import ./scenes/samples {
-  bad_arguments, bad_reading, begun_brace_cut, brace, brace_cut, post, post_1, post_1_cut,
-  post_1_flip, post_1_is_short, post_1_needs, post_1_up_to, post_flip, post_needs, spoiled_warning,
+  bad_arguments, bad_reading, begun_brace_cut, brace, brace_cut, flip_back, housing, post, post_1,
+  post_1_flip, post_1_is_short, post_1_mortise, post_1_needs, post_1_shoulder, post_1_up_to,
+  post_1_with, post_flip, post_needs, spoiled_warning,
 }
 import ./scenes/shop {
-  ask, begin_post_1, confirm_post_1, converse, receive, release_post_1, send, sign_in,
-  start_cutting, token, with_server, with_stations,
+  ask, converse, receive, send, sign_in, start_cutting, token, with_server, with_stations, work_on,
 }
 
 with scenarios
@@ -131,9 +131,7 @@ test "nothing that others are told depends on a station's token, and it isn't lo
 // Only public addresses get `try-later`, and these clients are local.
 test "other people's wrong tokens don't lock a station out" {
   with_server(() => {
-    for n in 0..40 {
-      expect send("guess {n}", "HELLO saw-1 guess") == "BYE bad-token : wrong station or token"
-    }
+    for n in 0..40 { expect send("guess {n}", "HELLO saw-1 guess") == bad_token }
 
     sign_in("a", "saw-1")
   })
@@ -150,11 +148,10 @@ fn sign_in_from_afar(secret: Str) -> Text {
 
 test "a public address gets thirty guesses at once, but a long token is always checked" {
   with_server(() => {
-    wrong = "BYE bad-token : wrong station or token"
-    for _ in 0..30 { expect sign_in_from_afar("guess") == wrong }
+    for _ in 0..30 { expect sign_in_from_afar("guess") == bad_token }
     expect sign_in_from_afar("guess") == "BYE try-later : too many wrong tokens"
 
-    expect sign_in_from_afar(token("saw-9")) == wrong
+    expect sign_in_from_afar(token("saw-9")) == bad_token
     expect sign_in_from_afar(token("saw-1")) == "WELCOME saw-1"
   })
 }
@@ -205,7 +202,7 @@ test "a station is dropped after ten silent minutes" {
 
 test "a line has 30 seconds to arrive, and one that doesn't isn't carried out" {
   with_server(() => {
-    release_post_1("e", step: 3)
+    work_on("e", until: :released(3))
     expect write_bytes("saw", "ACK e 3 ", 25s).bytes().is_empty()
     expect ask("saw", "next") == "STEP e ticket=4 step=4 op=flip"
 
@@ -272,7 +269,7 @@ test "a bad argument is an error that leaves the connection open" {
       "ACK brace -1",
       "ACK brace {"9".repeat(20)}",
     ] {
-      expect send("a", line) == "ERROR bad-arguments : an argument is missing, extra or malformed"
+      expect send("a", line) == bad_arguments
     }
   })
 }
@@ -403,7 +400,7 @@ test "with DATA_THERE, the server refuses to start without its saved progress" {
 
 test "a cut that's corrected after OPEN is released only with its new value" {
   with_server(() => {
-    begin_post_1("a", steps: 0)
+    work_on("a", until: :opened)
     write_file("jobs/a.json", post_1.replace("100", "110"))
     converse(
       "saw",
@@ -421,7 +418,7 @@ test "a cut that's corrected after OPEN is released only with its new value" {
 
 test "once work has begun, NEXT is refused in OPEN's words until the file is put back" {
   with_server(() => {
-    begin_post_1("b", steps: 2)
+    work_on("b", until: :done(2))
     write_file("jobs/b.json", post_1.replace("450", "540"))
     expect ask("saw", "NEXT b") == "REFUSED b unmeasured {post_1_flip}"
     expect ask("saw", "MEASURE b 2 3600") == "CONFIRMED b"
@@ -437,7 +434,7 @@ test "once work has begun, NEXT is refused in OPEN's words until the file is put
     expect send("saw", "NEXT b") == send("saw", "OPEN b")
 
     write_file("jobs/b.json", post_1.replace(": ", ":\n\t"))
-    expect ask("saw", "NEXT b") == "STEP b ticket=3 step=3 op=cut datum=head at=450"
+    expect ask("saw", "NEXT b") == "STEP b {post_1_mortise}"
   })
 }
 
@@ -461,8 +458,8 @@ test "a job's lengths are rounded, and it's the same job if they round the same 
 
 test "a beam isn't finished while its file has another step" {
   with_server(() => {
-    begin_post_1("c", steps: 5)
-    write_file("jobs/c.json", post_1.replace("]", `, {"op": "flip", "instruction": "stack it"}]`))
+    work_on("c", until: :done(5))
+    write_file("jobs/c.json", post_1_with(`{"op": "flip", "instruction": "stack it"}`))
     expect ask("saw", "NEXT c") == "REFUSED c job-changed"
     write_file("jobs/c.json", post_1)
     expect ask("saw", "NEXT c") == "FINISHED c"
@@ -471,20 +468,20 @@ test "a beam isn't finished while its file has another step" {
 
 test "a renamed job file is a new beam, and the question about a drop stays with the old name" {
   with_server(() => {
-    release_post_1("c", step: 3)
+    work_on("c", until: :released(3))
     expect ask("saw", "") == "BYE bad-request"
     remove_file("jobs/c.json")
     write_file("jobs/c2.json", post_1)
 
     sign_in("other", "saw-2")
     expect ask("other", "OPEN c2") == "OPENED c2 done=0 total=5"
-    expect ask("other", "OPEN c") == "ASK c dropped=saw-1 ticket=3 step=3 op=cut datum=head at=450"
+    expect ask("other", "OPEN c") == "ASK c dropped=saw-1 {post_1_mortise}"
   })
 }
 
 test "a finished beam's record outlasts its job file and a crash" {
   with_server(() => {
-    begin_post_1("d", steps: 5)
+    work_on("d", until: :done(5))
     remove_file("jobs/d.json")
 
     kill()
@@ -508,7 +505,7 @@ test "an instruction has 1 to 200 bytes, and the operator is sent all of them" {
     longest = "a : " + "é".repeat(98)
     write_file("jobs/g.json", post_1.replace("tenon shoulder", longest))
     expect ask("saw", "OPEN g") == "OPENED g done=0 total=5"
-    expect send("saw", "NEXT g") == "STEP g {post_1_cut} : {longest}"
+    expect send("saw", "NEXT g") == "STEP g {post_1_shoulder} : {longest}"
   })
 }
 
@@ -549,7 +546,7 @@ test "a cut is refused, with what's missing, until its flip is measured within t
 
 test "a fine reading is rounded to a thousandth, and then confirms the flip or holds the beam" {
   with_server(() => {
-    begin_post_1("f", steps: 2)
+    work_on("f", until: :done(2))
     for reading in ["3600.053125", "3601.5004", "3598.4995"] {
       expect ask("saw", "MEASURE f 2 {reading}") == "CONFIRMED f"
     }
@@ -631,8 +628,8 @@ test "however a station drops mid-cut, the server asks what happened before it r
 
 test "a dropped cut is asked about after its job file is removed" {
   with_server(() => {
-    begin_post_1("d", steps: 0)
-    expect ask("saw", "NEXT d") == "STEP d {post_1_cut}"
+    work_on("d", until: :opened)
+    expect ask("saw", "NEXT d") == "STEP d {post_1_shoulder}"
     if each(true, false) {
       close("saw")
     } else {
@@ -642,7 +639,7 @@ test "a dropped cut is asked about after its job file is removed" {
 
     remove_file("jobs/d.json")
     sign_in("other", "saw-2")
-    expect ask("other", "OPEN d") == "ASK d dropped=saw-1 {post_1_cut}"
+    expect ask("other", "OPEN d") == "ASK d dropped=saw-1 {post_1_shoulder}"
     expect ask("other", "NEXT d") == "REFUSED d in-doubt ticket=1 step=1"
     expect ask("other", "REPORT d 1 done") == "OK d done=1 total=5"
     expect ask("other", "NEXT d") == "REFUSED d no-job"
@@ -696,8 +693,8 @@ test "whatever became of the job file, whoever opens a dropped beam next has to 
 
 test "a cut that wasn't dropped isn't asked about when its job file is removed" {
   with_server(() => {
-    begin_post_1("e", steps: 0)
-    expect ask("saw", "NEXT e") == "STEP e {post_1_cut}"
+    work_on("e", until: :opened)
+    expect ask("saw", "NEXT e") == "STEP e {post_1_shoulder}"
     remove_file("jobs/e.json")
     sign_in("other", "saw-2")
     expect ask("other", "OPEN e") == "REFUSED e no-job"
@@ -783,8 +780,7 @@ test "when stations answer for a dropped cut at once, only one answer counts" {
 
 test "a corrected cut is taken by REVISE, which can be repeated and survives a crash" {
   with_server(() => {
-    begin_post_1("a", steps: 2)
-    expect ask("saw", "MEASURE a 2 3600") == "CONFIRMED a"
+    work_on("a", until: :confirmed)
     expect ask("saw", "CLOSE a") == "CLOSED a"
     write_file("jobs/a.json", post_1.replace("450", "540"))
     expect ask("saw", "OPEN a") == "REFUSED a job-changed"
@@ -802,7 +798,7 @@ test "a corrected cut is taken by REVISE, which can be repeated and survives a c
 
 test "a mistyped flip can be corrected, and is then measured again under its own ticket" {
   with_server(() => {
-    begin_post_1("b", steps: 2, file: post_1.replace("3600", "3060"))
+    work_on("b", until: :done(2), file: post_1.replace("3600", "3060"))
     expect ask("saw", "MEASURE b 2 3600").starts_with("HELD b ")
     write_file("jobs/b.json", post_1)
     since = checkpoint()
@@ -811,13 +807,13 @@ test "a mistyped flip can be corrected, and is then measured again under its own
     expect since.log_lines() == ["revised beam=b station=saw-1 step=2 discarded=3600"]
     expect ask("saw", "NEXT b") == "REFUSED b unmeasured {post_1_flip}"
     expect ask("saw", "MEASURE b 2 3600.4") == "CONFIRMED b"
-    expect ask("saw", "NEXT b") == "STEP b ticket=3 step=3 op=cut datum=head at=450"
+    expect ask("saw", "NEXT b") == "STEP b {post_1_mortise}"
   })
 }
 
 test "neither a shorter job nor a wider tolerance lifts a hold" {
   with_server(() => {
-    begin_post_1("c", steps: 2)
+    work_on("c", until: :done(2))
     expect ask("saw", "MEASURE c 2 3602").starts_with("HELD c ")
     write_file("jobs/c.json", post_1_up_to(2))
     expect ask("saw", "REVISE c") == "REVISED c done=2 total=2 changed=3"
@@ -834,7 +830,7 @@ test "neither a shorter job nor a wider tolerance lifts a hold" {
 
 test "a finished beam's steps are all fixed, but it can be given more" {
   with_server(() => {
-    begin_post_1("d", steps: 5)
+    work_on("d", until: :done(5))
     for (file, step) in [
       (post_1.replace("100", "110"), 1),
       (post_1.replace("1.5", "3"), 2),
@@ -845,8 +841,7 @@ test "a finished beam's steps are all fixed, but it can be given more" {
       expect ask("saw", "REVISE d") == "REFUSED d rewrites-work step={step}"
     }
 
-    sixth = `{"op": "cut", "datum": "head", "at_mm": 900, "instruction": "housing"}`
-    write_file("jobs/d.json", post_1.replace("]", ", {sixth}]"))
+    write_file("jobs/d.json", post_1_with(housing))
     expect ask("saw", "REVISE d") == "REVISED d done=5 total=6 changed=6"
     expect ask("saw", "NEXT d") == "STEP d ticket=6 step=6 op=cut datum=head at=900"
   })
@@ -854,8 +849,7 @@ test "a finished beam's steps are all fixed, but it can be given more" {
 
 test "a partial cut is fixed, and so is the flip before it" {
   with_server(() => {
-    begin_post_1("e", steps: 2)
-    for line in ["MEASURE e 2 3600", "NEXT e"] { _ = send("saw", line) }
+    work_on("e", until: :released(3))
     expect ask("saw", "REPORT e 3 partial") == "OK e done=2 total=5"
     write_file("jobs/e.json", post_1.replace("450", "540"))
     expect ask("saw", "REVISE e") == "REFUSED e rewrites-work step=3"
@@ -869,8 +863,8 @@ test "a partial cut is fixed, and so is the flip before it" {
 
 test "a cut that's out or was dropped has to be settled before its job is revised" {
   with_server(() => {
-    begin_post_1("f", steps: 0)
-    expect ask("saw", "NEXT f") == "STEP f {post_1_cut}"
+    work_on("f", until: :opened)
+    expect ask("saw", "NEXT f") == "STEP f {post_1_shoulder}"
     write_file("jobs/f.json", post_1.replace("100", "110"))
     sign_in("other", "saw-2")
     expect ask("saw", "REVISE f") == "REFUSED f outstanding ticket=1 step=1"
@@ -882,7 +876,7 @@ test "a cut that's out or was dropped has to be settled before its job is revise
       + "OPEN the beam, and REPORT what happened to that operation"
     expect send("other", "REVISE f") == in_doubt
     expect ask("other", "REPORT f 1 untouched") == "REFUSED f not-open"
-    expect ask("other", "OPEN f") == "ASK f dropped=saw-1 {post_1_cut}"
+    expect ask("other", "OPEN f") == "ASK f dropped=saw-1 {post_1_shoulder}"
     expect send("other", "REVISE f") == in_doubt
     expect ask("other", "REPORT f 1 untouched") == "OK f done=0 total=5"
     expect ask("other", "REVISE f") == "REVISED f done=0 total=5 changed=1"
@@ -893,8 +887,8 @@ test "a cut that's out or was dropped has to be settled before its job is revise
 
 test "the starting datum can be revised after a release that was reported untouched" {
   with_server(() => {
-    begin_post_1("f", steps: 0)
-    expect ask("saw", "NEXT f") == "STEP f {post_1_cut}"
+    work_on("f", until: :opened)
+    expect ask("saw", "NEXT f") == "STEP f {post_1_shoulder}"
     expect ask("saw", "REPORT f 1 untouched") == "OK f done=0 total=5"
     write_file("jobs/f.json", post_1.replace("foot", "butt"))
     expect ask("saw", "REVISE f") == "REVISED f done=0 total=5 changed=0"
@@ -908,7 +902,7 @@ test "the starting datum can be revised after a release that was reported untouc
 
 test "a REVISE that's refused doesn't take the beam" {
   with_server(() => {
-    begin_post_1("g", steps: 2)
+    work_on("g", until: :done(2))
     expect ask("saw", "CLOSE g") == "CLOSED g"
     sign_in("other", "saw-2")
     write_file("jobs/g.json", post_1.replace("head", "top"))
@@ -938,8 +932,7 @@ test "a beam that was never opened, or is spoiled, can't be revised" {
 
 test "a fixed step's lengths are compared after rounding, and the revised job is the one to match" {
   with_server(() => {
-    begin_post_1("m", steps: 2)
-    expect ask("saw", "MEASURE m 2 3600") == "CONFIRMED m"
+    work_on("m", until: :confirmed)
     write_file("jobs/m.json", post_1.replace("100", "100.0005"))
     expect ask("saw", "REVISE m") == "REFUSED m rewrites-work step=1"
 
@@ -955,7 +948,7 @@ test "a fixed step's lengths are compared after rounding, and the revised job is
 
 test "a revision is logged only if it changes the job and is saved" {
   with_server(() => {
-    begin_post_1("i", steps: 2)
+    work_on("i", until: :done(2))
     since = checkpoint()
     expect send("saw", "REVISE i") == "REVISED i done=2 total=5 changed=none"
     write_file("jobs/i.json", post_1.replace("100", "110"))
@@ -978,7 +971,7 @@ test "a revision is logged only if it changes the job and is saved" {
 
 test "when stations revise a dropped station's beam at once, only one does" {
   with_server(() => {
-    begin_post_1("l", steps: 1)
+    work_on("l", until: :done(1))
     close("saw")
     write_file("jobs/l.json", post_1.replace("450", "540"))
     stations = ["saw-2", "saw-3"]
@@ -997,7 +990,7 @@ test "when stations revise a dropped station's beam at once, only one does" {
 
 test "ACK with next gets the following step, which is then outstanding, and a repeat skips none" {
   with_server(() => {
-    release_post_1("a", step: 1)
+    work_on("a", until: :released(1))
     expect ask("saw", "ACK a 1 next")
       == "STEP a ticket=2 step=2 op=datum_flip datum=head expect=3600 tolerance=1.5"
     expect ask("saw", "NEXT a") == "REFUSED a outstanding ticket=2 step=2"
@@ -1008,7 +1001,7 @@ test "ACK with next gets the following step, which is then outstanding, and a re
 
 test "ACK with next leads a station to the end of a job" {
   with_server(() => {
-    release_post_1("b", step: 3)
+    work_on("b", until: :released(3))
     converse(
       "saw",
       """
@@ -1027,7 +1020,7 @@ test "ACK with next leads a station to the end of a job" {
 
 test "the step after a partial one isn't marked as begun, and the two forms of ACK can be mixed" {
   with_server(() => {
-    release_post_1("c", step: 3)
+    work_on("c", until: :released(3))
     expect ask("saw", "REPORT c 3 partial") == "OK c done=2 total=5"
     expect ask("saw", "NEXT c") == "STEP c ticket=4 step=3 begun=yes op=cut datum=head at=450"
     expect ask("saw", "ACK c 4 next") == "STEP c ticket=5 step=4 op=flip"
@@ -1038,7 +1031,7 @@ test "the step after a partial one isn't marked as begun, and the two forms of A
 
 test "a step that ACK with next released is asked about after a crash" {
   with_server(() => {
-    release_post_1("d", step: 3)
+    work_on("d", until: :released(3))
     expect ask("saw", "ACK d 3 next") == "STEP d ticket=4 step=4 op=flip"
     if each(true, false) { kill() } else { power_loss() }
     start([])
@@ -1055,7 +1048,7 @@ test "a step that ACK with next released is asked about after a crash" {
 
 test "ACK with next is refused as a plain ACK is, and only ACK takes the word" {
   with_server(() => {
-    release_post_1("e", step: 1)
+    work_on("e", until: :released(1))
     sign_in("other", "saw-2")
     expect ask("other", "ACK e 1 next") == "REFUSED e not-open"
     expect ask("saw", "ACK e 7 next") == "REFUSED e stale-ticket"
@@ -1077,10 +1070,9 @@ test "ACK with next is refused as a plain ACK is, and only ACK takes the word" {
 
 test "ACK with next records a datum flip, and is told what's missing, even at the end of a job" {
   with_server(() => {
-    release_post_1("f", step: 1)
+    work_on("f", until: :released(1))
     expect ask("saw", "ACK f 1") == "OK f done=1 total=5"
-    (steps, after_reading) =
-      each((5, "STEP f ticket=3 step=3 op=cut datum=head at=450"), (2, "FINISHED f"))
+    (steps, after_reading) = each((5, "STEP f {post_1_mortise}"), (2, "FINISHED f"))
     if steps == 2 { write_file("jobs/f.json", post_1_up_to(2)) }
     for line in ["REVISE f", "NEXT f"] { _ = send("saw", line) }
 
@@ -1097,7 +1089,7 @@ test "ACK with next records a datum flip, and is told what's missing, even at th
 test "ACK with next counts whatever became of the job file, but goes on only if that's in order" {
   with_server(() => {
     (step, following) = each((3, "STEP g ticket=4 step=4 op=flip"), (5, "FINISHED g"))
-    release_post_1("g", step)
+    work_on("g", until: :released(step))
     (file, code) = each<(Text?, Str)>(
       (none, "no-job"),
       ("\{", "bad-job"),
@@ -1116,10 +1108,10 @@ test "ACK with next counts whatever became of the job file, but goes on only if 
 
 test "a bad reading counts while a cut is in doubt, and doesn't answer the question" {
   with_server(() => {
-    release_post_1("a", step: 3)
+    work_on("a", until: :released(3))
     close("saw")
     sign_in("other", "saw-2")
-    expect ask("other", "OPEN a") == "ASK a dropped=saw-1 ticket=3 step=3 op=cut datum=head at=450"
+    expect ask("other", "OPEN a") == "ASK a dropped=saw-1 {post_1_mortise}"
     expect send("other", "MEASURE a 2 3590")
       == "HELD a {post_1_is_short} : {post_1_needs}, so stop work on step 3"
     expect ask("other", "NEXT a") == "REFUSED a in-doubt ticket=3 step=3"
@@ -1132,7 +1124,7 @@ test "a bad reading counts while a cut is in doubt, and doesn't answer the quest
 
 test "a bad reading counts while a cut is out, and holds the beam once that cut is done" {
   with_server(() => {
-    release_post_1("b", step: 3)
+    work_on("b", until: :released(3))
     expect ask("saw", "MEASURE b 3 3590") == "REFUSED b outstanding ticket=3 step=3"
     expect send("saw", "MEASURE b 2 3590")
       == "HELD b {post_1_is_short} : {post_1_needs}, so stop work on step 3"
@@ -1152,7 +1144,7 @@ test "a bad reading counts after a quarter turn, through a crash, and on a finis
   with_server(() => {
     var lines = post_1.lines()
     lines.swap(4, 5)  // These are steps 3 and 4.
-    confirm_post_1("c", lines.join("\n"))
+    work_on("c", until: :confirmed, file: lines.join("\n"))
     expect ask("saw", "NEXT c") == "STEP c ticket=3 step=3 op=flip"
     expect ask("saw", "ACK c 3") == "OK c done=3 total=5"
     expect ask("saw", "MEASURE c 3 3590") == "REFUSED c wrong-flip"
@@ -1175,26 +1167,10 @@ test "a bad reading counts after a quarter turn, through a crash, and on a finis
   })
 }
 
-// Has saw-1 work through a copy of post-1, and start a sixth step that flips it back.
-fn release_second_flip(beam: Str) {
-  sixth = `{"op": "datum_flip", "datum": "foot", "expect_mm": 100, "tolerance_mm": 1, `
-    + `"instruction": "turn it back"}`
-  write_file("jobs/{beam}.json", post_1.replace("]", ", {sixth}]"))
-  sign_in("saw", "saw-1")
-  expect ask("saw", "OPEN {beam}") == "OPENED {beam} done=0 total=6"
-  for step in 1..=5 {
-    for line in ["NEXT {beam}", "ACK {beam} {step}"] { _ = send("saw", line) }
-    if step == 2 {
-      expect ask("saw", "MEASURE {beam} 2 3600") == "CONFIRMED {beam}"
-    }
-  }
-
-  expect ask("saw", "NEXT {beam}").starts_with("STEP {beam} ticket=6 step=6 op=datum_flip ")
-}
-
 test "a flip can't be measured once a later datum flip is out or done" {
   with_server(() => {
-    release_second_flip("d")
+    work_on("d", until: :done(5), file: post_1_with(flip_back))
+    expect ask("saw", "NEXT d").starts_with("STEP d ticket=6 step=6 op=datum_flip ")
     expect ask("saw", "MEASURE d 2 3590") == "REFUSED d outstanding ticket=6 step=6"
     expect ask("saw", "MEASURE d 2 x") == "ERROR bad-arguments"
     expect ask("saw", "ACK d 6") == "OK d done=6 total=6"
@@ -1206,12 +1182,11 @@ test "a flip can't be measured once a later datum flip is out or done" {
 
 test "a reading that was refused during a later datum flip doesn't hold a cut put in its place" {
   with_server(() => {
-    release_second_flip("b")
+    work_on("b", until: :released(6), file: post_1_with(flip_back))
     expect ask("saw", "MEASURE b 2 3590") == "REFUSED b outstanding ticket=6 step=6"
     expect ask("saw", "REPORT b 6 untouched") == "OK b done=5 total=6"
 
-    sixth = `{"op": "cut", "datum": "head", "at_mm": 900, "instruction": "housing"}`
-    write_file("jobs/b.json", post_1.replace("]", ", {sixth}]"))
+    write_file("jobs/b.json", post_1_with(housing))
     expect ask("saw", "REVISE b") == "REVISED b done=5 total=6 changed=6"
     expect ask("saw", "NEXT b") == "STEP b ticket=7 step=6 op=cut datum=head at=900"
     expect send("saw", "MEASURE b 2 3590")
@@ -1221,7 +1196,7 @@ test "a reading that was refused during a later datum flip doesn't hold a cut pu
 
 test "a mistyped reading leaves its flip unmeasured, even after a crash" {
   with_server(() => {
-    confirm_post_1("e")
+    work_on("e", until: :confirmed)
     if each(false, true) {
       expect ask("saw", "MEASURE e 2 3590") == "HELD e {post_1_is_short}"
     }
@@ -1238,39 +1213,39 @@ test "a mistyped reading leaves its flip unmeasured, even after a crash" {
     expect ask("again", "OPEN e") == "OPENED e done=2 total=5"
     expect ask("again", "NEXT e") == "REFUSED e unmeasured {post_1_flip}"
     expect ask("again", "MEASURE e 2 3600") == "CONFIRMED e"
-    expect ask("again", "NEXT e") == "STEP e ticket=3 step=3 op=cut datum=head at=450"
+    expect ask("again", "NEXT e") == "STEP e {post_1_mortise}"
   })
 }
 
 test "any other ERROR leaves a reading standing" {
   with_server(() => {
-    confirm_post_1("e")
+    work_on("e", until: :confirmed)
     sign_in("other", "saw-2")
     expect send("other", "MEASURE e 2 x") == bad_arguments
     for line in ["MEASURE e 1 x", "MEASURE e x 3590", "MEASURE e", "MEASURE z 2 x", "ACK e 2 x"] {
       expect send("saw", line) == bad_arguments
     }
 
-    expect ask("saw", "NEXT e") == "STEP e ticket=3 step=3 op=cut datum=head at=450"
+    expect ask("saw", "NEXT e") == "STEP e {post_1_mortise}"
   })
 }
 
 test "a MEASURE that isn't UTF-8, or is too long, is a drop that leaves a reading standing" {
   with_server(() => {
-    confirm_post_1("a")
+    work_on("a", until: :confirmed)
     reading = "MEASURE a 2 3590"
     line = each(concat([reading, [0xbd], "\n"]), concat([reading.pad_end(2_000), "\n"]))
     expect write_bytes("saw", line, 1s).bytes().starts_with("BYE bad-request : ")
 
     sign_in("other", "saw-2")
     expect ask("other", "OPEN a") == "OPENED a done=2 total=5"
-    expect ask("other", "NEXT a") == "STEP a ticket=3 step=3 op=cut datum=head at=450"
+    expect ask("other", "NEXT a") == "STEP a {post_1_mortise}"
   })
 }
 
 test "a mistyped reading that races a reconnection counts exactly when it's told so" {
   with_server(() => {
-    confirm_post_1("e")
+    work_on("e", until: :confirmed)
     head_start = each(0ms, 1ms)
     (reply, next) = simulate(
       only: [],
@@ -1288,7 +1263,7 @@ test "a mistyped reading that races a reconnection counts exactly when it's told
     if reply.starts_with(bad_reading) {
       expect next == "REFUSED e unmeasured {post_1_flip}"
     } else {
-      expect next == "STEP e ticket=3 step=3 op=cut datum=head at=450"
+      expect next == "STEP e {post_1_mortise}"
     }
   })
 }
@@ -1297,7 +1272,7 @@ test "a mistyped reading that races a reconnection counts exactly when it's told
 
 test "a beam can be reported spoiled between operations, under a ticket that it has issued" {
   with_server(() => {
-    release_post_1("f", step: 3)
+    work_on("f", until: :released(3))
     expect ask("saw", "REPORT f 2 spoiled") == "REFUSED f already-done"
     expect ask("saw", "ACK f 3") == "OK f done=3 total=5"
     expect ask("saw", "REPORT f 3 partial") == "REFUSED f already-done"
@@ -1323,7 +1298,7 @@ test "a beam can be reported spoiled between operations, under a ticket that it 
 
 test "a held beam can be reported spoiled, and whoever opens it after a crash is told" {
   with_server(() => {
-    confirm_post_1("g")
+    work_on("g", until: :confirmed)
     expect ask("saw", "MEASURE g 2 3500") == "HELD g out-of-tolerance {post_1_flip} measured=3500"
     expect ask("saw", "REPORT g 2 spoiled") == "OK g done=2 total=5"
 
@@ -1338,7 +1313,7 @@ test "a held beam can be reported spoiled, and whoever opens it after a crash is
 
 test "a finished beam can be reported spoiled" {
   with_server(() => {
-    begin_post_1("h", steps: 5)
+    work_on("h", until: :done(5))
     expect ask("saw", "NEXT h") == "FINISHED h"
     expect ask("saw", "REPORT h 1 spoiled") == "OK h done=5 total=5"
     expect ask("saw", "NEXT h") == "REFUSED h spoiled"
@@ -1348,7 +1323,7 @@ test "a finished beam can be reported spoiled" {
 
 test "a spoiled beam's OPEN needs the job file, but its NEXT doesn't" {
   with_server(() => {
-    confirm_post_1("f")
+    work_on("f", until: :confirmed)
     expect ask("saw", "REPORT f 2 spoiled") == "OK f done=2 total=5"
     remove_file("jobs/f.json")
     expect ask("saw", "OPEN f") == "REFUSED f no-job"
@@ -1403,13 +1378,13 @@ test "whatever fails, a bad reading that was answered still holds the beam" {
 
 test "whatever fails, a bad reading that was answered mid-cut holds, and the cut is asked about" {
   with_server(() => {
-    release_post_1("p", step: 3)
+    work_on("p", until: :released(3))
     was_held = simulate(() => send("saw", "MEASURE p 2 3590").starts_with("HELD"))
 
     power_loss()
     start([])
     sign_in("other", "saw-2")
-    expect ask("other", "OPEN p") == "ASK p dropped=saw-1 ticket=3 step=3 op=cut datum=head at=450"
+    expect ask("other", "OPEN p") == "ASK p dropped=saw-1 {post_1_mortise}"
     expect ask("other", "REPORT p 3 done") == "OK p done=3 total=5"
     reply = ask("other", "NEXT p")
     expect reply == "REFUSED p {post_1_is_short}"
@@ -1419,7 +1394,7 @@ test "whatever fails, a bad reading that was answered mid-cut holds, and the cut
 
 test "whatever fails, a flip whose operator was told to measure again has no reading" {
   with_server(() => {
-    confirm_post_1("q")
+    work_on("q", until: :confirmed)
     was_told = simulate(() => send("saw", "MEASURE q 2 3590,5").starts_with("ERROR"))
 
     power_loss()
@@ -1428,13 +1403,13 @@ test "whatever fails, a flip whose operator was told to measure again has no rea
     expect ask("other", "OPEN q") == "OPENED q done=2 total=5"
     reply = ask("other", "NEXT q")
     expect reply == "REFUSED q unmeasured {post_1_flip}"
-      or (not was_told and reply == "STEP q ticket=3 step=3 op=cut datum=head at=450")
+      or (not was_told and reply == "STEP q {post_1_mortise}")
   })
 }
 
 test "a mistyped reading that changes nothing gets ERROR, even while the disk is failing" {
   with_server(() => {
-    confirm_post_1("r")
+    work_on("r", until: :confirmed)
     for station in ["saw-2", "saw-3"] { sign_in(station, station) }
     set_disk_fault(each<scenarios.DiskFault>(:error, :full))
     expect ask("saw-3", "OPEN brace") == "BYE save-failed"
@@ -1474,7 +1449,7 @@ test "whatever fails, a question stays open until its answer is saved, and then 
 
 test "whatever fails, a beam that was told OK for being spoiled between operations stays so" {
   with_server(() => {
-    begin_post_1("s", steps: 3)
+    work_on("s", until: :done(3))
     was_recorded = simulate(() => send("saw", "REPORT s 1 spoiled").starts_with("OK"))
 
     power_loss()
@@ -1602,8 +1577,7 @@ test "a jobs folder that hangs doesn't hold up a shutdown" {
 
 test "whatever fails, a revision is saved whole or not at all, and one that was answered holds" {
   with_server(() => {
-    begin_post_1("j", steps: 2)
-    expect ask("saw", "MEASURE j 2 3600") == "CONFIRMED j"
+    work_on("j", until: :confirmed)
     write_file("jobs/j.json", post_1.replace("3600", "3601").replace("450", "540"))
     was_revised = simulate(() => send("saw", "REVISE j").starts_with("REVISED"))
 
@@ -1617,7 +1591,7 @@ test "whatever fails, a revision is saved whole or not at all, and one that was 
       expect not was_revised
       write_file("jobs/j.json", post_1)
       expect ask("other", "OPEN j") == "OPENED j done=2 total=5"
-      expect ask("other", "NEXT j") == "STEP j ticket=3 step=3 op=cut datum=head at=450"
+      expect ask("other", "NEXT j") == "STEP j {post_1_mortise}"
     }
   })
 }
@@ -1652,7 +1626,7 @@ fn at_once(connection: Str, request: Str, reply: Str) {
 
 test "a REVISE that's still reading its file changes nothing once its connection is replaced" {
   with_server(() => {
-    begin_post_1("k", steps: 1)
+    work_on("k", until: :done(1))
     write_file("jobs/k.json", post_1.replace("450", "540"))
     set_disk_fault(:stalled("jobs"))
     expect write_bytes("saw", "REVISE k\n", 1s).bytes().is_empty()
@@ -1666,7 +1640,7 @@ test "a REVISE that's still reading its file changes nothing once its connection
 
 test "whatever fails, ACK with next saves both parts before it sends a step, and skips none" {
   with_server(() => {
-    release_post_1("n", step: 3)
+    work_on("n", until: :released(3))
     was_sent = simulate(() => send("saw", "ACK n 3 next").starts_with("STEP"))
 
     power_loss()
@@ -1675,7 +1649,7 @@ test "whatever fails, ACK with next saves both parts before it sends a step, and
     reply = ask("other", "OPEN n")
     is_released = reply == "ASK n dropped=saw-1 ticket=4 step=4 op=flip"
     is_only_recorded = reply == "OPENED n done=3 total=5"
-    is_lost = reply == "ASK n dropped=saw-1 ticket=3 step=3 op=cut datum=head at=450"
+    is_lost = reply == "ASK n dropped=saw-1 {post_1_mortise}"
     expect is_released or (not was_sent and (is_only_recorded or is_lost))
   })
 }
@@ -1694,7 +1668,7 @@ test "an ACK with next that can't be saved releases nothing" {
 
 test "a jobs folder that hangs holds up the step that ACK with next asks for, but not its record" {
   with_server(() => {
-    release_post_1("o", step: 2)
+    work_on("o", until: :released(2))
     for line in ["OPEN brace", "NEXT brace"] { _ = send("saw", line) }
     set_disk_fault(:stalled("jobs"))
     at_once("saw", "ACK o 1 next", "REFUSED o already-done")

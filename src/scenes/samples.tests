@@ -35,6 +35,14 @@ pub fn post_1_up_to(steps: Int) -> Text {
   post_1.split_text(",\n  \{").list().first_items(steps).join(",\n  \{") + "]}"
 }
 
+// Returns post-1 with a sixth step.
+pub fn post_1_with(sixth: Str) -> Text { post_1.replace("]", ", {sixth}]") }
+
+pub const housing = `{"op": "cut", "datum": "head", "at_mm": 900, "instruction": "housing"}`
+
+pub const flip_back =
+  `{"op":"datum_flip","datum":"foot","expect_mm":100,"tolerance_mm":1,"instruction":"turn it back"}`
+
 // ## Parts of replies
 
 pub const brace_cut = "step=1 op=cut datum=end-a at=100 : shoulder"
@@ -43,7 +51,8 @@ pub const begun_brace_cut = "step=1 begun=yes op=cut datum=end-a at=100 : should
 pub const post_flip = "ticket=1 step=1 datum=end-b expect=3600 tolerance=1.5"
 pub const post_needs = "the flip at step 1 needs a measurement within 1.5 mm of 3600"
 
-pub const post_1_cut = "ticket=1 step=1 op=cut datum=foot at=100"
+pub const post_1_shoulder = "ticket=1 step=1 op=cut datum=foot at=100"
+pub const post_1_mortise = "ticket=3 step=3 op=cut datum=head at=450"
 pub const post_1_flip = "ticket=2 step=2 datum=head expect=3600 tolerance=1.5"
 pub const post_1_needs = "the flip at step 2 needs a measurement within 1.5 mm of 3600"
 pub const post_1_is_short = "out-of-tolerance {post_1_flip} measured=3590"

@@ -63,34 +63,30 @@ pub fn start_cutting(connection: Str) {
   expect send(connection, "NEXT brace") == "STEP brace ticket=1 {brace_cut}"
 }
 
-// Has saw-1 open a copy of post-1 on the connection "saw", and carry out this many of its steps. A
-// flip that's the last of them is left unmeasured.
-pub fn begin_post_1(beam: Str, steps: Int, file: Str = post_1) {
+// How far saw-1 has got with a copy of post-1. Its flip, step 2, is done before it's confirmed.
+pub type Progress = opened | released(step: Int) | done(step: Int) | confirmed
+
+// Has saw-1 sign in on the connection "saw", open a copy of post-1 and work on it up to this point.
+// Each step is released under the ticket of the same number.
+pub fn work_on(beam: Str, until: Progress, file: Str = post_1) {
+  total = file.count(`"op"`)
   write_file("jobs/{beam}.json", file)
   sign_in("saw", "saw-1")
-  expect send("saw", "OPEN {beam}") == "OPENED {beam} done=0 total=5"
-  for step in 1..=steps {
-    if step == 3 {
-      expect send("saw", "MEASURE {beam} 2 3600") == "CONFIRMED {beam}"
-    }
+  expect send("saw", "OPEN {beam}") == "OPENED {beam} done=0 total={total}"
+  if until is :opened { return }
 
+  for step in 1..=total {
     expect send("saw", "NEXT {beam}").starts_with("STEP {beam} ticket={step} step={step} ")
-    expect send("saw", "ACK {beam} {step}") == "OK {beam} done={step} total=5"
+    if until == :released(step) { return }
+
+    expect send("saw", "ACK {beam} {step}") == "OK {beam} done={step} total={total}"
+    if until == :done(step) { return }
+
+    if step == 2 {
+      expect send("saw", "MEASURE {beam} 2 3600") == "CONFIRMED {beam}"
+      if until is :confirmed { return }
+    }
   }
-}
 
-// As `begin_post_1`, but leaves this step outstanding, under the ticket of the same number.
-pub fn release_post_1(beam: Str, step: Int) {
-  begin_post_1(beam, steps: step - 1)
-  if step == 3 {
-    expect send("saw", "MEASURE {beam} 2 3600") == "CONFIRMED {beam}"
-  }
-
-  expect send("saw", "NEXT {beam}").starts_with("STEP {beam} ticket={step} step={step} ")
-}
-
-// As `begin_post_1`, with two steps done and the flip confirmed.
-pub fn confirm_post_1(beam: Str, file: Str = post_1) {
-  begin_post_1(beam, steps: 2, file)
-  expect send("saw", "MEASURE {beam} 2 3600") == "CONFIRMED {beam}"
+  panic("the job never gets that far")
 }
