@@ -13,7 +13,8 @@ import ./scenes/samples {
   post_1_with, post_flip, post_needs, spoiled_warning,
 }
 import ./scenes/shop {
-  ask, converse, receive, send, sign_in, start_cutting, token, with_server, with_stations, work_on,
+  ask, converse, Outage, receive, restart_after, send, sign_in, sign_in_after, start_cutting, token,
+  with_server, with_stations, work_on,
 }
 
 with scenarios
@@ -357,9 +358,7 @@ test "a beam's progress survives a power cut" {
     for line in ["OPEN brace", "NEXT brace"] { _ = send("a", line) }
     expect send("a", "ACK brace 1") == "OK brace done=1 total=3"
 
-    power_loss()
-    start([])
-    sign_in("b", "saw-1")
+    sign_in_after(:power_cut, "b", "saw-1")
     expect send("b", "OPEN brace") == "OPENED brace done=1 total=3"
     expect send("b", "NEXT brace") == "STEP brace ticket=2 step=2 op=flip : roll it over"
   })
@@ -484,9 +483,7 @@ test "a finished beam's record outlasts its job file and a crash" {
     work_on("d", until: :done(5))
     remove_file("jobs/d.json")
 
-    kill()
-    start([])
-    sign_in("again", "saw-1")
+    sign_in_after(:crash, "again", "saw-1")
     expect ask("again", "OPEN d") == "REFUSED d no-job"
     write_file("jobs/d.json", post_1)
     expect ask("again", "OPEN d") == "OPENED d done=5 total=5"
@@ -565,9 +562,7 @@ test "neither a power cut nor another station gets past an unmeasured flip" {
     sign_in("a", "saw-1")
     for line in ["OPEN post", "NEXT post", "ACK post 1"] { _ = send("a", line) }
 
-    power_loss()
-    start([])
-    sign_in("b", "saw-2")
+    sign_in_after(:power_cut, "b", "saw-2")
     expect send("b", "OPEN post") == "OPENED post done=1 total=2"
     expect send("b", "NEXT post") == "REFUSED post unmeasured {post_flip} : {post_needs}"
   })
@@ -630,12 +625,7 @@ test "a dropped cut is asked about after its job file is removed" {
   with_server(() => {
     work_on("d", until: :opened)
     expect ask("saw", "NEXT d") == "STEP d {post_1_shoulder}"
-    if each(true, false) {
-      close("saw")
-    } else {
-      kill()
-      start([])
-    }
+    if each(true, false) { close("saw") } else { restart_after(:crash) }
 
     remove_file("jobs/d.json")
     sign_in("other", "saw-2")
@@ -665,10 +655,7 @@ test "whatever became of the job file, whoever opens a dropped beam next has to 
 
     if waiting is :passed_on { expect send("c", "CLOSE brace") == "CLOSED brace" }
     if waiting is :dropped_again { close("c") }
-    if waiting is :restarted {
-      power_loss()
-      start([])
-    }
+    if waiting is :restarted { restart_after(:power_cut) }
 
     sign_in("b", "saw-2")
     if waiting is :asked_of_saw_2 { expect send("b", "OPEN brace") == question }
@@ -789,9 +776,7 @@ test "a corrected cut is taken by REVISE, which can be repeated and survives a c
     expect ask("saw", "ACK a 2") == "REFUSED a already-done"
     expect ask("saw", "NEXT a") == "STEP a ticket=3 step=3 op=cut datum=head at=540"
 
-    kill()
-    start([])
-    sign_in("again", "saw-1")
+    sign_in_after(:crash, "again", "saw-1")
     expect ask("again", "OPEN a") == "ASK a dropped=saw-1 ticket=3 step=3 op=cut datum=head at=540"
   })
 }
@@ -1033,9 +1018,7 @@ test "a step that ACK with next released is asked about after a crash" {
   with_server(() => {
     work_on("d", until: :released(3))
     expect ask("saw", "ACK d 3 next") == "STEP d ticket=4 step=4 op=flip"
-    if each(true, false) { kill() } else { power_loss() }
-    start([])
-    sign_in("again", "saw-1")
+    sign_in_after(each(Outage.all), "again", "saw-1")
     expect ask("again", "OPEN d") == "ASK d dropped=saw-1 ticket=4 step=4 op=flip"
     expect ask("again", "ACK d 4 next") == "REFUSED d in-doubt ticket=4 step=4"
     expect ask("again", "REPORT d 4 untouched") == "OK d done=3 total=5"
@@ -1150,9 +1133,7 @@ test "a bad reading counts after a quarter turn, through a crash, and on a finis
     expect ask("saw", "MEASURE c 3 3590") == "REFUSED c wrong-flip"
     expect send("saw", "MEASURE c 2 3590") == "HELD c {post_1_is_short} : {post_1_needs}"
 
-    kill()
-    start([])
-    sign_in("again", "saw-1")
+    sign_in_after(:crash, "again", "saw-1")
     expect ask("again", "OPEN c") == "OPENED c done=3 total=5"
     expect ask("again", "NEXT c") == "REFUSED c {post_1_is_short}"
     expect ask("again", "MEASURE c 2 3598.5") == "CONFIRMED c"
@@ -1207,9 +1188,7 @@ test "a mistyped reading leaves its flip unmeasured, even after a crash" {
       expect ask("saw", "NEXT e") == "REFUSED e unmeasured {post_1_flip}"
     }
 
-    kill()
-    start([])
-    sign_in("again", "saw-1")
+    sign_in_after(:crash, "again", "saw-1")
     expect ask("again", "OPEN e") == "OPENED e done=2 total=5"
     expect ask("again", "NEXT e") == "REFUSED e unmeasured {post_1_flip}"
     expect ask("again", "MEASURE e 2 3600") == "CONFIRMED e"
@@ -1302,9 +1281,7 @@ test "a held beam can be reported spoiled, and whoever opens it after a crash is
     expect ask("saw", "MEASURE g 2 3500") == "HELD g out-of-tolerance {post_1_flip} measured=3500"
     expect ask("saw", "REPORT g 2 spoiled") == "OK g done=2 total=5"
 
-    kill()
-    start([])
-    sign_in("other", "saw-2")
+    sign_in_after(:crash, "other", "saw-2")
     expect send("other", "OPEN g") == "OPENED g done=2 total=5 {spoiled_warning}"
     expect ask("other", "NEXT g") == "REFUSED g spoiled"
     expect ask("other", "CLOSE g") == "CLOSED g"
@@ -1346,9 +1323,7 @@ test "whatever fails, a cut that was sent is asked about, and one that was recor
       (true, send("a", "ACK brace 1").starts_with("OK"))
     })
 
-    power_loss()
-    start([])
-    sign_in("b", "saw-2")
+    sign_in_after(:power_cut, "b", "saw-2")
     reply = send("b", "OPEN brace")
     is_asked = reply == "ASK brace dropped=saw-1 ticket=1 {brace_cut}"
     is_done = reply == "OPENED brace done=1 total=3"
@@ -1381,9 +1356,7 @@ test "whatever fails, a bad reading that was answered mid-cut holds, and the cut
     work_on("p", until: :released(3))
     was_held = simulate(() => send("saw", "MEASURE p 2 3590").starts_with("HELD"))
 
-    power_loss()
-    start([])
-    sign_in("other", "saw-2")
+    sign_in_after(:power_cut, "other", "saw-2")
     expect ask("other", "OPEN p") == "ASK p dropped=saw-1 {post_1_mortise}"
     expect ask("other", "REPORT p 3 done") == "OK p done=3 total=5"
     reply = ask("other", "NEXT p")
@@ -1397,9 +1370,7 @@ test "whatever fails, a flip whose operator was told to measure again has no rea
     work_on("q", until: :confirmed)
     was_told = simulate(() => send("saw", "MEASURE q 2 3590,5").starts_with("ERROR"))
 
-    power_loss()
-    start([])
-    sign_in("other", "saw-2")
+    sign_in_after(:power_cut, "other", "saw-2")
     expect ask("other", "OPEN q") == "OPENED q done=2 total=5"
     reply = ask("other", "NEXT q")
     expect reply == "REFUSED q unmeasured {post_1_flip}"
@@ -1434,9 +1405,7 @@ test "whatever fails, a question stays open until its answer is saved, and then 
         and send("b", "REPORT brace 1 {outcome}").starts_with("OK")
     })
 
-    power_loss()
-    start([])
-    sign_in("c", "saw-3")
+    sign_in_after(:power_cut, "c", "saw-3")
     reply = send("c", "OPEN brace")
     if reply == "ASK brace dropped=saw-1 ticket=1 {brace_cut}" {
       expect not was_recorded
@@ -1452,9 +1421,7 @@ test "whatever fails, a beam that was told OK for being spoiled between operatio
     work_on("s", until: :done(3))
     was_recorded = simulate(() => send("saw", "REPORT s 1 spoiled").starts_with("OK"))
 
-    power_loss()
-    start([])
-    sign_in("other", "saw-2")
+    sign_in_after(:power_cut, "other", "saw-2")
     _ = send("other", "OPEN s")
     reply = ask("other", "NEXT s")
     expect reply == "REFUSED s spoiled"
@@ -1581,9 +1548,7 @@ test "whatever fails, a revision is saved whole or not at all, and one that was 
     write_file("jobs/j.json", post_1.replace("3600", "3601").replace("450", "540"))
     was_revised = simulate(() => send("saw", "REVISE j").starts_with("REVISED"))
 
-    power_loss()
-    start([])
-    sign_in("other", "saw-2")
+    sign_in_after(:power_cut, "other", "saw-2")
     if ask("other", "OPEN j") == "OPENED j done=2 total=5" {
       expect ask("other", "NEXT j")
         == "REFUSED j unmeasured ticket=2 step=2 datum=head expect=3601 tolerance=1.5"
@@ -1643,9 +1608,7 @@ test "whatever fails, ACK with next saves both parts before it sends a step, and
     work_on("n", until: :released(3))
     was_sent = simulate(() => send("saw", "ACK n 3 next").starts_with("STEP"))
 
-    power_loss()
-    start([])
-    sign_in("other", "saw-2")
+    sign_in_after(:power_cut, "other", "saw-2")
     reply = ask("other", "OPEN n")
     is_released = reply == "ASK n dropped=saw-1 ticket=4 step=4 op=flip"
     is_only_recorded = reply == "OPENED n done=3 total=5"
@@ -1682,10 +1645,7 @@ test "a jobs folder that hangs holds up the step that ACK with next asks for, bu
         == "REFUSED brace bad-job : the file can't be read (it's taking too long)"
     }
 
-    if ending == "power cut" {
-      power_loss()
-      start([])
-    }
+    if ending == "power cut" { restart_after(:power_cut) }
 
     sign_in("new", "saw-1")
     set_disk_fault(:ok)

@@ -1,6 +1,6 @@
 // What every scene needs. A scene is a test that runs the real main on a simulated network, disk
 // and clock.
-import server/scenarios { checkpoint, start, write_bytes, write_file }
+import server/scenarios { checkpoint, kill, power_loss, start, write_bytes, write_file }
 import ../main
 import ./samples { brace, brace_cut, post, post_1 }
 
@@ -28,6 +28,18 @@ pub fn with_stations(stations: Str, scenario: fn(scenarios.Checkpoint)) {
   })
 }
 
+// A power cut also loses whatever wasn't synced.
+pub type Outage = crash | power_cut
+
+pub fn restart_after(outage: Outage) {
+  match outage {
+    :crash => kill()
+    :power_cut => power_loss()
+  }
+
+  start([])
+}
+
 // ## Stations
 
 // Sends a line on the named connection, which stays open. Returns the reply, which is empty if
@@ -45,6 +57,12 @@ pub fn receive(connection: Str) -> Text {
 
 pub fn sign_in(connection: Str, station: Str) {
   expect send(connection, "HELLO {station} {token(station)}") == "WELCOME {station}"
+}
+
+// Restarts the server, and has a station come back on a new connection.
+pub fn sign_in_after(outage: Outage, connection: Str, station: Str) {
+  restart_after(outage)
+  sign_in(connection, station)
 }
 
 // Plays a conversation, in which each line that's sent is followed by its reply.
