@@ -1,7 +1,7 @@
 // Compares the commands with a plain model, over any mix of requests, edits and drops.
 import ./beam { Ticket }
 import ./job { Job }
-import ./model { Edition, Edits, File, Form, Kind, Model, Pause, Say, Station }
+import ./model { Act, Edition, Edits, File, Form, Kind, Model, Pause, Say, Station }
 
 type Event =
   | connect(Station)
@@ -50,62 +50,71 @@ fn run(edit state: State, session: Session, file: File, say: Say) -> Text {
   reply
 }
 
-// Each station's sessions are numbered in turn.
-fn session_of(station: Station, number: Int) -> Session {
-  Session { station: station.name, id: "{number}" }
+// The commands' state and the model, which are given the same events. Each station's sessions are
+// numbered from 1.
+type Comparison {
+  model: Model,
+  state: State = State.new(),
+  numbers: List<Int> = [1, 1],
+  is_up: List<Bool> = [true, true],
 }
 
-test "the commands agree with the model" (first: Kind, rest: List<Kind>, events: List<Event>) {
-  kinds = [first] + rest
-  var model = Model("beam", kinds), state = State.new(), numbers = [1, 1], is_up = [true, true]
-  for station in Station.all { state.connect(session_of(station, 1)) }
+fn Comparison.session(self, station: Station) -> Session {
+  Session { station: station.name, id: "{@numbers[Int(station)]}" }
+}
 
-  for event in events {
-    match event {
-      :connect(station) => {
-        numbers[Int(station)] += 1
-        is_up[Int(station)] = true
-        state.connect(session_of(station, numbers[Int(station)]))
+fn Comparison.old_session(self, station: Station) -> Session {
+  Session { station: station.name, id: "{@numbers[Int(station)] - 1}" }
+}
 
-        // The connection that was replaced notices only now.
-        state.disconnect(session_of(station, numbers[Int(station)] - 1))
-        model.drop(station)
-      }
-      :drop(station) => {
-        is_up[Int(station)] = false
-        state.disconnect(session_of(station, numbers[Int(station)]))
-        model.drop(station)
-      }
-      :say_on_old_connection(station, say) => {
-        session = session_of(station, numbers[Int(station)] - 1)
-        expected = if say is :mistype(_, _) {
-          "ERROR bad-arguments : an argument"
-        } else {
-          "REFUSED"
-        }
+fn Comparison.play(edit self, event: Event) {
+  match event {
+    :connect(station) => @connect(station)
+    :drop(station) => @drop(station)
+    :say(station, say) => @perform(station, [:say(say)])
+    :say_on_old_connection(station, say) => @expect_turned_away(@old_session(station), say)
+    :work_properly(station, form) => @perform(station, [Act.edit_file(:edited([]))] + form.acts())
+    :revise_properly(station, edits, pause) => @perform(station, pause.acts(edits))
+    :edit_file(edition) => @model.edit_file(edition)
+  }
+}
 
-        expect run(edit state, session, model.file, say).starts_with(expected)
-      }
-      :edit_file(edition) => model.edit_file(edition)
-      :say(station, _) | :work_properly(station, _) | :revise_properly(station, _, _) => {
-        if not is_up[Int(station)] { continue }
-        if event is :work_properly(_, _) { model.edit_file(:edited([])) }
-        says: List<Say> = match event {
-          :say(_, say) => [say]
-          :work_properly(_, form) => form.says()
-          :revise_properly(_, _, pause) => pause.says()
-          else => []
-        }
+fn Comparison.connect(edit self, station: Station) {
+  @numbers[Int(station)] += 1
+  @is_up[Int(station)] = true
+  @state.connect(@session(station))
+  @state.disconnect(@old_session(station))  // The connection that was replaced notices only now.
+  @model.drop(station)
+}
 
-        for say in says {
-          if say is :revise and event is :revise_properly(_, edits, _) {
-            model.edit_file(:edited(edits))
-          }
+fn Comparison.drop(edit self, station: Station) {
+  @is_up[Int(station)] = false
+  @state.disconnect(@session(station))
+  @model.drop(station)
+}
 
-          reply = run(edit state, session_of(station, numbers[Int(station)]), model.file, say)
-          expect reply.starts_with(model.answer(station, say))
-        }
+fn Comparison.perform(edit self, station: Station, acts: [Act]) {
+  if not @is_up[Int(station)] { return }
+
+  session = @session(station)
+  for act in acts {
+    match act {
+      :edit_file(edition) => @model.edit_file(edition)
+      :say(say) => {
+        reply = run(edit @state, session, @model.file, say)
+        expect reply.starts_with(@model.answer(station, say))
       }
     }
   }
+}
+
+fn Comparison.expect_turned_away(edit self, session: Session, say: Say) {
+  expected = if say is :mistype(_, _) { "ERROR bad-arguments : an argument" } else { "REFUSED" }
+  expect run(edit @state, session, @model.file, say).starts_with(expected)
+}
+
+test "the commands agree with the model" (first: Kind, rest: List<Kind>, events: List<Event>) {
+  var comparison = Comparison { model: Model("beam", [first] + rest) }
+  for station in Station.all { comparison.state.connect(comparison.session(station)) }
+  for event in events { comparison.play(event) }
 }

@@ -6,7 +6,9 @@ import server/scenarios {
   write_bytes, write_bytes_until, write_file,
 }
 import ./beam { Outcome }
-import ./model { Age, ages, Edition, Edits, Form, Kind, Model, Pause, Reading, Say, Station, Typo }
+import ./model {
+  Act, Age, ages, Edition, Edits, Form, Kind, Model, Pause, Reading, Say, Station, Typo,
+}
 import ./scenes/samples {
   bad_arguments, bad_reading, begun_brace_cut, brace, brace_cut, flip_back, housing, post, post_1,
   post_1_flip, post_1_is_short, post_1_mortise, post_1_needs, post_1_shoulder, post_1_up_to,
@@ -1802,77 +1804,88 @@ fn line_for(say: Say, beam: Str, model: Model) -> Text {
   }
 }
 
+// Sends a request to the server and to the model, and compares their replies.
+fn compare_reply(connection: Str, station: Station, beam: BeamName, edit model: Model, say: Say) {
+  reply = send(connection, line_for(say, beam.name, model))
+  expect reply.starts_with(model.answer(station, say))
+
+  // No saw is sent a cut that the file no longer has.
+  if reply.starts_with("STEP ") and reply.contains(" op=cut ") {
+    expect model.next_in_file() is some(:cut(cut))
+      and reply.contains(" datum={cut.datum} at={cut.at_mm.text().without_trailing_zeros()} ")
+  }
+}
+
+// A model of each beam, and each station's connection to the server, if it has one.
+type Comparison { models: List<Model>, connections: List<Text?> = [none, none], sign_ins: Int = 0 }
+
+fn Comparison.play(edit self, event: Event) {
+  match event {
+    :say(station, beam, say) => @perform(station, beam, [:say(say)])
+    :work_properly(station, beam, form) => @perform(station, beam, form.acts())
+    :revise_properly(station, beam, edits, pause) => @perform(station, beam, pause.acts(edits))
+    :edit_file(beam, edition) => write_edition(beam, edit @models[Int(beam)], edition)
+    :put_file_back(beam) => write_edition(beam, edit @models[Int(beam)], :edited([]))
+    :hang_up(station) => {
+      if @connections[Int(station)] is some(connection) { close(connection) }
+      wait(1s)
+      @drop(station)
+    }
+    :sign_in_again(station) => {
+      @drop(station)
+      _ = @connect(station)
+    }
+    :crash => @restart(:crash)
+    :power_cut => @restart(:power_cut)
+  }
+}
+
+fn Comparison.perform(edit self, station: Station, beam: BeamName, acts: [Act]) {
+  connection = @connect(station)
+  for act in acts {
+    match act {
+      :say(say) => compare_reply(connection, station, beam, edit @models[Int(beam)], say)
+      :edit_file(edition) => write_edition(beam, edit @models[Int(beam)], edition)
+    }
+  }
+}
+
+// Returns the station's connection. If it has none, it signs in on a new one.
+fn Comparison.connect(edit self, station: Station) -> Text {
+  if @connections[Int(station)] is some(connection) { return connection }
+
+  @sign_ins += 1
+  connection = "connection {@sign_ins}"
+  sign_in(connection, saw(station))
+  @connections[Int(station)] = connection
+  connection
+}
+
+// Forgets the station's connection, without closing it, and tells the models that it's gone.
+fn Comparison.drop(edit self, station: Station) {
+  @connections[Int(station)] = none
+  for edit model in @models { model.drop(station) }
+}
+
+fn Comparison.restart(edit self, outage: Outage) {
+  restart_after(outage)
+  for station in Station.all { @drop(station) }
+}
+
+const write_both_files: List<Event> = [:put_file_back(:brace), :put_file_back(:post)]
+
+// Each run ends with a power cut and a look at both beams, before and after their files are put
+// back.
+const last_look: List<Event> = [:power_cut, :say(:east, :brace, :open), :say(:west, :post, :open)]
+  + write_both_files
+  + [:work_properly(:east, :brace, :plain), :work_properly(:west, :post, :plain)]
+
 // Plays these events on the server and on the model, and compares each reply.
 fn compare_with_model(events: [Event], post_kinds: [Kind] = [:datum_flip, :cut]) {
   with_server(() => {
-    var models = [Model("brace", [:cut, :flip, :cut]), Model("post", post_kinds)]
-    for beam in BeamName.all { write_edition(beam, edit models[Int(beam)], :edited([])) }
-    var connections: List<Text?> = [none, none]
-
-    // Each run ends with a power cut and a look at both beams, before and after their files are
-    // put back.
-    ending: List<Event> = [:power_cut, :say(:east, :brace, :open), :say(:west, :post, :open)]
-      + [:put_file_back(:brace), :put_file_back(:post)]
-      + [:work_properly(:east, :brace, :plain), :work_properly(:west, :post, :plain)]
-    for index, event in events + ending {
-      var dropped = List<Station>()
-      match event {
-        :say(station, beam, _)
-            | :work_properly(station, beam, _)
-            | :revise_properly(station, beam, _, _) => {
-          says: List<Say> = match event {
-            :say(_, _, say) => [say]
-            :work_properly(_, _, form) => form.says()
-            :revise_properly(_, _, _, pause) => pause.says()
-            else => []
-          }
-
-          connection = connections[Int(station)] else "connection {index}"
-          if connections[Int(station)] is none { sign_in(connection, saw(station)) }
-          connections[Int(station)] = connection
-
-          edit model = models[Int(beam)]
-          for say in says {
-            if say is :revise and event is :revise_properly(_, _, edits, _) {
-              write_edition(beam, edit model, :edited(edits))
-            }
-
-            reply = send(connection, line_for(say, beam.name, model))
-            expect reply.starts_with(model.answer(station, say))
-
-            // No saw is sent a cut that the file no longer has.
-            if reply.starts_with("STEP ") and reply.contains(" op=cut ") {
-              expect model.next_in_file() is some(:cut(cut))
-                and reply.contains(
-                  " datum={cut.datum} at={cut.at_mm.text().without_trailing_zeros()} "
-                )
-            }
-          }
-        }
-        :edit_file(beam, edition) => write_edition(beam, edit models[Int(beam)], edition)
-        :put_file_back(beam) => write_edition(beam, edit models[Int(beam)], :edited([]))
-        :hang_up(station) => {
-          if connections[Int(station)].take() is some(connection) { close(connection) }
-          wait(1s)
-          dropped.push(station)
-        }
-        :sign_in_again(station) => {
-          sign_in("connection {index}", saw(station))
-          connections[Int(station)] = "connection {index}"
-          dropped.push(station)
-        }
-        :crash | :power_cut => {
-          if event is :crash { kill() } else { power_loss() }
-          start([])
-          connections = [none, none]
-          dropped = [:east, :west]
-        }
-      }
-
-      for station in dropped {
-        for edit model in models { model.drop(station) }
-      }
-    }
+    models: List<Model> = [Model("brace", [:cut, :flip, :cut]), Model("post", post_kinds)]
+    var comparison = Comparison { models }
+    for event in write_both_files + events + last_look { comparison.play(event) }
   })
 }
 

@@ -41,22 +41,28 @@ pub type Say =
   | mistype(Age, Typo)
   | report(Age, Outcome)
 
+// One thing that's done to a beam, by a station or by the shop.
+pub type Act = say(Say) | edit_file(Edition)
+
 // Which form of ACK a station uses, as it finishes the operation that's out and gets another.
 pub type Form = plain | with_next
 
-pub fn Form.says(self) -> List<Say> {
+pub fn Form.acts(self) -> List<Act> {
   acknowledgment: Say = if self is :plain { :acknowledge(0) } else { :acknowledge_then_next(0) }
-  [:open, acknowledgment, :measure(0, :longest), :next]
+  [:say(:open), :say(acknowledgment), :say(:measure(0, :longest)), :say(:next)]
 }
 
 // How a station leaves the operation that's out, before it revises the job.
 pub type Pause = after(Reading) | partway
 
-pub fn Pause.says(self) -> List<Say> {
-  match self {
-    :after(reading) => [:acknowledge(0), :measure(0, reading), :revise, :next]
-    :partway => [:report(0, :partial), :revise, :next]
+// The station pauses, the shop makes these edits, and the station takes them and goes on.
+pub fn Pause.acts(self, edits: Edits) -> List<Act> {
+  pausing: List<Act> = match self {
+    :after(reading) => [:say(:acknowledge(0)), :say(:measure(0, reading))]
+    :partway => [:say(:report(0, :partial))]
   }
+
+  pausing + [:edit_file(:edited(edits)), :say(:revise), :say(:next)]
 }
 
 // One step of a job. Correcting it changes one of its fields.
