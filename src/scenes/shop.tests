@@ -2,11 +2,15 @@
 // and clock.
 import server/scenarios { checkpoint, kill, power_loss, start, write_bytes, write_file }
 import ../main
+import ../model { Station }
 import ./samples { brace, brace_cut, post, post_1 }
 
 // ## The server
 
 pub fn token(station: Str) -> Text { "the-secret-token-of-{station}" }
+
+// The beams whose files `with_server` supplies.
+pub type BeamName = brace | post
 
 pub fn with_server(scenario: fn()) {
   stations = ["saw-1", "saw-2", "saw-3"].map(station => "{station}:{token(station)}").join(",")
@@ -41,6 +45,9 @@ pub fn restart_after(outage: Outage) {
 }
 
 // ## Stations
+
+// The name that one of the model's stations signs in with.
+pub fn saw(station: Station) -> Text { "saw-{Int(station) + 1}" }
 
 // Sends a line on the named connection, which stays open. Returns the reply, which is empty if
 // there wasn't one.
