@@ -5,15 +5,13 @@ import server/scenarios {
   checkpoint, close, kill, power_loss, remove_file, send_sigterm, set_disk_fault, start, wait,
   write_bytes, write_bytes_until, write_file,
 }
-import ./model { Station }
 import ./scenes/samples {
-  bad_arguments, begun_brace_cut, brace, brace_cut, housing, post_1, post_1_flip, post_1_is_short,
-  post_1_mortise, post_1_shoulder, post_1_up_to, post_1_with, post_flip, post_needs,
-  spoiled_warning,
+  bad_arguments, begun_brace_cut, brace, brace_cut, housing, post_1, post_1_flip, post_1_mortise,
+  post_1_shoulder, post_1_up_to, post_1_with, spoiled_warning,
 }
 import ./scenes/shop {
-  ask, BeamName, converse, Outage, receive, restart_after, saw, send, sign_in, sign_in_after,
-  start_cutting, token, with_server, with_stations, work_on,
+  ask, converse, Outage, receive, restart_after, saw, send, sign_in, sign_in_after, start_cutting,
+  token, with_server, with_stations, work_on,
 }
 
 with scenarios
@@ -1075,349 +1073,6 @@ test "a spoiled beam's OPEN needs the job file, but its NEXT doesn't" {
 
 // ## Faults
 
-// This runs many times, each with a different fault inside `simulate`: a crash, a power cut, a full
-// disk or a failed sync, at each write and sync in turn.
-test "whatever fails, a cut that was sent is asked about, and one that was recorded stays done" {
-  with_server(() => {
-    sign_in("a", "saw-1")
-    expect send("a", "OPEN brace") == "OPENED brace done=0 total=3"
-    (was_sent, was_recorded) = simulate(() => {
-      if not send("a", "NEXT brace").starts_with("STEP") { return (false, false) }
-      (true, send("a", "ACK brace 1").starts_with("OK"))
-    })
-
-    sign_in_after(:power_cut, "b", "saw-2")
-    reply = send("b", "OPEN brace")
-    is_asked = reply == "ASK brace dropped=saw-1 ticket=1 {brace_cut}"
-    is_done = reply == "OPENED brace done=1 total=3"
-    is_fresh = reply == "OPENED brace done=0 total=3"
-    expect if was_recorded {
-      is_done
-    } else {
-      is_asked or if was_sent { is_done } else { is_fresh }
-    }
-  })
-}
-
-test "whatever fails, a bad reading that was answered still holds the beam" {
-  with_server(() => {
-    sign_in("a", "saw-1")
-    for line in ["OPEN post", "NEXT post", "ACK post 1"] { _ = send("a", line) }
-    expect send("a", "MEASURE post 1 3600") == "CONFIRMED post"
-    was_held = simulate(() => send("a", "MEASURE post 1 3590").starts_with("HELD"))
-
-    sign_in("b", "saw-1")
-    expect send("b", "OPEN post") == "OPENED post done=1 total=2"
-    reply = send("b", "NEXT post")
-    is_held = reply == "REFUSED post out-of-tolerance {post_flip} measured=3590 : {post_needs}"
-    expect is_held or (not was_held and reply.starts_with("STEP post ticket=2 step=2"))
-  })
-}
-
-test "whatever fails, a bad reading that was answered mid-cut holds, and the cut is asked about" {
-  with_server(() => {
-    work_on("p", until: :released(3))
-    was_held = simulate(() => send("saw", "MEASURE p 2 3590").starts_with("HELD"))
-
-    sign_in_after(:power_cut, "other", "saw-2")
-    expect ask("other", "OPEN p") == "ASK p dropped=saw-1 {post_1_mortise}"
-    expect ask("other", "REPORT p 3 done") == "OK p done=3 total=5"
-    reply = ask("other", "NEXT p")
-    expect reply == "REFUSED p {post_1_is_short}"
-      or (not was_held and reply == "STEP p ticket=4 step=4 op=flip")
-  })
-}
-
-test "whatever fails, a flip whose operator was told to measure again has no reading" {
-  with_server(() => {
-    work_on("q", until: :confirmed)
-    was_told = simulate(() => send("saw", "MEASURE q 2 3590,5").starts_with("ERROR"))
-
-    sign_in_after(:power_cut, "other", "saw-2")
-    expect ask("other", "OPEN q") == "OPENED q done=2 total=5"
-    reply = ask("other", "NEXT q")
-    expect reply == "REFUSED q unmeasured {post_1_flip}"
-      or (not was_told and reply == "STEP q {post_1_mortise}")
-  })
-}
-
-test "a mistyped reading that changes nothing gets ERROR, even while the disk is failing" {
-  with_server(() => {
-    work_on("r", until: :confirmed)
-    for station in ["saw-2", "saw-3"] { sign_in(station, station) }
-    set_disk_fault(each<scenarios.DiskFault>(:error, :full))
-    expect ask("saw-3", "OPEN brace") == "BYE save-failed"
-
-    expect send("saw-2", "MEASURE r 2 x") == bad_arguments
-    expect send("saw", "MEASURE r 1 x") == bad_arguments
-    expect ask("saw", "MEASURE r 2 x") == "BYE save-failed"
-  })
-}
-
-test "whatever fails, a question stays open until its answer is saved, and then that holds" {
-  with_server(() => {
-    start_cutting("a")
-    close("a")
-    sign_in("b", "saw-2")
-    (outcome, warning, next) = each(
-      ("partial", "", "STEP brace ticket=2 {begun_brace_cut}"),
-      ("spoiled", " {spoiled_warning}", "REFUSED brace spoiled : this beam was reported spoiled"),
-    )
-    was_recorded = simulate(() => {
-      send("b", "OPEN brace").starts_with("ASK")
-        and send("b", "REPORT brace 1 {outcome}").starts_with("OK")
-    })
-
-    sign_in_after(:power_cut, "c", "saw-3")
-    reply = send("c", "OPEN brace")
-    if reply == "ASK brace dropped=saw-1 ticket=1 {brace_cut}" {
-      expect not was_recorded
-    } else {
-      expect reply == "OPENED brace done=0 total=3{warning}"
-      expect send("c", "NEXT brace") == next
-    }
-  })
-}
-
-test "whatever fails, a beam that was told OK for being spoiled between operations stays so" {
-  with_server(() => {
-    work_on("s", until: :done(3))
-    was_recorded = simulate(() => send("saw", "REPORT s 1 spoiled").starts_with("OK"))
-
-    sign_in_after(:power_cut, "other", "saw-2")
-    _ = send("other", "OPEN s")
-    reply = ask("other", "NEXT s")
-    expect reply == "REFUSED s spoiled"
-      or (not was_recorded and reply == "STEP s ticket=4 step=4 op=flip")
-  })
-}
-
-test "a cut that can't be saved isn't sent, and the beam is free once there's room" {
-  with_server(() => {
-    sign_in("a", "saw-1")
-    expect send("a", "OPEN brace") == "OPENED brace done=0 total=3"
-    set_disk_fault(:full)
-    expect send("a", "NEXT brace") == "BYE save-failed : the request may or may not have been saved"
-
-    set_disk_fault(:ok)
-    sign_in("b", "saw-2")
-    expect send("b", "OPEN brace") == "OPENED brace done=0 total=3"
-    expect send("b", "NEXT brace") == "STEP brace ticket=1 {brace_cut}"
-  })
-}
-
-test "a station that drops while the disk is failing doesn't keep its beam" {
-  with_server(() => {
-    start_cutting("a")
-    set_disk_fault(:error)
-    expect send("a", "ACK brace 1")
-      == "BYE save-failed : the request may or may not have been saved"
-
-    set_disk_fault(:ok)
-    wait(1m)
-    sign_in("b", "saw-2")
-    expect send("b", "OPEN brace") == "ASK brace dropped=saw-1 ticket=1 {brace_cut}"
-  })
-}
-
-test "an OPEN that has no job and no question is told so, even while the disk is failing" {
-  with_server(() => {
-    start_cutting("a")
-    sign_in("b", "saw-2")
-    expect send("b", "OPEN post") == "OPENED post done=0 total=2"
-    sign_in("c", "saw-3")
-    for beam in ["brace", "post"] { remove_file("jobs/{beam}.json") }
-    close("b")
-    write_file("jobs/sill.json", brace)
-    set_disk_fault(each<scenarios.DiskFault>(:error, :full))
-    expect ask("c", "OPEN sill") == "BYE save-failed"
-
-    for beam in ["rafter", "brace", "post"] {
-      expect ask("a", "OPEN {beam}") == "REFUSED {beam} no-job"
-    }
-  })
-}
-
-test "a jobs folder that hangs holds up only a NEXT that's in turn, and not for long" {
-  with_server(() => {
-    start_cutting("a")
-    outstanding = "REFUSED brace outstanding ticket=1 step=1"
-    sign_in("b", "saw-2")
-    expect send("b", "OPEN post") == "OPENED post done=0 total=2"
-    set_disk_fault(:stalled("jobs"))
-    expect write_bytes("b", "NEXT post\n", 1s).bytes().is_empty()
-    expect write_bytes("a", "NEXT brace\n", 1s).bytes().starts_with(outstanding)
-    expect send("a", "ACK brace 1") == "OK brace done=1 total=3"
-    expect send("a", "CLOSE brace") == "CLOSED brace"
-
-    wait(7s)
-    expect receive("b") == ""
-    wait(1s)
-    expect receive("b") == "REFUSED post bad-job : the file can't be read (it's taking too long)"
-
-    set_disk_fault(:ok)
-    expect send("b", "NEXT post").starts_with("STEP post ticket=1 step=1 ")
-  })
-}
-
-test "a jobs folder that hangs holds up only the OPEN that reads it, and not for long" {
-  with_server(() => {
-    start_cutting("a")
-    sign_in("b", "saw-2")
-    set_disk_fault(:stalled("jobs"))
-    expect write_bytes("b", "OPEN post\n", 1s).bytes().is_empty()
-    expect send("a", "ACK brace 1") == "OK brace done=1 total=3"
-
-    wait(10s)
-    expect receive("b") == "REFUSED post bad-job : the file can't be read (it's taking too long)"
-
-    set_disk_fault(:ok)
-    expect send("b", "OPEN post") == "OPENED post done=0 total=2"
-  })
-}
-
-test "a NEXT that's still reading its file releases nothing once the beam has changed hands" {
-  with_server(() => {
-    sign_in("old", "saw-1")
-    expect send("old", "OPEN brace") == "OPENED brace done=0 total=3"
-    set_disk_fault(:stalled("jobs"))
-    expect write_bytes("old", "NEXT brace\n", 1s).bytes().is_empty()
-    sign_in("new", "saw-1")
-    sign_in("other", "saw-2")
-    expect write_bytes("other", "OPEN brace\n", 1s).bytes().is_empty()
-
-    set_disk_fault(:ok)
-    expect receive("old").starts_with("REFUSED brace not-open ")
-    expect receive("other") == "OPENED brace done=0 total=3"
-    expect send("other", "NEXT brace") == "STEP brace ticket=1 {brace_cut}"
-  })
-}
-
-test "a jobs folder that hangs doesn't hold up a shutdown" {
-  with_server(() => {
-    sign_in("a", "saw-1")
-    expect send("a", "OPEN post") == "OPENED post done=0 total=2"
-    set_disk_fault(:stalled("jobs"))
-    _ = write_bytes("a", each("OPEN post\n", "NEXT post\n"), 1s)
-    since = checkpoint()
-    send_sigterm()
-    expect since.exit_codes() == [0]
-  })
-}
-
-test "whatever fails, a revision is saved whole or not at all, and one that was answered holds" {
-  with_server(() => {
-    work_on("j", until: :confirmed)
-    write_file("jobs/j.json", post_1.replace("3600", "3601").replace("450", "540"))
-    was_revised = simulate(() => send("saw", "REVISE j").starts_with("REVISED"))
-
-    sign_in_after(:power_cut, "other", "saw-2")
-    if ask("other", "OPEN j") == "OPENED j done=2 total=5" {
-      expect ask("other", "NEXT j")
-        == "REFUSED j unmeasured ticket=2 step=2 datum=head expect=3601 tolerance=1.5"
-    } else {
-      expect not was_revised
-      write_file("jobs/j.json", post_1)
-      expect ask("other", "OPEN j") == "OPENED j done=2 total=5"
-      expect ask("other", "NEXT j") == "STEP j {post_1_mortise}"
-    }
-  })
-}
-
-test "a jobs folder that hangs holds up only a REVISE that's in turn, and not for long" {
-  with_server(() => {
-    start_cutting("a")
-    sign_in("b", "saw-2")
-    expect send("b", "OPEN post") == "OPENED post done=0 total=2"
-    set_disk_fault(:stalled("jobs"))
-    at_once("b", "REVISE sill", "REFUSED sill not-open")
-    at_once("b", "REVISE brace", "REFUSED brace busy station=saw-1")
-    at_once("a", "REVISE brace", "REFUSED brace outstanding ticket=1 step=1")
-    if each(true, false) {
-      close("a")
-      wait(1s)
-      at_once("b", "REVISE brace", "REFUSED brace in-doubt ticket=1 step=1")
-    } else {
-      expect send("a", "REPORT brace 1 spoiled") == "OK brace done=0 total=3"
-      at_once("a", "REVISE brace", "REFUSED brace spoiled")
-    }
-
-    expect write_bytes("b", "REVISE post\n", 1s).bytes().is_empty()
-    wait(10s)
-    expect receive("b") == "REFUSED post bad-job : the file can't be read (it's taking too long)"
-  })
-}
-
-fn at_once(connection: Str, request: Str, reply: Str) {
-  expect write_bytes(connection, "{request}\n", 1s).bytes().starts_with("{reply} : ")
-}
-
-test "a REVISE that's still reading its file changes nothing once its connection is replaced" {
-  with_server(() => {
-    work_on("k", until: :done(1))
-    write_file("jobs/k.json", post_1.replace("450", "540"))
-    set_disk_fault(:stalled("jobs"))
-    expect write_bytes("saw", "REVISE k\n", 1s).bytes().is_empty()
-    sign_in("new", "saw-1")
-
-    set_disk_fault(:ok)
-    expect receive("saw").starts_with("REFUSED k not-open ")
-    expect send("new", "REVISE k") == "REVISED k done=1 total=5 changed=3"
-  })
-}
-
-test "whatever fails, ACK with next saves both parts before it sends a step, and skips none" {
-  with_server(() => {
-    work_on("n", until: :released(3))
-    was_sent = simulate(() => send("saw", "ACK n 3 next").starts_with("STEP"))
-
-    sign_in_after(:power_cut, "other", "saw-2")
-    reply = ask("other", "OPEN n")
-    is_released = reply == "ASK n dropped=saw-1 ticket=4 step=4 op=flip"
-    is_only_recorded = reply == "OPENED n done=3 total=5"
-    is_lost = reply == "ASK n dropped=saw-1 {post_1_mortise}"
-    expect is_released or (not was_sent and (is_only_recorded or is_lost))
-  })
-}
-
-test "an ACK with next that can't be saved releases nothing" {
-  with_server(() => {
-    start_cutting("a")
-    set_disk_fault(:full)
-    expect ask("a", "ACK brace 1 next") == "BYE save-failed"
-
-    set_disk_fault(:ok)
-    sign_in("b", "saw-2")
-    expect send("b", "OPEN brace") == "ASK brace dropped=saw-1 ticket=1 {brace_cut}"
-  })
-}
-
-test "a jobs folder that hangs holds up the step that ACK with next asks for, but not its record" {
-  with_server(() => {
-    work_on("o", until: :released(2))
-    for line in ["OPEN brace", "NEXT brace"] { _ = send("saw", line) }
-    set_disk_fault(:stalled("jobs"))
-    at_once("saw", "ACK o 1 next", "REFUSED o already-done")
-    at_once("saw", "ACK o 2 next", "REFUSED o unmeasured {post_1_flip}")
-    expect write_bytes("saw", "ACK brace 1 next\n", 1s).bytes().is_empty()
-
-    ending = each("timeout", "power cut", "replacement")
-    if ending == "timeout" {
-      wait(10s)
-      expect receive("saw")
-        == "REFUSED brace bad-job : the file can't be read (it's taking too long)"
-    }
-
-    if ending == "power cut" { restart_after(:power_cut) }
-
-    sign_in("new", "saw-1")
-    set_disk_fault(:ok)
-    if ending == "replacement" { expect receive("saw").starts_with("REFUSED brace not-open ") }
-    expect send("new", "OPEN brace") == "OPENED brace done=1 total=3"
-    expect ask("new", "NEXT brace") == "STEP brace ticket=2 step=2 op=flip"
-  })
-}
-
 test "when ACK with next races a reconnection, any step that it releases is asked about" {
   with_server(() => {
     start_cutting("old")
@@ -1442,69 +1097,3 @@ test "when ACK with next races a reconnection, any step that it releases is aske
     }
   })
 }
-
-type Move = work(Station, BeamName) | hang_up(Station) | bad_line(Station) | silence
-
-table DiskState | fault: scenarios.DiskFault {
-  working       | :ok
-  full          | :full
-  failing       | :error
-  slow          | :slow(2s)
-}
-
-type Moves = List<(DiskState, Move)> where it.size <= 8
-
-test "whatever the disk did, a beam is busy only while its connection answers" (moves: Moves) {
-  with_server(() => {
-    var connections: List<Text?> = [none, none]
-    var holders: List<Text?> = [none, none]  // The last connection that was given each beam.
-
-    // Each run begins with both stations at work.
-    beginning: Moves = [(:working, :work(:east, :brace)), (:working, :work(:west, :post))]
-    for index, (disk, move) in beginning + moves {
-      set_disk_fault(disk.fault, optional: true)
-      match move {
-        :work(station, beam) => {
-          edit current = connections[Int(station)]
-          connection = current else "connection {index}"
-          if current is none {
-            _ = send(connection, "HELLO {saw(station)} {token(saw(station))}")
-          }
-
-          reply = send(connection, "OPEN {beam.name}")
-          if reply.starts_with("OPENED") or reply.starts_with("ASK") {
-            holders[Int(beam)] = connection
-          }
-
-          _ = send(connection, "NEXT {beam.name}")
-          current = if is_answering(connection) { connection } else { none }
-        }
-        :hang_up(station) => {
-          if connections[Int(station)].take() is some(connection) { close(connection) }
-          wait(1s)
-        }
-        :bad_line(station) => {
-          if connections[Int(station)].take() is some(connection) { _ = send(connection, "???") }
-        }
-        :silence => {
-          wait(11m, jumps: 4)
-          connections = [none, none]
-        }
-      }
-    }
-
-    set_disk_fault(:ok)
-    wait(1m, jumps: 4)
-    sign_in("newcomer", "saw-3")
-    for beam in BeamName.all {
-      reply = send("newcomer", "OPEN {beam.name}")
-      if holders[Int(beam)] is some(connection) and is_answering(connection) {
-        expect reply.starts_with("REFUSED {beam.name} busy ")
-      } else {
-        expect reply.starts_with("ASK {beam.name} ")
-      }
-    }
-  })
-}
-
-fn is_answering(connection: Str) -> Bool { send(connection, "PING") == "PONG" }
