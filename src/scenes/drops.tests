@@ -6,7 +6,7 @@ import server/scenarios {
 }
 import ./samples { begun_brace_cut, brace, brace_cut, post_1_shoulder }
 import ./shop {
-  ask, converse, restart_after, saw, send, sign_in, start_cutting, token, with_server, work_on,
+  ask, converse, restart_after, send, sign_in, start_cutting, token, with_server, work_on,
 }
 
 with scenarios
