@@ -1,13 +1,12 @@
 #!/usr/bin/env python3
 """Runs ACK with next on real sockets, through the largest job and in a busy shop."""
-import os
 from concurrent.futures import ThreadPoolExecutor
 
-from shop import STATIONS, Station, start_server, write_job
+from shop import CUT, FLIP, STATIONS, Station, running_server, write_job
 
 
 def work_through(name, beam, steps):
-    write_job(beam, steps)
+    write_job(beam, [FLIP, CUT] * (steps // 2))
     station = Station(name)
     station.expect(f"OPEN {beam}", f"OPENED {beam} done=0 total={steps}\n")
     station.expect(f"NEXT {beam}", f"STEP {beam} ticket=1 step=1 ")
@@ -21,11 +20,7 @@ def work_through(name, beam, steps):
     station.expect(f"ACK {beam} {steps} next", f"FINISHED {beam}\n")
 
 
-os.mkdir("jobs")
-server = start_server()
-try:
+with running_server():
     work_through("saw-0", "b" * 64, 1000)
     with ThreadPoolExecutor(len(STATIONS)) as pool:
         list(pool.map(lambda name: work_through(name, f"beam-of-{name}", 4), STATIONS))
-finally:
-    server.kill()

@@ -1,15 +1,11 @@
 #!/usr/bin/env python3
 """Measures a flip again from the far end of the largest job, then spoils the beam, on real sockets."""
-import os
-
-from shop import Station, start_server, write_job
+from shop import CUT, FLIP, Station, running_server, write_job
 
 BEAM = "b" * 64
 
-os.mkdir("jobs")
-write_job(BEAM, 1000, has_one_flip=True)
-server = start_server()
-try:
+with running_server():
+    write_job(BEAM, [FLIP] + [CUT] * 999)
     station = Station("saw-1")
     station.expect(f"OPEN {BEAM}", f"OPENED {BEAM} done=0 total=1000\n")
     station.expect(f"NEXT {BEAM}", f"STEP {BEAM} ticket=1 step=1 op=datum_flip ")
@@ -22,12 +18,8 @@ try:
     station.expect(f"MEASURE {BEAM} 1 0", f"HELD {BEAM} out-of-tolerance ticket=1 ")
     station.expect(f"ACK {BEAM} 1000 next", f"REFUSED {BEAM} out-of-tolerance ticket=1 ")
     station.expect(f"REPORT {BEAM} 500 spoiled", f"OK {BEAM} done=1000 total=1000\n")
-    server.kill()
-    server.wait()
 
-    server = start_server()
+with running_server():
     station = Station("saw-2")
     station.expect(f"OPEN {BEAM}", f"OPENED {BEAM} done=1000 total=1000 spoiled=yes : ")
     station.expect(f"NEXT {BEAM}", f"REFUSED {BEAM} spoiled ")
-finally:
-    server.kill()

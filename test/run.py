@@ -1,17 +1,16 @@
 #!/usr/bin/env python3
 """Runs the built server on real sockets: the largest job, a busy shop, a kill mid-cut and a flood."""
-import os
 import resource
 import select
 import socket
 from concurrent.futures import ThreadPoolExecutor
 
-from shop import PORT, STATIONS, Station, start_server, write_job
+from shop import CUT, FLIP, PORT, STATIONS, Station, running_server, write_job
 
 
 def correct_last_flip(station, beam, steps):
     flip = steps - 1
-    write_job(beam, steps, last_tolerance=1)
+    write_job(beam, [FLIP, CUT] * (steps // 2 - 1) + [{**FLIP, "tolerance_mm": 1}, CUT])
     station.expect(f"NEXT {beam}", f"REFUSED {beam} job-changed ")
     station.expect(f"REVISE {beam}", f"REVISED {beam} done={flip} total={steps} changed={flip} : ")
     station.expect(f"REVISE {beam}", f"REVISED {beam} done={flip} total={steps} changed=none\n")
@@ -20,7 +19,7 @@ def correct_last_flip(station, beam, steps):
 
 
 def work_through(name, beam, steps):
-    write_job(beam, steps)
+    write_job(beam, [FLIP, CUT] * (steps // 2))
     station = Station(name)
     station.expect(f"OPEN {beam}", f"OPENED {beam} done=0 total={steps}\n")
     for step in range(1, steps + 1):
@@ -40,7 +39,7 @@ def allow_few_connections():
 
 def work_during_flood():
     """Clients that never sign in fill the server, and they're the ones that have to leave."""
-    write_job("sill", 2)
+    write_job("sill", [FLIP, CUT])
     station = Station("saw-1")
     station.expect("OPEN sill", "OPENED sill ")
     station.expect("NEXT sill", "STEP sill ticket=1 ")
@@ -56,21 +55,17 @@ def work_during_flood():
         client.close()
 
 
-os.mkdir("jobs")
-server = start_server()
-try:
+with running_server():
     work_through("saw-0", "b" * 64, 1000)
     with ThreadPoolExecutor(len(STATIONS)) as pool:
         list(pool.map(lambda name: work_through(name, f"beam-of-{name}", 10), STATIONS))
 
-    write_job("post", 2)
+    write_job("post", [FLIP, CUT])
     station = Station("saw-1")
     station.expect("OPEN post", "OPENED post")
     station.expect("NEXT post", "STEP post ticket=1 ")
-    server.kill()
-    server.wait()
 
-    server = start_server()
+with running_server() as server:
     station = Station("saw-2")
     station.expect("OPEN post", "ASK post dropped=saw-1 ticket=1 ")
     station.expect("REPORT post 1 done", "OK post done=1 ")
@@ -80,7 +75,5 @@ try:
     server.terminate()
     assert server.wait(10) == 0, "the server didn't stop cleanly"
 
-    server = start_server(allow_few_connections)
+with running_server(allow_few_connections):
     work_during_flood()
-finally:
-    server.kill()

@@ -3,24 +3,37 @@ import json
 import os
 import socket
 import subprocess
+from contextlib import contextmanager
 
 PORT = int(os.environ["PORT"])
 STATIONS = [f"saw-{n}" for n in range(50)]
+
+# Every field is as long as it may be.
+WORDS = {"datum": "d" * 64, "instruction": "i" * 200}
+FLIP = {"op": "datum_flip", "expect_mm": 1000000, "tolerance_mm": 0.5, **WORDS}
+CUT = {"op": "cut", "at_mm": -1000000, **WORDS}
 
 
 def token(station):
     return f"the-secret-token-of-{station}"
 
 
-def start_server(before_start=None):
+@contextmanager
+def running_server(before_start=None):
+    """Starts the server on whatever has been saved so far, and kills it when the block ends."""
+    os.makedirs("jobs", exist_ok=True)
     server = subprocess.Popen(
         [os.environ["PROGRAM"], "--listen", f"127.0.0.1:{PORT}", "--jobs", "jobs"],
         env={**os.environ, "STATIONS": ",".join(f"{name}:{token(name)}" for name in STATIONS)},
         stdout=subprocess.PIPE,
         preexec_fn=before_start,
     )
-    assert server.stdout.readline().startswith(b"listening"), "the server didn't start"
-    return server
+    try:
+        assert server.stdout.readline().startswith(b"listening"), "the server didn't start"
+        yield server
+    finally:
+        server.kill()
+        server.wait()
 
 
 class Station:
@@ -34,15 +47,8 @@ class Station:
         assert reply.startswith(start_of_reply), f"{request} got {reply!r}"
 
 
-def write_job(beam, steps, last_tolerance=0.5, has_one_flip=False):
-    """Odd steps, or just the first, are datum flips, and the rest are cuts, all as long as allowed."""
-    common = {"datum": "d" * 64, "instruction": "i" * 200}
-    flip = {"op": "datum_flip", "expect_mm": 1000000, "tolerance_mm": 0.5, **common}
-    cut = {"op": "cut", "at_mm": -1000000, **common}
-    operations = [flip, cut] * (steps // 2)
-    operations[-2] = {**flip, "tolerance_mm": last_tolerance}
-    if has_one_flip:
-        operations = [flip] + [cut] * (steps - 1)
+def write_job(beam, operations):
+    """Writes a file of the largest size, whose lengths have to be rounded from 20 places."""
     text = json.dumps({"datum": "start", "operations": operations})
     text = text.replace("1000000", "1000000.00049999999999999999")
     with open(f"jobs/{beam}.json", "w") as file:
