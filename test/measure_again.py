@@ -1,8 +1,6 @@
 #!/usr/bin/env python3
-"""Measures a flip again from the far end of the largest job, then spoils the beam, on real sockets."""
-from shop import CUT, FLIP, Station, running_server, write_job
-
-BEAM = "b" * 64
+"""Measures a flip again from the far end of the largest job, then spoils the beam."""
+from shop import CUT, FLIP, LONGEST_NAME as BEAM, Station, running_server, write_job
 
 with running_server():
     write_job(BEAM, [FLIP] + [CUT] * 999)

@@ -7,6 +7,7 @@ from contextlib import contextmanager
 
 PORT = int(os.environ["PORT"])
 STATIONS = [f"saw-{n}" for n in range(50)]
+LONGEST_NAME = "b" * 64
 
 # Every field is as long as it may be.
 WORDS = {"datum": "d" * 64, "instruction": "i" * 200}
