@@ -1,18 +1,24 @@
 # Joint Cut Release Station
 
-A TCP server that feeds each timber beam's operations to saw stations, one at a time. After a flip that changes the datum, it holds the beam until the flip is confirmed by measurement. If a station drops mid-cut, it asks what happened before it releases anything more. A job can be corrected partway, so long as that keeps the work that's been begun.
+This is a TCP server for a timber framing shop. The shop lists the steps for cutting each beam's joints, and the server hands them to a saw station one at a time. Its purpose is to keep a beam from being cut twice, out of order or from the wrong end.
 
-## Running it
+This page uses a few words in a fixed sense:
+- A **job** is the list of operations for one beam. Each operation is a numbered **step**.
+- A **datum** is the face or end of the beam that cuts are measured from.
+- A **flip** is a step that turns the beam over or around. A plain flip keeps the datum, and a **datum flip** changes it. For a datum flip, the job gives a length to check afterward, and how far off it may be. The beam is **held**, and gets no further step, until the station sends a **reading** within that tolerance.
+- A **ticket** is the number that the server gives a step each time that it **releases** it to a station. The station quotes the ticket when it acknowledges the step, so an old message can't be taken for a new one. Until then, the step is **outstanding**.
+- A station **drops** when its connection ends. Any step that it had outstanding is then **in doubt**, and the server asks what happened before it releases anything more for that beam.
+
+## Trying it
+From the top of the project, build the server and start it on a copy of the sample job:
+
     stet build
-    STATIONS=saw-1:change-this-secret-token tmp/main --listen 127.0.0.1:9000 --jobs jobs
+    mkdir tmp/trial
+    cp -r jobs tmp/trial/jobs
+    export STATIONS=saw-1:change-this-secret-token
+    tmp/main --listen 127.0.0.1:9000 --jobs tmp/trial/jobs --data tmp/trial/data
 
-`STATIONS` lists the stations as `name:token` pairs, with commas between them. Give each a random token of 16 bytes or more, with no spaces. A shorter one gets `BYE bad-token`, even if it's listed. The server doesn't start unless every name is 1 to 64 of `a-z`, `0-9`, `-` and `_`. Traffic isn't encrypted, so keep it on the shop's own network. Progress is saved in `data`, or the folder that `--data` names.
-
-After the first start, set `DATA_THERE=1` as well. The server then refuses to start if that folder has no saved progress, as when it's run from the wrong place. Without it, the server only logs a warning, and releases every beam again from its first step.
-
-Progress that an earlier version saved still opens, but an earlier version may refuse what this one has saved.
-
-Try it with `nc 127.0.0.1 9000`, and type the lines marked `>`:
+In another terminal, play the saw station. Connect with `nc 127.0.0.1 9000`, and type what follows each `>`. The other lines are the server's replies. Here the server refuses the cut that follows a datum flip, until the flip is measured:
 
     > HELLO saw-1 change-this-secret-token
     WELCOME saw-1
@@ -33,7 +39,7 @@ Try it with `nc 127.0.0.1 9000`, and type the lines marked `>`:
     > NEXT post-1
     STEP post-1 ticket=3 step=3 op=cut datum=head at=450 : brace mortise, 38 wide
 
-Now hang up in the middle of that cut, and connect again:
+Now hang up in the middle of that cut, with Ctrl-C, and connect again. The server asks what became of the cut. You report that it was partly made, so it's released again under a new ticket:
 
     > HELLO saw-1 change-this-secret-token
     WELCOME saw-1
@@ -46,7 +52,7 @@ Now hang up in the middle of that cut, and connect again:
     > ACK post-1 4
     OK post-1 done=3 total=5
 
-Now the drawing changes. In jobs/post-1.json, move the peg hole from 487.5 to 490:
+Now the drawing changes. Stay connected, and edit tmp/trial/jobs/post-1.json to move the peg hole from 487.5 to 490. The beam stops until the station takes the new job:
 
     > NEXT post-1
     REFUSED post-1 job-changed : the job file has changed since work on this beam began, so put it back or REVISE the beam
@@ -62,9 +68,19 @@ With the word `next`, one line acknowledges a step and gets the following one:
     > ACK post-1 6 next
     FINISHED post-1
 
+Stop the server with Ctrl-C. It remembers that post-1 is finished, so delete tmp/trial before you try this again.
+
+## Running it in a shop
+Start the server in the same way, with the shop's own settings:
+- `--listen` is the address that stations connect to. Traffic isn't encrypted, so keep it on the shop's own network.
+- `--jobs` is the folder where the shop puts its [job files](#job-files).
+- `--data` is the folder where progress is saved, which is `data` if you leave it out. Progress that an earlier version saved still opens, but an earlier version may refuse what this one has saved.
+- `STATIONS` lists the stations as `name:token` pairs, with commas between them. A token is a station's password, so give each a random one of 16 bytes or more, with no spaces. A shorter one gets `BYE bad-token`, even if it's listed. The server doesn't start unless every name is 1 to 64 of `a-z`, `0-9`, `-` and `_`.
+- `DATA_THERE=1` should be set after the first start. The server then refuses to start if the data folder has no saved progress, as when it's run from the wrong place. Without it, the server only logs a warning, and releases every beam again from its first step.
+
 ## Limits, and what a shop should do
 - **A reading that got no reply may be lost.** The earlier reading then stands, also at another station, and `OPEN` doesn't show it. Before the next cut, have whichever station takes the beam measure the flip again.
-- **A `MEASURE` line that isn't UTF-8, or is too long, doesn't count as a mistyped reading.** That can happen if a pendant sends `3590½` in Latin-1. The line gets `BYE bad-request`, an earlier good reading stands, and the next connection is given the cut. Set the stations to send UTF-8, and measure again whenever a `MEASURE` gets `BYE`.
+- **A `MEASURE` line that isn't UTF-8, or is too long, doesn't count as a mistyped reading.** That can happen if a station sends `3590½` in Latin-1. The line gets `BYE bad-request`, an earlier good reading stands, and the next connection is given the cut. Set the stations to send UTF-8, and measure again whenever a `MEASURE` gets `BYE`.
 - **A bad reading is refused while a later datum flip is outstanding or in doubt.** If that flip is then reported `untouched`, the earlier good reading stands, even for a cut that `REVISE` puts in the flip's place. Send the refused reading again after the `REPORT`, and before `NEXT`.
 - **Renaming a job file starts the timber again.** The server takes the new name for a new beam, so it releases step 1 and skips the question about any drop. Keep a file's name until its timber is finished. If the drawing changes, edit the file and send `REVISE`.
 - **A name can't be used for a second piece, and old beams stay in memory.** A beam's record is kept for good, even if its file is removed, so a new piece under a finished beam's name would be called finished. Give each piece a name of its own, such as one with the order's number in it. If the log warns that memory is filling, give the server more.
@@ -76,7 +92,7 @@ With the word `next`, one line acknowledges a step and gets the following one:
 ## Job files
 The shop puts a file named `BEAM.json` in the jobs folder for each piece of timber, at any time. [jobs/post-1.json](jobs/post-1.json) is an example. It has the `datum` that the beam starts on, and 1 to 1,000 `operations`. Each of those has an `op`, and an `instruction` of up to 200 bytes for the operator.
 
-| `op` | Other fields | |
+| `op` | Other fields | Rule |
 |-|-|-|
 | `cut` | `datum`, `at_mm` | `datum` has to be the one that the beam is on by then. |
 | `flip` | | It keeps the datum, and needs no measurement. |
@@ -87,19 +103,19 @@ Every field is required, and an unknown one is refused. Lengths are in millimete
 The file is read for each `OPEN`, `NEXT`, `ACK … next` and `REVISE`, and a step is released, or a beam called finished, only while it describes the job that the beam has. Spacing makes no difference. Until the first release, a correction is taken by the next `OPEN`. After that, only `REVISE` takes one. A file that can't be read within ten seconds gets `bad-job`, and no other connection waits for it. An acknowledgment, `REPORT`, `MEASURE` and `CLOSE` never depend on the file, and a dropped operation is asked about from the saved job, whatever has become of the file.
 
 ## The protocol
-Each request is a line, and gets one line back. In a reply, what follows the first ` : ` is for the operator. Each release of an operation has a new *ticket*, which the station quotes when it speaks of that release.
+Each request is a line, and gets one line back. In a reply, what follows the first ` : ` is for the operator. The station asks for each step, and none is sent unasked.
 
-| Request | Reply | |
+| Request | Reply | What it does |
 |-|-|-|
-| `HELLO station token` | `WELCOME` | This comes first. It ends the station's earlier connection. |
-| `OPEN beam` | `OPENED` or `ASK` | Takes the beam for this connection. `ASK` gives the operation that a station dropped with, and needs a `REPORT`. For a spoiled beam, `OPENED` has `spoiled=yes` after `total`, and words for the operator. |
-| `NEXT beam` | `STEP` or `FINISHED` | Releases the next operation. |
-| `ACK beam ticket` | `OK` | Says that it has been carried out. |
-| `ACK beam ticket next` | `STEP` or `FINISHED` | Does what `ACK` and then `NEXT` would. See [Acknowledging and going on](#acknowledging-and-going-on). |
-| `MEASURE beam ticket mm` | `CONFIRMED` or `HELD` | Measures the last datum flip that's done, under its ticket. See [Measuring](#measuring). |
-| `REPORT beam ticket outcome` | `OK` | Says what became of an operation, after `ASK` or in place of `ACK`, or that the beam is spoiled. |
-| `REVISE beam` | `REVISED` | Makes the job in the file the beam's job, and takes the beam for this connection, which needn't `OPEN` it first. See [Revising a job](#revising-a-job). |
-| `CLOSE beam` | `CLOSED` | Lets another station open the beam, as disconnecting also does. |
+| `HELLO station token` | `WELCOME` | This signs in, and has to come first. It ends the station's earlier connection. |
+| `OPEN beam` | `OPENED` or `ASK` | This takes the beam for this connection. `ASK` gives the operation that a station dropped with, and needs a `REPORT`. For a spoiled beam, `OPENED` has `spoiled=yes` after `total`, and words for the operator. |
+| `NEXT beam` | `STEP` or `FINISHED` | This releases the next operation. |
+| `ACK beam ticket` | `OK` | This acknowledges that the operation has been carried out. |
+| `ACK beam ticket next` | `STEP` or `FINISHED` | This does what `ACK` and then `NEXT` would. See [Acknowledging and going on](#acknowledging-and-going-on). |
+| `MEASURE beam ticket mm` | `CONFIRMED` or `HELD` | This measures the last datum flip that's done, under its ticket. See [Measuring](#measuring). |
+| `REPORT beam ticket outcome` | `OK` | This says what became of an operation, after `ASK` or in place of `ACK`, or that the beam is spoiled. |
+| `REVISE beam` | `REVISED` | This makes the job in the file the beam's job, and takes the beam for this connection, which needn't `OPEN` it first. See [Revising a job](#revising-a-job). |
+| `CLOSE beam` | `CLOSED` | This lets another station open the beam, as disconnecting also does. |
 | `PING` | `PONG` | Send it during a long cut, since ten silent minutes count as a drop. |
 
 The outcome `done` counts as an acknowledgment. After `untouched` or `partial`, the same step is released again, and after `partial` it's marked `begun=yes`. `spoiled` stops the beam for good. Between operations, it may be reported under any ticket that the beam has issued, even if the beam is held or finished, and leaves the count of steps done alone. Reporting a spoiled beam `spoiled` gets `REFUSED beam spoiled`, whatever the ticket, unless `not-open` applies.
@@ -150,62 +166,44 @@ In the reply, `changed` is the first step that differs, or that only one of the 
 `REVISE` gets the first of these refusals that applies: `not-open`, `busy`, `spoiled`, `outstanding` or `in-doubt`, `no-job` or `bad-job`, and `rewrites-work`. It gets `in-doubt` for a dropped operation even if nobody has been asked yet, so `OPEN` the beam and `REPORT` first.
 
 ## What's proved
-These hold whatever stations ask, and in any order.
+These promises hold whatever stations ask, and in any order. They're about the beam's saved record, since nothing can show that a station's report or reading is true.
 
-**One beam** (src/beam.stet, src/job.stet)
-- As far as the beam's own record goes, an operation is released exactly when the connection that has the beam asks, a step remains, nothing is outstanding or in doubt, the beam isn't spoiled, and every datum flip so far has a reading within tolerance.
-- Only a measurement under a flip's own ticket gives it a reading. Acknowledging it, or reporting it done, never does.
-- A reading is taken exactly when it's for the last datum flip that's done, it comes from the connection that has the beam, the beam isn't spoiled, and no later datum flip is outstanding or in doubt. It replaces that flip's earlier reading, and neither advances the beam nor settles an operation. A mistyped one leaves the flip with none, and only a valid one within tolerance lifts a hold.
-- What's released is the job's first operation that isn't done, under a new ticket. The count of those that are done never goes down.
-- A released cut is measured from the datum of the last datum flip that was done, or else from the one that the beam started on.
-- An acknowledgment advances the beam by one step, and only if it's for the outstanding ticket and comes from the connection that has the beam. Any other changes nothing.
-- If another connection takes over a beam that has an operation outstanding, that operation is in doubt until it's reported on.
-- The connection that has a beam can report it spoiled under its latest ticket, and between operations under any that it has issued. It then stays spoiled.
-- After the first release, only a revision changes the job, and never while an operation is outstanding or in doubt.
-- A revision keeps every cut and flip that's been made or begun, apart from the figures and instruction of the flip that was just made. Once there is such a step, it also keeps the datum that the beam is on.
-- A revision never lifts a hold. A flip that it changes loses its reading, and every other keeps its own.
+1. **No work goes past an unconfirmed flip.** No step is released, and no beam is called finished, unless every datum flip that's done has a reading within tolerance. Only a `MEASURE` under the flip's own ticket gives it a reading, and each that's taken replaces the one before.
+2. **Steps come in order.** The step that's released is always the first that isn't done, and a step that's done stays done. A cut is released only from the datum that the beam is on.
+3. **A beam has one step out at a time.** An acknowledgment advances the beam by one step, and only if it's for the outstanding ticket and comes from the connection that has the beam. A repeated or late one changes nothing.
+4. **A dropped step is asked about.** A connection that takes over a beam with a step outstanding gets `ASK`, and nothing is released until a station sends a `REPORT`. Noticing the drop is only tested.
+5. **A changed drawing isn't ignored.** A step is released only if the job that was just read from the file is the beam's job. Reading the file correctly is only tested.
+6. **A revision keeps the work that's begun.** After the first release, only `REVISE` changes a job, and only between steps. It keeps every step that's done or was reported `partial`, except that it may change the figures and instruction of the datum flip that was just made. If it does, that flip loses its reading. A revision never lifts a hold.
+7. **A spoiled beam stays spoiled,** and releases nothing more.
+8. **Replies match the record.** Apart from refusals and errors, a reply about a beam is sent only after its change is saved, and says just what was saved. That this survives a power cut is only tested.
+9. **The server never acts for a station.** Only a request from a station that has signed in changes a beam, and it changes only the beam that it names.
 
-**Each request** (src/commands.stet, src/replies.stet). These are about the *command* that decides a request and words its reply. That a request gets as far as its command, and isn't wrongly refused on the way, is only tested. An `ACK … next` runs two commands, so its `ACK` stands even if its `NEXT` is refused.
-- A command changes only the beam that it names, and only as asked. It goes ahead whenever the beam's record and any job file that it needs allow. If it refuses, it changes nothing.
-- A connection that was replaced can change no beam.
-- Given a valid job file, `OPEN` is refused as `busy` exactly when another connection has the beam and still counts as connected.
-- If an operation was dropped and the beam isn't busy, `OPEN` answers `ASK` from the saved job, whatever the job file holds, and names the station that dropped. Any other `OPEN` needs a valid file, with the same job if work has begun, and never gets `ASK`.
-- `OPENED`, `ASK`, `STEP`, `FINISHED`, `REVISED`, `OK`, `CONFIRMED` and `HELD` say just what's in the record that's saved, as src/wording.stet spells them out. A step has `begun=yes` from when it's reported `partial` until it's done, and `OPENED` has `spoiled=yes` exactly when the beam is spoiled.
-- `NEXT` answers `STEP` or `FINISHED` exactly when the beam's record allows it and the job that was read from the file is the beam's. It's refused for the file only if nothing else is in its way.
-- If only a flip is in the way of `NEXT`, the refusal gives that flip, what's expected and any reading so far.
-- `REVISE` goes ahead exactly when none of its refusals applies, and otherwise gives the first that does. `rewrites-work` is for the first step that's wrongly changed, and `changed` is the first that differs. The operator is told to measure again exactly when a reading was discarded.
+The proofs take the word of Stet's libraries, mainly that the store's tables work, that a change which succeeds is saved, and that the token check names the right station. They also take as given which connections are still there. They can't show that a reading which is sent after a revision was taken after it.
 
-**The connection** (src/talk.stet, src/protocol.stet, src/main.stet)
-- Requests are served only in the name of the station that the token check returned, and never for a token under 16 bytes.
-- A line is never taken for a different request. It can reach only its own command, with the beam, ticket, reading or outcome that it gives. Telling a mistyped reading from a valid one is only tested.
-- A `MEASURE` in UTF-8 with a well-formed beam and ticket is parsed as a request, whatever follows them. One whose reading is found to be mistyped is never confirmed, and its `ERROR` says to measure again only once the flip is saved with no reading.
-- Any reply about a beam, other than a refusal or the usual `ERROR`, is that command's. It's sent at most once, and only after the change is saved.
-- An `ACK … next` can do only what `ACK` and `NEXT` do. It reads the file, or releases a step, only once its acknowledgment is saved. Its reply is `NEXT`'s or a refusal, and never `OK`.
-- A step is released only by a `NEXT` or an `ACK … next` that has itself read the beam's file, and found the beam's job there. A job is revised only by a `REVISE`, to the job that it has itself read from that file.
-- A station stops counting as connected only if it signs in again, or the server finds that its connection is gone.
-- Only the commands change a beam's record. So only a station's `REPORT` clears a doubt, and only its `MEASURE` gives a reading.
+## What's only tested
+The tests run the real server on a simulated network, disk and clock, and compare it with a plain model. Scripts also run the built program on real sockets, with the largest job and with fifty stations at once. Only tests show these things:
+- A job file is read correctly, so that the job has the operations and lengths that the file holds at that moment.
+- A length with more than three decimal places is rounded correctly, and a mistyped reading is told from a valid one.
+- Each valid line is carried out and answered, and isn't wrongly refused. So an `ACK … next` goes on to its `NEXT`, an `OPEN` that should get `ASK` does, and a mistyped reading that should count does.
+- The refusal that a station is sent is the right one, in the right words, and lengths are written correctly in replies.
+- The server tells connections apart, notices a drop and frees that station's beams, even while the disk is failing or the job file is gone.
+- What a station was told survives a crash, a power cut or a full disk, in the folder that `--data` names.
+- A jobs folder that hangs stops neither the other stations nor a shutdown.
+- A revision is logged.
+- Signing in works as described, and a station's token isn't logged and makes no difference to what others are told. A bad name in `STATIONS` stops the server, with a message that quotes nothing from it.
+- Guessing tokens from a public address gets `BYE try-later`. Clients that never sign in get `BYE full`, and don't crowd out the stations.
 
-**Every save** (src/state.stet, src/changes.stet). These are proved for every change that the program makes, and are checked again as it runs.
-- No beam is removed or set back, and no spoiled beam is revived.
-- After the first release, a save that changes the job comes between operations, keeps the fixed steps as a revision has to, and releases, settles and measures nothing. It discards a reading exactly when it changes that flip.
-- A beam isn't handed to another connection while the one that has it counts as connected. An operation is released, settled or measured, or a doubt cleared, only while one connected station has the beam before and after.
-- An outstanding operation that changes hands is put in doubt. Outside a revision, only the last datum flip that's done gets or loses a reading, in a save that settles nothing, and never while a later one is outstanding or in doubt.
+## For the next programmer
+NOTES.md lists the rules that must always hold. Check a change with `stet prove --thorough`, and then `stet test --thorough --scripts`. The claims behind the promises above are beside the code, and `stet prove --list-claims` lists them.
 
-This check can't see the request, so by itself it can't tell a station's report, measurement or revision from one that the server made up in its name. The claims about the connection rule that out.
-
-### Where the proofs stop
-They take the word of Stet's libraries, mainly that the store's tables work and that a change which succeeds is saved. They also take as given which connections are still there. The last two rules about the connection cover all code except src/state.stet, which holds the records. Nothing can show that a station's report or measurement is true, or that a reading which it sends after a revision was taken after it.
-
-These are only tested:
-- That a job file is read correctly, so that the beam's job has the operations and lengths that the file holds at that moment. The proofs begin with the job as it was read.
-- That input is split into lines, and that each valid line reaches its command and is answered. That includes an `ACK … next` going on to its `NEXT`.
-- That the refusal which a station is sent is the right one. `OPEN`, `NEXT`, `REVISE` and a mistyped `MEASURE` can be turned away before their commands run. So this includes never refusing an `OPEN` that should get `ASK`, and never passing over a mistyped reading that should count.
-- Telling connections apart, noticing that a station has dropped, and freeing its beams, even while the disk is failing or the job file is gone.
-- That what a station was told survives a crash, a power cut or a full disk, in the folder that `--data` names.
-- Rounding a length that has more than three decimal places, in a `MEASURE` or a job file.
-- How a length is written in a reply, and the wording of refusals other than those for a flip.
-- That a revision is logged.
-- Signing in, and that a station's token isn't logged and makes no difference to what others are told.
-- That a bad name in `STATIONS` stops the server, with a message that quotes nothing from it.
-- That guessing from a public address gets `BYE try-later`, and that clients which never sign in get `BYE full` and don't crowd out the stations.
-- That a jobs folder which hangs stops neither the other stations nor a shutdown.
+| Where | What's there |
+|-|-|
+| src/job.stet, src/beam.stet | These have the rules for a job and for one beam's progress through it. |
+| src/job_file.stet, src/rounding.stet, src/jobs_folder.stet | These give the format of a job file, and read it from the disk. |
+| src/talk.stet, src/protocol.stet | These sign a station in, parse each line and pass it to its command. |
+| src/precheck.stet | This refuses some requests early, so that they needn't wait for the disk. |
+| src/commands.stet, src/replies.stet | These decide each request and word its reply. A command is proved to go ahead whenever the record and the job file allow, and to change nothing if it refuses. |
+| src/state.stet, src/presence.stet | These hold the saved records, and know who is connected. The claims in src/main.stet about who may change a record cover all code except src/state.stet. |
+| src/changes.stet | This checks every save against the record before it. The check is proved to pass, and also runs. It can't see the request. |
+| src/wording.stet, src/model.tests | These spell out the replies and the rules again, for claims and tests. Like src/changes.stet, they're kept apart from the code that they check. |
+| src/scenes, test | These have the simulated tests, with a file for each subject, and the scripts. |
